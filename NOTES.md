@@ -1,0 +1,21 @@
+# Notes
+
+## Open questions
+- **Is "a day's limit" per calendar day?** It's taken as any 24 hours, which is stricter: a calendar
+  day would allow twice the limit across midnight.
+- **Should time pass by itself?** Here a tank's clock moves only on `run`, so that a script can try
+  a month in a moment and get the same answer each time.
+- **Should tanks survive a restart, or belong to anyone?** The spec asks for neither. They're kept
+  in memory, and anyone who can connect may change any tank.
+- **May evaporation be replaced during a water change?** Here it waits until the change is over,
+  since only that keeps rule 3 when the sensor lies.
+
+## Rules that must always hold
+1. My doses and the controller's together never exceed an additive's daily limit, in any 24 hours.
+2. Two additives that I've marked as reacting never go in closer together than the mixing time.
+3. Fresh water is never added to make up for a water change, whatever the level sensor says.
+4. When the fresh water added stops making sense, the alarm goes off. An honest sensor in a tank
+   that evaporates as I said it would is never called a liar.
+5. The alarm stays on until I reset it, and no fresh water is added meanwhile.
+6. No water appears or vanishes unaccounted for, and evaporation leaves the salt behind.
+7. A command that's refused changes nothing.
