@@ -1,0 +1,65 @@
+// These tests run the real main on a simulated network and clock.
+import tasks
+import server/scenarios { checkpoint, send_sigterm, write_bytes }
+
+with scenarios
+
+fn with_server(scenario: fn()) {
+  scenarios.run(main, settings: ["--listen", "127.0.0.1:8090"], scenario)
+}
+
+// Sends a request on the named connection, which stays open, and returns the reply.
+fn send(connection: Str, request: Str) -> Text {
+  write_bytes(connection, "{request}\n", 1s).bytes().utf8_lossy().trim_end()
+}
+
+test "clients share the tanks" {
+  with_server(() => {
+    expect send("a", "new t 200L") == "ok"
+    expect send("b", "new t 50L") == "err exists that name is taken"
+    expect send("b", "drop t") == "ok"
+    expect send("a", "drop t") == "err no_tank there's no such tank"
+  })
+}
+
+test "help says how many lines follow" {
+  with_server(() => {
+    reply = send("a", "help")
+    expect reply.starts_with("ok lines={reply.lines().size - 1}\nhelp\n")
+  })
+}
+
+test "a line that isn't a command closes the connection, and the lines after it aren't run" {
+  with_server(() => {
+    reply = write_bytes("stranger", "HELO\nnew t 200L\n", 1s)
+    expect reply.bytes() == "err unknown there's no such command; try help\n"
+    expect reply.is_closed()
+    expect send("a", "new t 200L") == "ok"
+  })
+}
+
+test "a line that's too long is refused" {
+  with_server(() => {
+    expect send("a", "new t 200L".pad_end(1_024)) == "ok"
+    expect send("a", "drop t".pad_end(1_025)) == "err too_long a line is at most 1024 bytes"
+  })
+}
+
+test "when clients create the same tank at once, only one succeeds" {
+  with_server(() => {
+    replies = simulate(only: [], () => tasks.map_index(3, i => send("client-{i}", "new t 200L")))
+    expect replies.count(reply => reply == "ok") == 1
+    expect replies.count(reply => reply.starts_with("err exists")) == 2
+  })
+}
+
+test "a shutdown doesn't wait for an idle client" {
+  with_server(() => {
+    expect send("a", "new t 200L") == "ok"
+    since = checkpoint()
+    send_sigterm()
+    expect since.exit_codes() == [0]
+    elapsed_ms = checkpoint().at - since.at
+    expect elapsed_ms < 1000
+  })
+}

@@ -1,0 +1,11 @@
+// Why a request was refused. The client gets "err", the case's name and its message.
+pub table Refusal | message: Str {
+  unknown         | "there's no such command; try help"
+  usage           | "the command's arguments are wrong; try help"
+  bad_name        | "a name is 1 to 32 of a-z, 0-9, - and _"
+  bad_volume      | "write a volume like 20L or 2.5ml"
+  range           | "a value is out of range"
+  exists          | "that name is taken"
+  no_tank         | "there's no such tank"
+  quota           | "there's no room for another"
+}

@@ -1,0 +1,27 @@
+// The tanks, which all connections share. A change runs on a draft, so one that's refused leaves
+// them as they were.
+import shared_state { SharedState, Table, Visitor }
+import ./reef { Reef }
+import ./refusal { Refusal }
+import ./units { Name, TankSize }
+
+const max_tanks = 100
+
+pub shared port Shared = SharedState<State>
+
+pub type State { tanks: Table<Text, Reef> = Table() }
+
+fn State.visit_tables(edit self, edit visitor: Visitor) { @tanks.visit(edit visitor) }
+
+pub fn new() -> SharedState<State> { shared_state.new(State {}, State.visit_tables) }
+
+pub fn State.create(edit self, name: Name, size: TankSize) {
+  if @tanks.has(name) { fail Refusal.exists }
+  if @tanks.size() >= max_tanks { fail Refusal.quota }
+  @tanks.put(name, Reef(size))
+}
+
+pub fn State.remove(edit self, name: Name) {
+  if not @tanks.has(name) { fail Refusal.no_tank }
+  @tanks.remove(name)
+}

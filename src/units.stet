@@ -1,0 +1,18 @@
+// The quantities that the modules share. A volume is a whole number of microliters, so that limits
+// and totals are exact.
+import decimal
+
+pub const liter = 1_000_000
+
+pub type TankSize = Int where liter <= it <= 100_000 * liter
+
+pub type Name = Text where is_name(it)
+
+fn is_name(text: Str) -> Bool {
+  1 <= text.size <= 32 and text.bytes.all(c => c is 'a'..='z' | '0'..='9' | '-' | '_')
+}
+
+// Formats a volume as liters, to the milliliter.
+pub fn liters(volume: Int) -> Text { decimal.text(volume / 1_000, 3) }
+
+expect liters(199_850_999) == "199.850"
