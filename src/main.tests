@@ -22,6 +22,16 @@ test "clients share the tanks" {
   })
 }
 
+test "each tank has its own clock" {
+  with_server(() => {
+    for tank in ["one", "two"] { expect send("a", "new {tank} 200L") == "ok" }
+    expect send("a", "run one 2h").starts_with("ok minute=120")
+    expect send("b", "status one").starts_with("ok minute=120")
+    expect send("b", "status two").starts_with("ok minute=0")
+    expect send("b", each("status three", "run three 1m")).starts_with("err no_tank")
+  })
+}
+
 test "help says how many lines follow" {
   with_server(() => {
     reply = send("a", "help")

@@ -1,14 +1,35 @@
 // Parses a line into a request. README.md says what each one does.
 import decimal
 import ./refusal { Refusal }
-import ./units { Name, TankSize }
+import ./units { day, hour, Level, Name, TankSize, Volume }
+import ./water { Mineral }
 
-pub type Request = help | create(tank: Name, size: TankSize) | remove(tank: Name)
+// Other clients wait while a tank runs, so a longer run takes several requests.
+pub type RunTime = Int where 0 <= it <= 366 * day
+
+pub type Request =
+  | help
+  | create(tank: Name, size: TankSize)
+  | remove(tank: Name)
+  | query(tank: Name, query: Query)
+  | command(tank: Name, command: Command)
+
+pub type Query = status | truth
+
+pub type Command =
+  | run(minutes: RunTime)
+  | set_evaporation(daily: Volume)
+  | set_uptake(mineral: Mineral, daily: Level)
 
 pub const usages: List<Text> = [
   "help",
   "new TANK VOLUME",
   "drop TANK",
+  "run TANK TIME",
+  "status TANK",
+  "truth TANK",
+  "evaporation TANK VOLUME_PER_DAY",
+  "uptake TANK MINERAL LEVEL_PER_DAY",
 ]
 
 pub fn parse(line: [u8]) -> Request {
@@ -21,13 +42,49 @@ pub fn parse(line: [u8]) -> Request {
     ["new", tank, size] =>
       :create(parse_name(tank), TankSize.of(parse_microliters(size)) else fail Refusal.range)
     ["drop", tank] => :remove(parse_name(tank))
-    else => fail Refusal.usage
+    ["status", tank] => :query(parse_name(tank), :status)
+    ["truth", tank] => :query(parse_name(tank), :truth)
+    else => {
+      command = parse_command(words)
+      :command(parse_name(words[1]), command)
+    }
   }
 }
 
 fn is_verb(word: Str) -> Bool { usages.any(usage => usage.cut(' ').0 == word) }
 
+// The second word of every command is its tank.
+fn parse_command(words: [Str]) -> Command {
+  match words {
+    ["run", _, time] => :run(RunTime.of(parse_minutes(time)) else fail Refusal.range)
+    ["evaporation", _, daily] => :set_evaporation(parse_volume(daily))
+    ["uptake", _, mineral, daily] => :set_uptake(parse_mineral(mineral), parse_level(daily))
+    else => fail Refusal.usage
+  }
+}
+
+// ## Arguments
+
 fn parse_name(word: Str) -> Name { Name.of(word) else fail Refusal.bad_name }
+
+fn parse_mineral(word: Str) -> Mineral { Mineral.from_name(word) else fail Refusal.bad_mineral }
+
+fn parse_level(word: Str) -> Level {
+  millionths = decimal.read(word, 6) else fail Refusal.bad_number
+  Level.of(F64(millionths) / 1e6) else fail Refusal.range
+}
+
+fn parse_minutes(word: Str) -> Int {
+  for (suffix, minutes) in [("m", 1), ("h", hour), ("d", day)] {
+    number = word.strip_suffix(suffix) else continue
+    count = number.parse_digits(10) else fail Refusal.bad_time
+    return count.checked_mul(minutes) else fail Refusal.range
+  }
+
+  fail Refusal.bad_time
+}
+
+fn parse_volume(word: Str) -> Volume { Volume.of(parse_microliters(word)) else fail Refusal.range }
 
 // The unit is required, so that a dose in milliliters can't be taken for one in liters.
 fn parse_microliters(word: Str) -> Int {

@@ -16,3 +16,15 @@ test "a misused command is told apart from a line that isn't one" {
   expect parse([0xff]) fails :unknown
   expect parse(each("drop Tank", "drop é")) fails :bad_name
 }
+
+test "a run is in minutes, hours or days, and lasts a year at most" {
+  expect parse(each("run t 2880m", "run t 48h", "run t 2d")) == :command("t", :run(2_880))
+  expect parse(each("run t 5", "run t -1d", "run t 1.5h", "run t d")) fails :bad_time
+  expect parse(each("run t 367d", "run t 9223372036854775807d")) fails :range
+}
+
+test "a level is a finite number that isn't negative" {
+  expect parse_level("8.25") == 8.25
+  expect parse_level(each("nan", "inf", "8,25")) fails :bad_number
+  expect parse_level(each("-1", "10001")) fails :range
+}

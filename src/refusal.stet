@@ -4,6 +4,9 @@ pub table Refusal | message: Str {
   usage           | "the command's arguments are wrong; try help"
   bad_name        | "a name is 1 to 32 of a-z, 0-9, - and _"
   bad_volume      | "write a volume like 20L or 2.5ml"
+  bad_time        | "write a time like 90m, 12h or 7d"
+  bad_number      | "write a number like 8.25, with up to six decimal places"
+  bad_mineral     | "the minerals are alkalinity, calcium and magnesium"
   range           | "a value is out of range"
   exists          | "that name is taken"
   no_tank         | "there's no such tank"

@@ -1,5 +1,8 @@
 // Words the server's replies.
+import ./reef { Reef }
 import ./refusal { Refusal }
+import ./units { liters }
+import ./water { Mineral }
 
 pub fn refused(refusal: Refusal) -> Text { "err {refusal.name} {refusal.message}" }
 
@@ -7,4 +10,19 @@ pub fn listing(lines: [Text]) -> Text {
   var reply = "ok lines={lines.size}"
   for line in lines { reply.add("\n{line}") }
   reply
+}
+
+// What the controller knows.
+pub fn status(reef: Reef) -> Text { "ok minute={reef.now}" }
+
+// What's really in the tank, which only a simulation can tell.
+pub fn truth(reef: Reef) -> Text {
+  water = reef.aquarium.water
+  flows = reef.aquarium.flows
+  var reply = "ok water_l={liters(water.volume)} salinity={water.salinity().to_fixed(3)}"
+  for mineral in Mineral.all {
+    reply.add(" {mineral.name}={water.level_of(mineral).to_fixed(3)}")
+  }
+
+  reply + " evaporated_l={liters(flows.evaporated)}"
 }

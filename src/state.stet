@@ -25,3 +25,12 @@ pub fn State.remove(edit self, name: Name) {
   if not @tanks.has(name) { fail Refusal.no_tank }
   @tanks.remove(name)
 }
+
+pub fn State.tank(self, name: Name) -> read Reef fails Refusal {
+  @tanks.get(name) else fail Refusal.no_tank
+}
+
+pub fn State.tank_to_edit(edit self, name: Name) -> edit Reef fails Refusal {
+  edit tank = @tanks.get_to_edit(name) else fail Refusal.no_tank
+  tank
+}

@@ -2,6 +2,7 @@
 import net
 import shared_state
 import server/listener
+import ./commands
 import ./protocol
 import ./replies
 import ./state { Shared }
@@ -40,6 +41,12 @@ fn respond(line: [u8]) -> Text {
       shared_state.change(Shared, (state, _) => state.remove(tank))
       "ok"
     }
+    :query(tank, query) =>
+      shared_state.read(Shared, state => commands.answer(state.tank(tank), query))
+    :command(tank, command) => shared_state.change(
+      Shared,
+      (state, _) => commands.run(edit state.tank_to_edit(tank), command),
+    )
   }
 }
 

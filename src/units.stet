@@ -4,7 +4,17 @@ import decimal
 
 pub const liter = 1_000_000
 
+pub type Volume = Int where 0 <= it <= 1_000_000 * liter
 pub type TankSize = Int where liter <= it <= 100_000 * liter
+
+// Time is counted in simulated minutes, from when a tank was made.
+pub const hour = 60
+pub const day = 24 * hour
+
+pub type Minute = Int where it >= 0
+
+// A concentration, or a change in one, in the unit that its test kit uses.
+pub type Level = F64 where 0.0 <= it <= 10_000.0
 
 pub type Name = Text where is_name(it)
 

@@ -1,0 +1,46 @@
+// Helpers that drive one tank by the protocol's lines, as a keeper's script would.
+import ./commands
+import ./protocol
+import ./reef { Reef }
+import ./units { liter }
+
+pub data Script { reef: Reef }
+
+// Makes a tank of 200 liters, and sends it these lines.
+pub fn tank_after(lines: [Str]) -> Script {
+  var tank = Script { reef: Reef(200 * liter) }
+  tank.run(lines)
+  tank
+}
+
+// Sends lines that all have to be accepted.
+pub fn Script.run(edit self, lines: [Str]) {
+  for line in lines { expect @send(line).starts_with("ok") }
+}
+
+// Returns the reply, without a refusal's message.
+pub fn Script.send(edit self, line: Str) -> Text {
+  @respond(line) catch refusal { "err {refusal.name}" }
+}
+
+fn Script.respond(edit self, line: Str) -> Text {
+  match protocol.parse(line) {
+    :query(_, query) => commands.answer(@reef, query)
+    :command(_, command) => commands.run(edit @reef, command)
+    else => panic("that line isn't for one tank")
+  }
+}
+
+// Returns the value of the first key=value in the reply that has this key.
+pub fn Script.field(edit self, line: Str, key: Str) -> Text {
+  reply = @send(line)
+  for word in reply.words() {
+    if word.strip_prefix("{key}=") is some(value) { return value }
+  }
+
+  panic("no {key} in {reply}")
+}
+
+pub fn Script.number(edit self, line: Str, key: Str) -> F64 {
+  @field(line, key).to_float() else panic("{key} isn't a number")
+}

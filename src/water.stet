@@ -1,0 +1,37 @@
+// Seawater, and what's dissolved in it.
+
+// Alkalinity is measured in dKH, and the others in ppm. `usual_uptake` is per day.
+pub table Mineral | in_saltwater: F64 | usual_uptake: F64 {
+  alkalinity      | 8.0               | 0.5
+  calcium         | 420.0             | 3.5
+  magnesium       | 1350.0            | 0.3
+}
+
+pub const saltwater_salinity = 35.0  // in parts per thousand
+
+// Salt and minerals are kept as amounts, which are concentration times volume, so that they stay
+// behind when water evaporates.
+pub type Water { pub readonly volume: Int, pub readonly salt: F64, minerals: [F64; 3] }
+
+pub fn Water.fresh(volume: Int) -> Water { Water { volume, salt: 0.0, minerals: [0.0; 3] } }
+
+pub fn Water.saltwater(volume: Int) -> Water {
+  var water = Water.fresh(volume)
+  water.salt = saltwater_salinity * F64(volume)
+  for mineral in Mineral.all {
+    water.minerals[Int(mineral)] = mineral.in_saltwater * F64(volume)
+  }
+
+  water
+}
+
+pub fn Water.salinity(self) -> F64 { @salt / F64(@volume) }
+
+pub fn Water.level_of(self, mineral: Mineral) -> F64 { @minerals[Int(mineral)] / F64(@volume) }
+
+pub fn Water.evaporate(edit self, volume: Int) { @volume -= volume }
+
+// Takes that amount of a mineral, or all that's left.
+pub fn Water.consume(edit self, mineral: Mineral, amount: F64) {
+  @minerals[Int(mineral)] = max(@minerals[Int(mineral)] - amount, 0.0)
+}
