@@ -1,33 +1,74 @@
-// The physical tank. It makes no decisions, and the controller can't see inside it.
+// The physical tank, with its reservoirs and pumps. It makes no decisions, and the controller
+// knows it only by its sensor and by what its pumps report.
 import ./units { day, Level, Minute, TankSize, Volume }
 import ./water { Mineral, Water }
 
 // All the water that has come or gone since the tank was filled.
-pub data Flows { evaporated: Int = 0 }
+pub data Flows { evaporated: Int = 0, topped_off: Int = 0, spilled: Int = 0 }
 
 pub type Aquarium {
   pub readonly size: TankSize,  // the volume at the full mark
   pub readonly water: Water,
   pub readonly flows: Flows = Flows {},
+  pub readonly fresh_stock: Volume,
   pub readonly daily_evaporation: Volume,
   daily_uptake: List<F64> = Mineral.all.map(mineral => mineral.usual_uptake),
 }
   // No water appears or vanishes unaccounted for.
-  claim @water.volume == @size - @flows.evaporated
-  claim dregs(@size) <= @water.volume
+  claim @water.volume == @size + @flows.topped_off - @flows.evaporated - @flows.spilled
+  claim dregs(@size) <= @water.volume <= brim(@size)
 
 // Evaporation stops at this volume, so that there's always water to measure.
 fn dregs(size: TankSize) -> Volume { size / 10 }
 
+// Any more than this spills on the floor.
+fn brim(size: TankSize) -> Volume { size + size / 10 }
+
 pub fn Aquarium.new(size: TankSize) -> Aquarium {
-  Aquarium { size, water: Water.saltwater(size), daily_evaporation: size * 15 / 1_000 }
+  Aquarium {
+    size,
+    water: Water.saltwater(size),
+    fresh_stock: size,
+    daily_evaporation: size * 15 / 1_000,
+  }
 }
+
+// ## Settings
+
+pub fn Aquarium.stock_fresh(edit self, volume: Volume) { @fresh_stock = volume }
 
 pub fn Aquarium.set_evaporation(edit self, daily: Volume) { @daily_evaporation = daily }
 
 pub fn Aquarium.set_uptake(edit self, mineral: Mineral, daily: Level) {
   @daily_uptake[Int(mineral)] = daily
 }
+
+// ## The sensor and the pumps
+
+// The volume that the level sensor reports.
+pub fn Aquarium.reading(self) -> Int { @water.volume }
+
+// What the fresh water pump moves in a minute.
+pub fn Aquarium.top_off_flow(self) -> Volume { @size / 1_000 }
+
+// Runs the fresh water pump for a minute, and returns what it moved.
+pub fn Aquarium.pump_fresh(edit self) -> Volume {
+  volume = min(@top_off_flow(), @fresh_stock)
+  @fresh_stock -= volume
+  @flows.topped_off += volume
+  @flows.spilled += pour(edit @water, Water.fresh(volume), @size)
+  volume
+}
+
+// Returns the volume that spills.
+fn pour(edit tank: Water, added: Water, size: TankSize) -> Int {
+  tank.mix_in(added)
+  spilled = max(tank.volume - brim(size), 0)
+  tank.remove(spilled)
+  spilled
+}
+
+// ## Time
 
 // Evaporates a minute's water, and lets the corals take a minute's minerals.
 pub fn Aquarium.pass_minute(edit self, now: Minute) {

@@ -26,3 +26,13 @@ test "corals consume minerals until there are none" {
   tank.run(["run t 30d"])
   expect tank.field("truth t", "alkalinity") == "0.000"
 }
+
+test "water over the brim spills, and takes its salt with it" {
+  var aquarium = Aquarium(200 * liter)
+  for _ in 0..100 { _ = aquarium.pump_fresh() }
+  expect aquarium.flows.spilled == 0 and aquarium.water.salt == Water.saltwater(200 * liter).salt
+
+  for _ in 0..50 { _ = aquarium.pump_fresh() }
+  expect aquarium.flows.spilled == 10 * liter and aquarium.water.volume == 220 * liter
+  expect aquarium.water.salinity().to_fixed(1) == "30.4"
+}

@@ -18,6 +18,7 @@ pub fn run(edit reef: Reef, command: Command) -> Text {
     }
     :set_evaporation(daily) => reef.set_evaporation(daily)
     :set_uptake(mineral, daily) => reef.set_uptake(mineral, daily)
+    :stock_fresh(volume) => reef.stock_fresh(volume)
   }
 
   "ok"

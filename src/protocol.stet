@@ -20,6 +20,7 @@ pub type Command =
   | run(minutes: RunTime)
   | set_evaporation(daily: Volume)
   | set_uptake(mineral: Mineral, daily: Level)
+  | stock_fresh(Volume)
 
 pub const usages: List<Text> = [
   "help",
@@ -30,6 +31,7 @@ pub const usages: List<Text> = [
   "truth TANK",
   "evaporation TANK VOLUME_PER_DAY",
   "uptake TANK MINERAL LEVEL_PER_DAY",
+  "stock TANK fresh VOLUME",
 ]
 
 pub fn parse(line: [u8]) -> Request {
@@ -59,6 +61,7 @@ fn parse_command(words: [Str]) -> Command {
     ["run", _, time] => :run(RunTime.of(parse_minutes(time)) else fail Refusal.range)
     ["evaporation", _, daily] => :set_evaporation(parse_volume(daily))
     ["uptake", _, mineral, daily] => :set_uptake(parse_mineral(mineral), parse_level(daily))
+    ["stock", _, "fresh", volume] => :stock_fresh(parse_volume(volume))
     else => fail Refusal.usage
   }
 }

@@ -13,7 +13,16 @@ pub fn listing(lines: [Text]) -> Text {
 }
 
 // What the controller knows.
-pub fn status(reef: Reef) -> Text { "ok minute={reef.now}" }
+pub fn status(reef: Reef) -> Text {
+  fields: List<Text> = [
+    "minute={reef.now}",
+    "sensor_l={liters(reef.aquarium.reading())}",
+    "top_off={reef.top_off_state().name}",
+    "topped_off_l={liters(reef.aquarium.flows.topped_off)}",
+    "fresh_l={liters(reef.aquarium.fresh_stock)}",
+  ]
+  "ok {fields.join(" ")}"
+}
 
 // What's really in the tank, which only a simulation can tell.
 pub fn truth(reef: Reef) -> Text {
@@ -24,5 +33,5 @@ pub fn truth(reef: Reef) -> Text {
     reply.add(" {mineral.name}={water.level_of(mineral).to_fixed(3)}")
   }
 
-  reply + " evaporated_l={liters(flows.evaporated)}"
+  reply + " evaporated_l={liters(flows.evaporated)} spilled_l={liters(flows.spilled)}"
 }

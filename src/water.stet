@@ -29,6 +29,25 @@ pub fn Water.salinity(self) -> F64 { @salt / F64(@volume) }
 
 pub fn Water.level_of(self, mineral: Mineral) -> F64 { @minerals[Int(mineral)] / F64(@volume) }
 
+pub fn Water.mix_in(edit self, other: Water) {
+  claim @volume == old @volume + other.volume
+
+  @volume += other.volume
+  @salt += other.salt
+  for i, amount in other.minerals { @minerals[i] += amount }
+}
+
+// Takes out some of the water, along with its share of what's dissolved.
+pub fn Water.remove(edit self, volume: Int) {
+  require 0 <= volume < @volume
+  claim @volume == old @volume - volume
+
+  kept = F64(@volume - volume) / F64(@volume)
+  @volume -= volume
+  @salt *= kept
+  for edit amount in @minerals { amount *= kept }
+}
+
 pub fn Water.evaporate(edit self, volume: Int) { @volume -= volume }
 
 // Takes that amount of a mineral, or all that's left.
