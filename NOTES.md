@@ -19,3 +19,8 @@
 5. The alarm stays on until I reset it, and no fresh water is added meanwhile.
 6. No water appears or vanishes unaccounted for, and evaporation leaves the salt behind.
 7. A command that's refused changes nothing.
+
+## Other rules that a user would notice
+- A tank spills above 110% of its size, and neither evaporates nor drains below 10%.
+- A drain that runs dry stops, and the fill replaces only what it took. A fill whose reservoir runs
+  out waits until that's restocked.

@@ -4,18 +4,28 @@ import ./units { day, Level, Minute, TankSize, Volume }
 import ./water { Mineral, Water }
 
 // All the water that has come or gone since the tank was filled.
-pub data Flows { evaporated: Int = 0, topped_off: Int = 0, spilled: Int = 0 }
+pub data Flows {
+  evaporated: Int = 0,
+  topped_off: Int = 0,
+  drained: Int = 0,
+  filled: Int = 0,
+  spilled: Int = 0,
+}
+
+spec fn inflow(flows: Flows) -> Int { flows.topped_off + flows.filled }
+spec fn outflow(flows: Flows) -> Int { flows.evaporated + flows.drained + flows.spilled }
 
 pub type Aquarium {
   pub readonly size: TankSize,  // the volume at the full mark
   pub readonly water: Water,
   pub readonly flows: Flows = Flows {},
   pub readonly fresh_stock: Volume,
+  pub readonly saltwater_stock: Volume,
   pub readonly daily_evaporation: Volume,
   daily_uptake: List<F64> = Mineral.all.map(mineral => mineral.usual_uptake),
 }
   // No water appears or vanishes unaccounted for.
-  claim @water.volume == @size + @flows.topped_off - @flows.evaporated - @flows.spilled
+  claim @water.volume == @size + inflow(@flows) - outflow(@flows)
   claim dregs(@size) <= @water.volume <= brim(@size)
 
 // Evaporation stops at this volume, so that there's always water to measure.
@@ -29,6 +39,7 @@ pub fn Aquarium.new(size: TankSize) -> Aquarium {
     size,
     water: Water.saltwater(size),
     fresh_stock: size,
+    saltwater_stock: size,
     daily_evaporation: size * 15 / 1_000,
   }
 }
@@ -36,6 +47,8 @@ pub fn Aquarium.new(size: TankSize) -> Aquarium {
 // ## Settings
 
 pub fn Aquarium.stock_fresh(edit self, volume: Volume) { @fresh_stock = volume }
+
+pub fn Aquarium.stock_saltwater(edit self, volume: Volume) { @saltwater_stock = volume }
 
 pub fn Aquarium.set_evaporation(edit self, daily: Volume) { @daily_evaporation = daily }
 
@@ -57,6 +70,26 @@ pub fn Aquarium.pump_fresh(edit self) -> Volume {
   @fresh_stock -= volume
   @flows.topped_off += volume
   @flows.spilled += pour(edit @water, Water.fresh(volume), @size)
+  volume
+}
+
+// What the drain pump and the saltwater pump can each move in a minute.
+pub fn Aquarium.change_flow(self) -> Volume { @size / 200 }
+
+// Returns what the pump moved, which is less than was wanted if the tank is nearly dry.
+pub fn Aquarium.pump_out(edit self, wanted: Volume) -> Volume {
+  volume = min(wanted, @water.volume - dregs(@size))
+  @water.remove(volume)
+  @flows.drained += volume
+  volume
+}
+
+// Returns what the pump moved, which is less than was wanted if the reservoir runs out.
+pub fn Aquarium.pump_saltwater(edit self, wanted: Volume) -> Volume {
+  volume = min(wanted, @saltwater_stock)
+  @saltwater_stock -= volume
+  @flows.filled += volume
+  @flows.spilled += pour(edit @water, Water.saltwater(volume), @size)
   volume
 }
 

@@ -11,6 +11,9 @@ pub fn answer(reef: Reef, query: Query) -> Text {
 }
 
 pub fn run(edit reef: Reef, command: Command) -> Text {
+  // A command that's refused changes nothing.
+  claim if fails { identical(reef, old reef) }
+
   match command {
     :run(minutes) => {
       for _ in 0..minutes { reef.pass_minute() }
@@ -19,6 +22,8 @@ pub fn run(edit reef: Reef, command: Command) -> Text {
     :set_evaporation(daily) => reef.set_evaporation(daily)
     :set_uptake(mineral, daily) => reef.set_uptake(mineral, daily)
     :stock_fresh(volume) => reef.stock_fresh(volume)
+    :stock_saltwater(volume) => reef.stock_saltwater(volume)
+    :change_water(drain, fill) => reef.change_water(drain, fill)
   }
 
   "ok"

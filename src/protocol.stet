@@ -21,6 +21,8 @@ pub type Command =
   | set_evaporation(daily: Volume)
   | set_uptake(mineral: Mineral, daily: Level)
   | stock_fresh(Volume)
+  | stock_saltwater(Volume)
+  | change_water(drain: Volume, fill: Volume)
 
 pub const usages: List<Text> = [
   "help",
@@ -32,6 +34,10 @@ pub const usages: List<Text> = [
   "evaporation TANK VOLUME_PER_DAY",
   "uptake TANK MINERAL LEVEL_PER_DAY",
   "stock TANK fresh VOLUME",
+  "stock TANK saltwater VOLUME",
+  "change TANK VOLUME",
+  "drain TANK VOLUME",
+  "fill TANK VOLUME",
 ]
 
 pub fn parse(line: [u8]) -> Request {
@@ -62,6 +68,10 @@ fn parse_command(words: [Str]) -> Command {
     ["evaporation", _, daily] => :set_evaporation(parse_volume(daily))
     ["uptake", _, mineral, daily] => :set_uptake(parse_mineral(mineral), parse_level(daily))
     ["stock", _, "fresh", volume] => :stock_fresh(parse_volume(volume))
+    ["stock", _, "saltwater", volume] => :stock_saltwater(parse_volume(volume))
+    ["change", _, volume] => :change_water(parse_volume(volume), parse_volume(volume))
+    ["drain", _, volume] => :change_water(parse_volume(volume), 0)
+    ["fill", _, volume] => :change_water(0, parse_volume(volume))
     else => fail Refusal.usage
   }
 }

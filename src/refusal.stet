@@ -11,4 +11,7 @@ pub table Refusal | message: Str {
   exists          | "that name is taken"
   no_tank         | "there's no such tank"
   quota           | "there's no room for another"
+  too_low         | "at most half of the tank can be drained"
+  overfill        | "that's more than was drained"
+  empty           | "the reservoir doesn't hold that much"
 }

@@ -1,7 +1,7 @@
 // Words the server's replies.
 import ./reef { Reef }
 import ./refusal { Refusal }
-import ./units { liters }
+import ./units { liters, milliliters }
 import ./water { Mineral }
 
 pub fn refused(refusal: Refusal) -> Text { "err {refusal.name} {refusal.message}" }
@@ -20,6 +20,8 @@ pub fn status(reef: Reef) -> Text {
     "top_off={reef.top_off_state().name}",
     "topped_off_l={liters(reef.aquarium.flows.topped_off)}",
     "fresh_l={liters(reef.aquarium.fresh_stock)}",
+    "saltwater_l={liters(reef.aquarium.saltwater_stock)}",
+    "owed_ml={milliliters(reef.change.owed)}",
   ]
   "ok {fields.join(" ")}"
 }

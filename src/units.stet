@@ -25,4 +25,6 @@ fn is_name(text: Str) -> Bool {
 // Formats a volume as liters, to the milliliter.
 pub fn liters(volume: Int) -> Text { decimal.text(volume / 1_000, 3) }
 
+pub fn milliliters(volume: Int) -> Text { decimal.text(volume, 3) }
+
 expect liters(199_850_999) == "199.850"
