@@ -1,5 +1,6 @@
 // The physical tank, with its reservoirs and pumps. It makes no decisions, and the controller
 // knows it only by its sensor and by what its pumps report.
+import ./sensor { Fault, Sensor }
 import ./units { day, Level, Minute, TankSize, Volume }
 import ./water { Mineral, Water }
 
@@ -21,6 +22,7 @@ pub type Aquarium {
   pub readonly flows: Flows = Flows {},
   pub readonly fresh_stock: Volume,
   pub readonly saltwater_stock: Volume,
+  pub readonly sensor: Sensor = Sensor(:honest),
   pub readonly daily_evaporation: Volume,
   daily_uptake: List<F64> = Mineral.all.map(mineral => mineral.usual_uptake),
 }
@@ -50,6 +52,8 @@ pub fn Aquarium.stock_fresh(edit self, volume: Volume) { @fresh_stock = volume }
 
 pub fn Aquarium.stock_saltwater(edit self, volume: Volume) { @saltwater_stock = volume }
 
+pub fn Aquarium.set_sensor(edit self, fault: Fault) { @sensor = Sensor(fault) }
+
 pub fn Aquarium.set_evaporation(edit self, daily: Volume) { @daily_evaporation = daily }
 
 pub fn Aquarium.set_uptake(edit self, mineral: Mineral, daily: Level) {
@@ -59,7 +63,7 @@ pub fn Aquarium.set_uptake(edit self, mineral: Mineral, daily: Level) {
 // ## The sensor and the pumps
 
 // The volume that the level sensor reports.
-pub fn Aquarium.reading(self) -> Int { @water.volume }
+pub fn Aquarium.reading(self) -> Int { @sensor.reading(@water.volume, brim(@size)) }
 
 // What the fresh water pump moves in a minute.
 pub fn Aquarium.top_off_flow(self) -> Volume { @size / 1_000 }
@@ -107,6 +111,7 @@ fn pour(edit tank: Water, added: Water, size: TankSize) -> Int {
 pub fn Aquarium.pass_minute(edit self, now: Minute) {
   claim identical(@water.salt, old @water.salt)
 
+  @sensor.pass_minute()
   evaporated = min(minutes_share(@daily_evaporation, now), @water.volume - dregs(@size))
   @water.evaporate(evaporated)
   @flows.evaporated += evaporated

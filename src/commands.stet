@@ -24,6 +24,7 @@ pub fn run(edit reef: Reef, command: Command) -> Text {
     :stock_fresh(volume) => reef.stock_fresh(volume)
     :stock_saltwater(volume) => reef.stock_saltwater(volume)
     :change_water(drain, fill) => reef.change_water(drain, fill)
+    :set_sensor(fault) => reef.set_sensor(fault)
   }
 
   "ok"

@@ -1,6 +1,7 @@
 // Parses a line into a request. README.md says what each one does.
 import decimal
 import ./refusal { Refusal }
+import ./sensor { Drift, Fault }
 import ./units { day, hour, Level, Name, TankSize, Volume }
 import ./water { Mineral }
 
@@ -23,6 +24,7 @@ pub type Command =
   | stock_fresh(Volume)
   | stock_saltwater(Volume)
   | change_water(drain: Volume, fill: Volume)
+  | set_sensor(Fault)
 
 pub const usages: List<Text> = [
   "help",
@@ -38,6 +40,9 @@ pub const usages: List<Text> = [
   "change TANK VOLUME",
   "drain TANK VOLUME",
   "fill TANK VOLUME",
+  "sensor TANK honest",
+  "sensor TANK stuck VOLUME",
+  "sensor TANK drift VOLUME_PER_DAY",
 ]
 
 pub fn parse(line: [u8]) -> Request {
@@ -72,6 +77,10 @@ fn parse_command(words: [Str]) -> Command {
     ["change", _, volume] => :change_water(parse_volume(volume), parse_volume(volume))
     ["drain", _, volume] => :change_water(parse_volume(volume), 0)
     ["fill", _, volume] => :change_water(0, parse_volume(volume))
+    ["sensor", _, "honest"] => :set_sensor(:honest)
+    ["sensor", _, "stuck", reading] => :set_sensor(:stuck(parse_volume(reading)))
+    ["sensor", _, "drift", daily] =>
+      :set_sensor(:drifting(Drift.of(parse_microliters(daily)) else fail Refusal.range))
     else => fail Refusal.usage
   }
 }

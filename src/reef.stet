@@ -1,5 +1,6 @@
 // One simulated tank and its controller, which move forward together a minute at a time.
 import ./aquarium { Aquarium }
+import ./sensor { Fault }
 import ./units { Level, Minute, TankSize, Volume }
 import ./water { Mineral }
 import ./water_change { WaterChange }
@@ -72,6 +73,8 @@ fn Reef.pump_water_change(edit self) {
 pub fn Reef.stock_fresh(edit self, volume: Volume) { @aquarium.stock_fresh(volume) }
 
 pub fn Reef.stock_saltwater(edit self, volume: Volume) { @aquarium.stock_saltwater(volume) }
+
+pub fn Reef.set_sensor(edit self, fault: Fault) { @aquarium.set_sensor(fault) }
 
 pub fn Reef.set_evaporation(edit self, daily: Volume) { @aquarium.set_evaporation(daily) }
 
