@@ -25,6 +25,8 @@ pub fn run(edit reef: Reef, command: Command) -> Text {
     :stock_saltwater(volume) => reef.stock_saltwater(volume)
     :change_water(drain, fill) => reef.change_water(drain, fill)
     :set_sensor(fault) => reef.set_sensor(fault)
+    :expect_evaporation(expected) => reef.expect_evaporation(expected)
+    :reset_alarm => reef.reset_alarm()
   }
 
   "ok"

@@ -1,5 +1,6 @@
 // Parses a line into a request. README.md says what each one does.
 import decimal
+import ./books { Evaporation }
 import ./refusal { Refusal }
 import ./sensor { Drift, Fault }
 import ./units { day, hour, Level, Name, TankSize, Volume }
@@ -25,6 +26,8 @@ pub type Command =
   | stock_saltwater(Volume)
   | change_water(drain: Volume, fill: Volume)
   | set_sensor(Fault)
+  | expect_evaporation(Evaporation)
+  | reset_alarm
 
 pub const usages: List<Text> = [
   "help",
@@ -43,6 +46,8 @@ pub const usages: List<Text> = [
   "sensor TANK honest",
   "sensor TANK stuck VOLUME",
   "sensor TANK drift VOLUME_PER_DAY",
+  "expect TANK LEAST_VOLUME_PER_DAY MOST_VOLUME_PER_DAY",
+  "reset TANK",
 ]
 
 pub fn parse(line: [u8]) -> Request {
@@ -81,6 +86,8 @@ fn parse_command(words: [Str]) -> Command {
     ["sensor", _, "stuck", reading] => :set_sensor(:stuck(parse_volume(reading)))
     ["sensor", _, "drift", daily] =>
       :set_sensor(:drifting(Drift.of(parse_microliters(daily)) else fail Refusal.range))
+    ["expect", _, least, most] => :expect_evaporation(parse_evaporation(least, most))
+    ["reset", _] => :reset_alarm
     else => fail Refusal.usage
   }
 }
@@ -104,6 +111,12 @@ fn parse_minutes(word: Str) -> Int {
   }
 
   fail Refusal.bad_time
+}
+
+fn parse_evaporation(least_word: Str, most_word: Str) -> Evaporation {
+  (least, most) = (parse_volume(least_word), parse_volume(most_word))
+  if least > most { fail Refusal.range }
+  Evaporation { least, most }
 }
 
 fn parse_volume(word: Str) -> Volume { Volume.of(parse_microliters(word)) else fail Refusal.range }

@@ -1,14 +1,23 @@
 // One simulated tank and its controller, which move forward together a minute at a time.
 import ./aquarium { Aquarium }
+import ./books { Books, Evaporation }
 import ./sensor { Fault }
 import ./units { Level, Minute, TankSize, Volume }
 import ./water { Mineral }
 import ./water_change { WaterChange }
 
+pub type Cause =
+  | reads_low   // More water has gone in than the readings and evaporation explain.
+  | reads_high  // Less has.
+
+pub data Alarm { cause: Cause, at: Minute }
+
 pub type Reef {
   pub readonly now: Minute = 0,
   pub readonly aquarium: Aquarium,
   pub readonly change: WaterChange = WaterChange(),
+  pub readonly books: Books,
+  pub readonly alarm: Alarm? = none,
 }
   // What the controller thinks it owes is what the pumps really took out and haven't put back.
   claim @change.owed == @aquarium.flows.drained - @aquarium.flows.filled
@@ -20,30 +29,85 @@ pub type Reef {
     }
   }
 
-pub fn Reef.new(size: TankSize) -> Reef { Reef { aquarium: Aquarium(size) } }
+  // Only a reset clears or changes an alarm, and no fresh water goes in while there's one.
+  claim every method except [reset_alarm] { old @alarm is none or @alarm == old @alarm }
+  claim every method {
+    if old @alarm is not none or @alarm is not none {
+      @aquarium.flows.topped_off == old @aquarium.flows.topped_off
+    }
+  }
+
+pub fn Reef.new(size: TankSize) -> Reef {
+  claim result.books_are_right()
+
+  Reef { aquarium: Aquarium(size), books: Books(size) }
+}
+
+spec fn Reef.books_are_right(self) -> Bool { @books.allow(@aquarium.water.volume) }
+
+spec fn Reef.is_as_expected(self) -> Bool {
+  @aquarium.sensor.fault is :honest
+    and @aquarium.has_leeway()
+    and @books.expected.least <= @aquarium.daily_evaporation <= @books.expected.most
+}
+
+spec fn Reef.blames_sensor(self) -> Bool {
+  @alarm is some(alarm) and (alarm.cause == :reads_low or alarm.cause == :reads_high)
+}
 
 // ## Time
 
 pub fn Reef.pass_minute(edit self) {
+  // An honest sensor isn't called a liar, and the books stay right for the next minute.
+  claim if (old self).books_are_right() and (old self).is_as_expected() {
+    @books_are_right() and @blames_sensor() == (old self).blames_sensor()
+  }
+
   @aquarium.pass_minute(@now)
+  @audit()  // This comes before the pumps, so that they don't act on a reading that it rejects.
   @top_off()
   @pump_water_change()
   @now += 1
 }
 
+// ## The alarm
+
+fn Reef.audit(edit self) {
+  match @books.audit_minute(@aquarium.reading()) {
+    :reads_low => @raise(:reads_low)
+    :reads_high => @raise(:reads_high)
+    :plausible => {}
+  }
+}
+
+fn Reef.raise(edit self, cause: Cause) {
+  if @alarm is none { @alarm = Alarm { cause, at: @now } }
+}
+
+// With no alarm this does nothing, or a script that resets every minute would erase the evidence.
+pub fn Reef.reset_alarm(edit self) {
+  alarm = @alarm.take() else return
+  match alarm.cause {
+    :reads_low | :reads_high => @books.reopen(@aquarium.reading())
+  }
+}
+
+pub fn Reef.expect_evaporation(edit self, expected: Evaporation) { @books.set_expected(expected) }
+
 // ## Fresh water
 
-pub type TopOff = idle | pumping | paused
+pub type TopOff = idle | pumping | paused | locked
 
 // What the fresh water pump should be doing.
 pub fn Reef.top_off_state(self) -> TopOff {
+  if @alarm is not none { return :locked }
   if @change.is_open() { return :paused }
   if @aquarium.reading() + @aquarium.top_off_flow() <= @aquarium.size { :pumping } else { :idle }
 }
 
 fn Reef.top_off(edit self) {
   if @top_off_state() is not :pumping { return }
-  _ = @aquarium.pump_fresh()
+  @books.record_pumped(@aquarium.pump_fresh())
 }
 
 // ## Water changes
@@ -61,10 +125,12 @@ fn Reef.pump_water_change(edit self) {
     wanted = min(@change.to_drain, @aquarium.change_flow())
     drained = @aquarium.pump_out(wanted)
     @change.record_drained(drained)
+    @books.record_pumped(-drained)
     if drained < wanted { @change.abandon_drain() }
   } else if @change.to_fill > 0 {
     filled = @aquarium.pump_saltwater(min(@change.to_fill, @aquarium.change_flow()))
     @change.record_filled(filled)
+    @books.record_pumped(filled)
   }
 }
 

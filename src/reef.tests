@@ -11,3 +11,29 @@ test "the pump can add only what the reservoir holds" {
   expect tank.send("status t").contains("topped_off_l=4.900 fresh_l=0.000")
   expect tank.send("truth t").starts_with("ok water_l=174.900 salinity=40.023")
 }
+
+test "the alarm outlasts its cause, and holds the pump until it's reset" {
+  var tank = tank_after(["sensor t stuck 150L", "run t 1m", "sensor t honest"])
+  expect tank.send("run t 2879m")
+    .contains("alarm=reads_low alarm_minute=0 sensor_l=194.000 top_off=locked topped_off_l=0.000")
+
+  tank.run(["reset t"])
+  expect tank.send("run t 1d")
+    .contains("alarm=none sensor_l=200.000 top_off=idle topped_off_l=9.000")
+}
+
+test "a script that keeps resetting doesn't hide a stuck sensor" {
+  var tank = tank_after(["sensor t stuck 200L"])
+  for _ in 0..2 {
+    for _ in 0..12 { tank.run(["reset t", "run t 1h"]) }
+    expect tank.field("status t", "alarm") == "none"
+    expect tank.field("run t 1h", "alarm") == "reads_high"
+  }
+}
+
+test "a sensor that lies during a water change gets no fresh water for it" {
+  var tank = tank_after(["drain t 20L", "run t 1h"])
+  tank.run([each("sensor t stuck 179L", "sensor t stuck 0L", "sensor t drift -1L")])
+  for _ in 0..48 { tank.run(["run t 1h", "reset t"]) }
+  expect tank.field("status t", "topped_off_l") == "0.000"
+}

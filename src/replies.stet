@@ -1,5 +1,5 @@
 // Words the server's replies.
-import ./reef { Reef }
+import ./reef { Alarm, Reef }
 import ./refusal { Refusal }
 import ./units { liters, milliliters }
 import ./water { Mineral }
@@ -16,6 +16,7 @@ pub fn listing(lines: [Text]) -> Text {
 pub fn status(reef: Reef) -> Text {
   fields: List<Text> = [
     "minute={reef.now}",
+    alarm_fields(reef.alarm),
     "sensor_l={liters(reef.aquarium.reading())}",
     "top_off={reef.top_off_state().name}",
     "topped_off_l={liters(reef.aquarium.flows.topped_off)}",
@@ -24,6 +25,11 @@ pub fn status(reef: Reef) -> Text {
     "owed_ml={milliliters(reef.change.owed)}",
   ]
   "ok {fields.join(" ")}"
+}
+
+fn alarm_fields(latched: Alarm?) -> Text {
+  alarm = latched else return "alarm=none"
+  "alarm={alarm.cause.name} alarm_minute={alarm.at}"
 }
 
 // What's really in the tank, which only a simulation can tell.

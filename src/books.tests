@@ -1,0 +1,52 @@
+import ./script { tank_after }
+
+test "an honest sensor raises no alarm in a year of water changes" {
+  var tank = tank_after(["stock t fresh 2000L", "stock t saltwater 9000L"])
+  tank.run(["evaporation t {each(2, 3, 4)}L"])
+  for week in 1..=52 { tank.run(["change t {week}L", "run t 7d"]) }
+  expect tank.field("status t", "alarm") == "none"
+}
+
+type QuietDays = Int where 0 <= it <= 30
+type LowLiters = Int where 0 <= it <= 199
+type HighLiters = Int where 200 <= it <= 300
+
+test "a sensor that sticks low is caught before it adds 1% of the tank" (
+  days: QuietDays,
+  reading: LowLiters,
+) {
+  var tank = tank_after(["run t {days}d", "sensor t stuck {reading}.8L"])
+  expect tank.field("run t 10m", "alarm") == "reads_low"
+  expect tank.number("truth t", "water_l") < 202.0
+}
+
+test "a sensor that sticks high is caught within a day" (days: QuietDays, reading: HighLiters) {
+  var tank = tank_after(["run t {days}d", "sensor t stuck {reading}L"])
+  expect tank.field("run t 1d", "alarm") == "reads_high"
+}
+
+test "a quiet month earns no credit for a flood" {
+  var tank = tank_after(["run t 30d", "sensor t stuck 199.8L"])
+  expect tank.send("run t 1d").contains("alarm=reads_low alarm_minute=43205")
+  expect tank.field("status t", "topped_off_l") == "91.000"
+}
+
+test "a sensor that doesn't notice a drain is caught at once" {
+  var tank = tank_after(["sensor t stuck 200L", "change t 20L"])
+  expect tank.field("run t 2m", "alarm") == "reads_high"
+}
+
+test "a drift is caught when the fresh water leaves the expected range" {
+  for (drift, alarm) in [("-1.2L", "reads_low"), ("1.2L", "reads_high"), ("-0.9L", "none")] {
+    var tank = tank_after(["sensor t drift {drift}"])
+    expect tank.field("run t 6d", "alarm") == alarm
+  }
+}
+
+test "the keeper says how much evaporation to expect" {
+  var tank = tank_after(["evaporation t 9L", "expect t 8L 10L"])
+  expect tank.field("run t 5d", "alarm") == "none"
+  expect tank.send("expect t 4L 2L") == "err range"
+  tank.run(["expect t 2L 4L"])
+  expect tank.field("run t 1d", "alarm") == "reads_low"
+}
