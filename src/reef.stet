@@ -7,8 +7,10 @@ import ./water { Mineral }
 import ./water_change { WaterChange }
 
 pub type Cause =
-  | reads_low   // More water has gone in than the readings and evaporation explain.
-  | reads_high  // Less has.
+  | reads_low          // More water has gone in than the readings and evaporation explain.
+  | reads_high         // Less has.
+  | no_fresh_water     // The tank needs fresh water, and the reservoir is empty.
+  | unfinished_change  // A water change has kept fresh water out for over a day.
 
 pub data Alarm { cause: Cause, at: Minute }
 
@@ -52,7 +54,7 @@ spec fn Reef.is_as_expected(self) -> Bool {
 }
 
 spec fn Reef.blames_sensor(self) -> Bool {
-  @alarm is some(alarm) and (alarm.cause == :reads_low or alarm.cause == :reads_high)
+  @alarm is some(alarm) and alarm.cause is :reads_low | :reads_high
 }
 
 // ## Time
@@ -64,6 +66,7 @@ pub fn Reef.pass_minute(edit self) {
   }
 
   @aquarium.pass_minute(@now)
+  @change.pass_minute()
   @audit()  // This comes before the pumps, so that they don't act on a reading that it rejects.
   @top_off()
   @pump_water_change()
@@ -78,6 +81,9 @@ fn Reef.audit(edit self) {
     :reads_high => @raise(:reads_high)
     :plausible => {}
   }
+
+  if @change.is_overdue() { @raise(:unfinished_change) }
+  if @top_off_state() is :pumping and @aquarium.fresh_stock == 0 { @raise(:no_fresh_water) }
 }
 
 fn Reef.raise(edit self, cause: Cause) {
@@ -89,6 +95,8 @@ pub fn Reef.reset_alarm(edit self) {
   alarm = @alarm.take() else return
   match alarm.cause {
     :reads_low | :reads_high => @books.reopen(@aquarium.reading())
+    :unfinished_change => @change.allow_another_day()
+    :no_fresh_water => {}
   }
 }
 

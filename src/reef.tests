@@ -37,3 +37,32 @@ test "a sensor that lies during a water change gets no fresh water for it" {
   for _ in 0..48 { tank.run(["run t 1h", "reset t"]) }
   expect tank.field("status t", "topped_off_l") == "0.000"
 }
+
+test "an empty fresh water reservoir raises the alarm once water is needed" {
+  var tank = tank_after(["stock t fresh 0L"])
+  expect tank.field("run t 1h", "alarm") == "none"
+  expect tank.field("run t 239h", "alarm") == "no_fresh_water"
+
+  // Ten days' water in one go makes sense to the books.
+  tank.run(["stock t fresh 50L", "reset t"])
+  expect tank.send("run t 1d").contains("alarm=none sensor_l=200.000")
+}
+
+test "a drain that's never refilled raises the alarm each day" {
+  var tank = tank_after(["drain t 5L"])
+  for _ in 0..2 {
+    expect tank.field("run t 1d", "alarm") == "none"
+    expect tank.field("run t 1m", "alarm") == "unfinished_change"
+    tank.run(["reset t"])
+  }
+
+  tank.run(["fill t 5L"])
+  expect tank.field("run t 3d", "alarm") == "none"
+}
+
+test "resetting another alarm doesn't excuse the sensor" {
+  var tank = tank_after(["stock t fresh 0L", "run t 1d", "sensor t stuck 200L", "run t 1m"])
+  expect tank.field("status t", "alarm") == "no_fresh_water"
+  tank.run(["reset t"])
+  expect tank.field("run t 1m", "alarm") == "reads_high"
+}

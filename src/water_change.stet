@@ -1,11 +1,12 @@
 // The controller's account of water that's taken out on purpose, which only saltwater can repay.
 import ./refusal { Refusal }
-import ./units { TankSize, Volume }
+import ./units { day, TankSize, Volume }
 
 pub type WaterChange {
   pub readonly to_drain: Volume = 0,
   pub readonly owed: Volume = 0,  // drained, and not yet replaced
   pub readonly to_fill: Volume = 0,
+  minutes_open: Int = 0,
 }
   // No more saltwater is ever ordered than was taken out.
   claim @to_fill <= @to_drain + @owed
@@ -13,6 +14,14 @@ pub type WaterChange {
 pub fn WaterChange.new() -> WaterChange { WaterChange {} }
 
 pub fn WaterChange.is_open(self) -> Bool { @to_drain + @owed > 0 }
+
+pub fn WaterChange.pass_minute(edit self) {
+  @minutes_open = if @is_open() { @minutes_open + 1 } else { 0 }
+}
+
+pub fn WaterChange.is_overdue(self) -> Bool { @minutes_open > day }
+
+pub fn WaterChange.allow_another_day(edit self) { @minutes_open = 0 }
 
 pub fn WaterChange.order_drain(edit self, volume: Volume, size: TankSize) {
   if @to_drain + @owed + volume > size / 2 { fail Refusal.too_low }
