@@ -24,3 +24,6 @@
 - A tank spills above 110% of its size, and neither evaporates nor drains below 10%.
 - A drain that runs dry stops, and the fill replaces only what it took. A fill whose reservoir runs
   out waits until that's restocked.
+- The alarm keeps its first cause. A reset forgives only that cause, and does nothing if there's no
+  alarm. After a sensor alarm, it believes the current reading. After a sensor or salinity alarm, it
+  believes the next salinity test.

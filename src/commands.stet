@@ -27,6 +27,7 @@ pub fn run(edit reef: Reef, command: Command) -> Text {
     :set_sensor(fault) => reef.set_sensor(fault)
     :expect_evaporation(expected) => reef.expect_evaporation(expected)
     :reset_alarm => reef.reset_alarm()
+    :enter_salinity(level) => reef.enter_salinity(level)
   }
 
   "ok"

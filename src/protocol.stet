@@ -28,6 +28,7 @@ pub type Command =
   | set_sensor(Fault)
   | expect_evaporation(Evaporation)
   | reset_alarm
+  | enter_salinity(Level)
 
 pub const usages: List<Text> = [
   "help",
@@ -48,6 +49,7 @@ pub const usages: List<Text> = [
   "sensor TANK drift VOLUME_PER_DAY",
   "expect TANK LEAST_VOLUME_PER_DAY MOST_VOLUME_PER_DAY",
   "reset TANK",
+  "test TANK salinity LEVEL",
 ]
 
 pub fn parse(line: [u8]) -> Request {
@@ -88,6 +90,7 @@ fn parse_command(words: [Str]) -> Command {
       :set_sensor(:drifting(Drift.of(parse_microliters(daily)) else fail Refusal.range))
     ["expect", _, least, most] => :expect_evaporation(parse_evaporation(least, most))
     ["reset", _] => :reset_alarm
+    ["test", _, "salinity", level] => :enter_salinity(parse_level(level))
     else => fail Refusal.usage
   }
 }

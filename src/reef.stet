@@ -1,6 +1,7 @@
 // One simulated tank and its controller, which move forward together a minute at a time.
 import ./aquarium { Aquarium }
 import ./books { Books, Evaporation }
+import ./salt_books { SaltBooks }
 import ./sensor { Fault }
 import ./units { Level, Minute, TankSize, Volume }
 import ./water { Mineral }
@@ -9,6 +10,7 @@ import ./water_change { WaterChange }
 pub type Cause =
   | reads_low          // More water has gone in than the readings and evaporation explain.
   | reads_high         // Less has.
+  | salinity           // A salinity test disagrees with the sensor about how much water there is.
   | no_fresh_water     // The tank needs fresh water, and the reservoir is empty.
   | unfinished_change  // A water change has kept fresh water out for over a day.
 
@@ -19,6 +21,7 @@ pub type Reef {
   pub readonly aquarium: Aquarium,
   pub readonly change: WaterChange = WaterChange(),
   pub readonly books: Books,
+  salt_books: SaltBooks,
   pub readonly alarm: Alarm? = none,
 }
   // What the controller thinks it owes is what the pumps really took out and haven't put back.
@@ -42,7 +45,7 @@ pub type Reef {
 pub fn Reef.new(size: TankSize) -> Reef {
   claim result.books_are_right()
 
-  Reef { aquarium: Aquarium(size), books: Books(size) }
+  Reef { aquarium: Aquarium(size), books: Books(size), salt_books: SaltBooks(size) }
 }
 
 spec fn Reef.books_are_right(self) -> Bool { @books.allow(@aquarium.water.volume) }
@@ -86,6 +89,10 @@ fn Reef.audit(edit self) {
   if @top_off_state() is :pumping and @aquarium.fresh_stock == 0 { @raise(:no_fresh_water) }
 }
 
+pub fn Reef.enter_salinity(edit self, salinity: Level) {
+  if not @salt_books.audit(salinity, @aquarium.reading()) { @raise(:salinity) }
+}
+
 fn Reef.raise(edit self, cause: Cause) {
   if @alarm is none { @alarm = Alarm { cause, at: @now } }
 }
@@ -94,7 +101,11 @@ fn Reef.raise(edit self, cause: Cause) {
 pub fn Reef.reset_alarm(edit self) {
   alarm = @alarm.take() else return
   match alarm.cause {
-    :reads_low | :reads_high => @books.reopen(@aquarium.reading())
+    :reads_low | :reads_high => {
+      @books.reopen(@aquarium.reading())
+      @salt_books.forget()  // They relied on the sensor during any drain.
+    }
+    :salinity => @salt_books.forget()
     :unfinished_change => @change.allow_another_day()
     :no_fresh_water => {}
   }
@@ -134,11 +145,13 @@ fn Reef.pump_water_change(edit self) {
     drained = @aquarium.pump_out(wanted)
     @change.record_drained(drained)
     @books.record_pumped(-drained)
+    @salt_books.record_drained(drained, @aquarium.reading())
     if drained < wanted { @change.abandon_drain() }
   } else if @change.to_fill > 0 {
     filled = @aquarium.pump_saltwater(min(@change.to_fill, @aquarium.change_flow()))
     @change.record_filled(filled)
     @books.record_pumped(filled)
+    @salt_books.record_filled(filled)
   }
 }
 
