@@ -10,10 +10,11 @@ pub data Flows {
   topped_off: Int = 0,
   drained: Int = 0,
   filled: Int = 0,
+  dosed: Int = 0,
   spilled: Int = 0,
 }
 
-spec fn inflow(flows: Flows) -> Int { flows.topped_off + flows.filled }
+spec fn inflow(flows: Flows) -> Int { flows.topped_off + flows.filled + flows.dosed }
 spec fn outflow(flows: Flows) -> Int { flows.evaporated + flows.drained + flows.spilled }
 
 pub type Aquarium {
@@ -95,6 +96,13 @@ pub fn Aquarium.pump_saltwater(edit self, wanted: Volume) -> Volume {
   @flows.filled += volume
   @flows.spilled += pour(edit @water, Water.saltwater(volume), @size)
   volume
+}
+
+pub fn Aquarium.receive_dose(edit self, solution: Water) {
+  require solution.volume >= 0
+
+  @flows.dosed += solution.volume
+  @flows.spilled += pour(edit @water, solution, @size)
 }
 
 // Returns the volume that spills.

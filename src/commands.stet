@@ -7,6 +7,7 @@ pub fn answer(reef: Reef, query: Query) -> Text {
   match query {
     :status => replies.status(reef)
     :truth => replies.truth(reef)
+    :additives => replies.additives(reef)
   }
 }
 
@@ -28,6 +29,10 @@ pub fn run(edit reef: Reef, command: Command) -> Text {
     :expect_evaporation(expected) => reef.expect_evaporation(expected)
     :reset_alarm => reef.reset_alarm()
     :enter_salinity(level) => reef.enter_salinity(level)
+    :add_additive(additive) => reef.add_additive(additive)
+    :set_limit(name, limit) => reef.set_limit(reef.doser.find(name), limit)
+    :stock_additive(name, stock) => reef.stock_additive(reef.doser.find(name), stock)
+    :dose(name, volume) => reef.dose(reef.doser.find(name), volume, :manual)
   }
 
   "ok"

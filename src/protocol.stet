@@ -1,6 +1,7 @@
 // Parses a line into a request. README.md says what each one does.
 import decimal
 import ./books { Evaporation }
+import ./doser { Additive, Strength }
 import ./refusal { Refusal }
 import ./sensor { Drift, Fault }
 import ./units { day, hour, Level, Name, TankSize, Volume }
@@ -16,7 +17,7 @@ pub type Request =
   | query(tank: Name, query: Query)
   | command(tank: Name, command: Command)
 
-pub type Query = status | truth
+pub type Query = status | truth | additives
 
 pub type Command =
   | run(minutes: RunTime)
@@ -29,6 +30,10 @@ pub type Command =
   | expect_evaporation(Evaporation)
   | reset_alarm
   | enter_salinity(Level)
+  | add_additive(Additive)
+  | set_limit(additive: Name, limit: Volume)
+  | stock_additive(additive: Name, stock: Volume)
+  | dose(additive: Name, volume: Volume)
 
 pub const usages: List<Text> = [
   "help",
@@ -50,6 +55,11 @@ pub const usages: List<Text> = [
   "expect TANK LEAST_VOLUME_PER_DAY MOST_VOLUME_PER_DAY",
   "reset TANK",
   "test TANK salinity LEVEL",
+  "additive TANK NAME MINERAL STRENGTH VOLUME_PER_DAY BOTTLE_VOLUME",
+  "limit TANK ADDITIVE VOLUME_PER_DAY",
+  "bottle TANK ADDITIVE VOLUME",
+  "dose TANK ADDITIVE VOLUME",
+  "additives TANK",
 ]
 
 pub fn parse(line: [u8]) -> Request {
@@ -64,6 +74,7 @@ pub fn parse(line: [u8]) -> Request {
     ["drop", tank] => :remove(parse_name(tank))
     ["status", tank] => :query(parse_name(tank), :status)
     ["truth", tank] => :query(parse_name(tank), :truth)
+    ["additives", tank] => :query(parse_name(tank), :additives)
     else => {
       command = parse_command(words)
       :command(parse_name(words[1]), command)
@@ -91,6 +102,16 @@ fn parse_command(words: [Str]) -> Command {
     ["expect", _, least, most] => :expect_evaporation(parse_evaporation(least, most))
     ["reset", _] => :reset_alarm
     ["test", _, "salinity", level] => :enter_salinity(parse_level(level))
+    ["additive", _, name, mineral, strength, limit, stock] => :add_additive(Additive {
+      name: parse_name(name),
+      mineral: parse_mineral(mineral),
+      strength: Strength.of(parse_level(strength)) else fail Refusal.range,
+      daily_limit: parse_volume(limit),
+      stock: parse_volume(stock),
+    })
+    ["limit", _, additive, limit] => :set_limit(parse_name(additive), parse_volume(limit))
+    ["bottle", _, additive, stock] => :stock_additive(parse_name(additive), parse_volume(stock))
+    ["dose", _, additive, volume] => :dose(parse_name(additive), parse_volume(volume))
     else => fail Refusal.usage
   }
 }

@@ -1,10 +1,11 @@
 // One simulated tank and its controller, which move forward together a minute at a time.
 import ./aquarium { Aquarium }
 import ./books { Books, Evaporation }
+import ./doser { Additive, AdditiveId, Dose, Doser, Source }
 import ./salt_books { SaltBooks }
 import ./sensor { Fault }
 import ./units { Level, Minute, TankSize, Volume }
-import ./water { Mineral }
+import ./water { Mineral, Water }
 import ./water_change { WaterChange }
 
 pub type Cause =
@@ -23,7 +24,11 @@ pub type Reef {
   pub readonly books: Books,
   salt_books: SaltBooks,
   pub readonly alarm: Alarm? = none,
+  pub readonly doser: Doser = Doser(),
 }
+  // No additive reaches the water but through the doser, and so past its checks.
+  claim @aquarium.flows.dosed == @doser.given.sum(dose => dose.volume)
+
   // What the controller thinks it owes is what the pumps really took out and haven't put back.
   claim @change.owed == @aquarium.flows.drained - @aquarium.flows.filled
 
@@ -153,6 +158,23 @@ fn Reef.pump_water_change(edit self) {
     @books.record_pumped(filled)
     @salt_books.record_filled(filled)
   }
+}
+
+// ## Additives
+
+pub fn Reef.add_additive(edit self, take additive: Additive) { @doser.add(additive) }
+
+pub fn Reef.set_limit(edit self, id: AdditiveId, limit: Volume) { @doser.set_limit(id, limit) }
+
+pub fn Reef.stock_additive(edit self, id: AdditiveId, stock: Volume) { @doser.set_stock(id, stock) }
+
+pub fn Reef.dose(edit self, id: AdditiveId, volume: Volume, source: Source) {
+  dose = Dose { at: @now, additive: id, volume, source }
+  @doser.give(dose)
+
+  additive = @doser.additives[id]
+  @aquarium.receive_dose(Water.solution(volume, additive.mineral, additive.concentration()))
+  @books.record_pumped(volume)
 }
 
 // ## The simulation's settings

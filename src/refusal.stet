@@ -10,8 +10,10 @@ pub table Refusal | message: Str {
   range           | "a value is out of range"
   exists          | "that name is taken"
   no_tank         | "there's no such tank"
+  no_additive     | "there's no such additive"
   quota           | "there's no room for another"
   too_low         | "at most half of the tank can be drained"
   overfill        | "that's more than was drained"
   empty           | "the reservoir doesn't hold that much"
+  limit           | "that would exceed the additive's limit for 24 hours"
 }

@@ -43,3 +43,20 @@ pub fn truth(reef: Reef) -> Text {
 
   reply + " evaporated_l={liters(flows.evaporated)} spilled_l={liters(flows.spilled)}"
 }
+
+pub fn additives(reef: Reef) -> Text {
+  var lines = List<Text>()
+  for id, additive in reef.doser.additives {
+    fields: List<Text> = [
+      "name={additive.name}",
+      "mineral={additive.mineral.name}",
+      "strength={additive.strength}",
+      "limit_ml={milliliters(additive.daily_limit)}",
+      "allowed_ml={milliliters(reef.doser.allowance(id, reef.now))}",
+      "stock_ml={milliliters(additive.stock)}",
+    ]
+    lines.push(fields.join(" "))
+  }
+
+  listing(lines)
+}

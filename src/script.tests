@@ -4,6 +4,9 @@ import ./protocol
 import ./reef { Reef }
 import ./units { liter }
 
+pub const soda = "additive t soda alkalinity 0.05 100ml 5L"
+pub const lime = "additive t lime calcium 0.4 100ml 5L"
+
 pub data Script { reef: Reef }
 
 // Makes a tank of 200 liters, and sends it these lines.

@@ -25,6 +25,12 @@ pub fn Water.saltwater(volume: Int) -> Water {
   water
 }
 
+pub fn Water.solution(volume: Int, mineral: Mineral, level: F64) -> Water {
+  var water = Water.fresh(volume)
+  water.minerals[Int(mineral)] = level * F64(volume)
+  water
+}
+
 pub fn Water.salinity(self) -> F64 { @salt / F64(@volume) }
 
 pub fn Water.level_of(self, mineral: Mineral) -> F64 { @minerals[Int(mineral)] / F64(@volume) }

@@ -1,0 +1,127 @@
+// The additives and their pumps. Every dose, whoever asks for it, is given by `Doser.give`.
+import ./refusal { Refusal }
+import ./units { day, Minute, Name, Volume }
+import ./water { Mineral }
+
+const max_additives = 16
+const max_manual_doses_per_day = 1_000
+
+// How far 1 ml raises its mineral in 100 liters, as on a bottle's label.
+pub type Strength = F64 where 0.0 < it <= 10_000.0
+
+pub data Additive {
+  name: Name,
+  mineral: Mineral,
+  strength: Strength,
+  daily_limit: Volume,
+  stock: Volume,
+}
+
+// The mineral's level in the bottle.
+pub fn Additive.concentration(self) -> F64 { @strength * 100_000.0 }
+
+pub type AdditiveId = Size  // a position in `Doser.additives`
+pub type Source = manual | auto
+pub data Dose { at: Minute, additive: AdditiveId, volume: Volume, source: Source }
+
+pub type Doser {
+  pub readonly additives: List<Additive> = [],
+  pub readonly given: ProofOnly<List<Dose>> = proof_only([]),  // every dose, from the start
+  latest: Minute = 0,
+  recent: List<Dose> = [],
+}
+  claim every dose in @given { dose.at <= @latest }
+  claim @recent == @given.filter(dose => dose.at > @latest - day)
+
+  // Nothing takes an additive's total over its limit in any 24 hours, wherever they start. A total
+  // can be over it only if the limit was lowered afterward, and then it doesn't grow.
+  claim every method {
+    every id, additive in @additives {
+      every end: Int {
+        days_total(@given, id, end) <= max(additive.daily_limit, days_total(old @given, id, end))
+      }
+    }
+  }
+
+// How much of an additive was given in the 24 hours that end with that minute.
+spec fn days_total(doses: [Dose], id: Int, end: Int) -> Int {
+  doses.sum(dose => if dose.additive == id and end - 24 * 60 < dose.at <= end {
+    dose.volume
+  } else {
+    0
+  })
+}
+
+pub fn Doser.new() -> Doser { Doser {} }
+
+// ## Additives
+
+pub fn Doser.add(edit self, take additive: Additive) {
+  if @additives.any(other => other.name == additive.name) { fail Refusal.exists }
+  if @additives.size >= max_additives { fail Refusal.quota }
+  @additives.push(additive)
+}
+
+pub fn Doser.find(self, name: Name) -> AdditiveId {
+  @additives.find_where(additive => additive.name == name) else fail Refusal.no_additive
+}
+
+pub fn Doser.set_limit(edit self, id: AdditiveId, limit: Volume) {
+  @additives[id].daily_limit = limit
+}
+
+pub fn Doser.set_stock(edit self, id: AdditiveId, stock: Volume) { @additives[id].stock = stock }
+
+// ## Doses
+
+// How much more of an additive its limit allows at this minute.
+pub fn Doser.allowance(self, id: AdditiveId, now: Minute) -> Volume {
+  require now >= @latest
+  claim result == max(@additives[id].daily_limit - days_total(@given, id, now), 0)
+
+  used = @recent.sum(dose => if dose.additive == id and dose.at > now - day {
+    Int(dose.volume)
+  } else {
+    0
+  })
+
+  max(@additives[id].daily_limit - used, 0)
+}
+
+fn Doser.is_over_quota(self, dose: Dose) -> Bool {
+  dose.source is :manual
+    and @recent.count(other => other.source is :manual and other.at > dose.at - day)
+      >= max_manual_doses_per_day
+}
+
+pub fn Doser.give(edit self, dose: Dose) {
+  require dose.at >= @latest
+  claim @given == if succeeds { old @given + [dose] } else { old @given }
+
+  // A dose is refused only for a reason.
+  claim succeeds
+    == (0 < dose.volume <= old @additives[dose.additive].stock
+      and days_total(old @given, dose.additive, dose.at) + dose.volume
+        <= @additives[dose.additive].daily_limit
+      and not (old self).is_over_quota(dose))
+
+  if dose.volume == 0 { fail Refusal.range }
+  if dose.volume > @allowance(dose.additive, dose.at) { fail Refusal.limit }
+  if dose.volume > @additives[dose.additive].stock { fail Refusal.empty }
+  if @is_over_quota(dose) { fail Refusal.quota }
+
+  proof later_cutoff_wins(@given, @latest - day, dose.at - day)
+  @additives[dose.additive].stock -= dose.volume
+  @latest = dose.at
+  @recent.retain(earlier => earlier.at > dose.at - day)
+  @recent.push(dose)
+  @given = proof_only(@given + [dose])
+}
+
+proof fn later_cutoff_wins(doses: [Dose], earlier: Int, later: Int) {
+  require earlier <= later
+  claim doses.filter(dose => dose.at > earlier).filter(dose => dose.at > later)
+    == doses.filter(dose => dose.at > later)
+
+  if doses.size > 0 { later_cutoff_wins(doses[..doses.size - 1], earlier, later) }
+}
