@@ -27,3 +27,4 @@
 - The alarm keeps its first cause. A reset forgives only that cause, and does nothing if there's no
   alarm. After a sensor alarm, it believes the current reading. After a sensor or salinity alarm, it
   believes the next salinity test.
+- A new limit, reaction or mixing time binds the doses after it, counting those already given.

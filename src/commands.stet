@@ -33,6 +33,8 @@ pub fn run(edit reef: Reef, command: Command) -> Text {
     :set_limit(name, limit) => reef.set_limit(reef.doser.find(name), limit)
     :stock_additive(name, stock) => reef.stock_additive(reef.doser.find(name), stock)
     :dose(name, volume) => reef.dose(reef.doser.find(name), volume, :manual)
+    :mark_reacting(a, b) => reef.mark_reacting(reef.doser.find(a), reef.doser.find(b))
+    :set_mixing_time(minutes) => reef.set_mixing_time(minutes)
   }
 
   "ok"

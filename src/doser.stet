@@ -24,8 +24,12 @@ pub type AdditiveId = Size  // a position in `Doser.additives`
 pub type Source = manual | auto
 pub data Dose { at: Minute, additive: AdditiveId, volume: Volume, source: Source }
 
+pub type MixingTime = Int where 1 <= it <= day  // The doser remembers a day's doses.
+
 pub type Doser {
   pub readonly additives: List<Additive> = [],
+  pub readonly mixing_time: MixingTime = 30,
+  reactions: Set<(AdditiveId, AdditiveId)> = Set(),
   pub readonly given: ProofOnly<List<Dose>> = proof_only([]),  // every dose, from the start
   latest: Minute = 0,
   recent: List<Dose> = [],
@@ -41,6 +45,25 @@ pub type Doser {
         days_total(@given, id, end) <= max(additive.daily_limit, days_total(old @given, id, end))
       }
     }
+  }
+
+  // Each new dose comes at least the mixing time after every dose that it reacts with.
+  claim every method {
+    every i in old @given.size..@given.size {
+      every earlier in @given[..i] {
+        if @reacts(earlier.additive, @given[i].additive) {
+          @given[i].at - earlier.at >= @mixing_time
+        }
+      }
+    }
+  }
+
+  // No dose and no reaction is ever forgotten.
+  claim every method {
+    @given.size >= old @given.size and @given[..old @given.size] == old @given
+  }
+  claim every method {
+    every pair in old @reactions { @reactions.has(pair) }
   }
 
 // How much of an additive was given in the 24 hours that end with that minute.
@@ -71,6 +94,37 @@ pub fn Doser.set_limit(edit self, id: AdditiveId, limit: Volume) {
 }
 
 pub fn Doser.set_stock(edit self, id: AdditiveId, stock: Volume) { @additives[id].stock = stock }
+
+// ## Reactions
+
+pub fn Doser.mark_reacting(edit self, a: AdditiveId, b: AdditiveId) {
+  claim if a != b { succeeds and @reacts(a, b) and @reacts(b, a) }
+
+  if a == b { fail Refusal.same }
+  @reactions.add((a, b))
+}
+
+pub fn Doser.reacts(self, a: AdditiveId, b: AdditiveId) -> Bool {
+  @reactions.has((a, b)) or @reactions.has((b, a))
+}
+
+pub fn Doser.set_mixing_time(edit self, minutes: MixingTime) { @mixing_time = minutes }
+
+// How many more minutes an additive has to wait for those that it reacts with.
+pub fn Doser.mixing_wait(self, id: AdditiveId, now: Minute) -> Int {
+  require now >= @latest
+  claim result >= 0
+  claim (result == 0) == @is_mixed_for(id, now)
+
+  last = @recent.filter(dose => @reacts(dose.additive, id)).map(dose => dose.at).max() else return 0
+  max(last + @mixing_time - now, 0)
+}
+
+spec fn Doser.is_mixed_for(self, id: AdditiveId, now: Int) -> Bool {
+  every dose in @given {
+    if @reacts(dose.additive, id) { now - dose.at >= @mixing_time }
+  }
+}
 
 // ## Doses
 
@@ -103,11 +157,13 @@ pub fn Doser.give(edit self, dose: Dose) {
     == (0 < dose.volume <= old @additives[dose.additive].stock
       and days_total(old @given, dose.additive, dose.at) + dose.volume
         <= @additives[dose.additive].daily_limit
+      and (old self).is_mixed_for(dose.additive, dose.at)
       and not (old self).is_over_quota(dose))
 
   if dose.volume == 0 { fail Refusal.range }
   if dose.volume > @allowance(dose.additive, dose.at) { fail Refusal.limit }
   if dose.volume > @additives[dose.additive].stock { fail Refusal.empty }
+  if @mixing_wait(dose.additive, dose.at) > 0 { fail Refusal.mixing }
   if @is_over_quota(dose) { fail Refusal.quota }
 
   proof later_cutoff_wins(@given, @latest - day, dose.at - day)

@@ -49,3 +49,32 @@ test "a tank has room for 16 additives, and 1,000 manual doses a day" {
   expect tank.send("dose t soda 0.001ml") == "err quota"
   tank.run(["run t 1d", "dose t soda 0.001ml"])
 }
+
+test "additives that react wait for the mixing time, in either order" {
+  (first, second) = each(("soda", "lime"), ("lime", "soda"))
+  var tank = tank_after([soda, lime, "react t soda lime", "dose t {first} 1ml"])
+  expect tank.send("dose t {second} 1ml") == "err mixing"
+  tank.run(["run t 29m"])
+  expect tank.send("dose t {second} 1ml") == "err mixing"
+  tank.run(["run t 1m", "dose t {second} 1ml"])
+}
+
+test "the wait runs from the latest dose, and holds up no other additive" {
+  var tank = tank_after([soda, lime, "additive t mag magnesium 0.5 1L 1L", "react t soda lime"])
+  tank.run(["dose t lime 1ml", "run t 20m", "dose t lime 1ml", "run t 5m", "dose t mag 1ml"])
+  expect tank.field("additives t", "wait_minutes") == "25"
+}
+
+test "a new reaction or a longer mixing time covers the doses already given" {
+  var tank = tank_after([soda, lime, "dose t lime 1ml", "run t 23h", "dose t soda 1ml"])
+  tank.run(["react t lime soda", "mixing t 24h"])
+  expect tank.send("dose t soda 1ml") == "err mixing"
+  expect tank.field("additives t", "wait_minutes") == "60"
+}
+
+test "a reaction takes two additives, and mixing takes a minute to a day" {
+  var tank = tank_after([soda])
+  expect tank.send("react t soda soda") == "err same"
+  expect tank.send("react t soda lime") == "err no_additive"
+  expect tank.send(each("mixing t 0m", "mixing t 1441m")) == "err range"
+}

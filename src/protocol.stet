@@ -1,7 +1,7 @@
 // Parses a line into a request. README.md says what each one does.
 import decimal
 import ./books { Evaporation }
-import ./doser { Additive, Strength }
+import ./doser { Additive, MixingTime, Strength }
 import ./refusal { Refusal }
 import ./sensor { Drift, Fault }
 import ./units { day, hour, Level, Name, TankSize, Volume }
@@ -34,6 +34,8 @@ pub type Command =
   | set_limit(additive: Name, limit: Volume)
   | stock_additive(additive: Name, stock: Volume)
   | dose(additive: Name, volume: Volume)
+  | mark_reacting(a: Name, b: Name)
+  | set_mixing_time(MixingTime)
 
 pub const usages: List<Text> = [
   "help",
@@ -60,6 +62,8 @@ pub const usages: List<Text> = [
   "bottle TANK ADDITIVE VOLUME",
   "dose TANK ADDITIVE VOLUME",
   "additives TANK",
+  "react TANK ADDITIVE ADDITIVE",
+  "mixing TANK TIME",
 ]
 
 pub fn parse(line: [u8]) -> Request {
@@ -112,6 +116,9 @@ fn parse_command(words: [Str]) -> Command {
     ["limit", _, additive, limit] => :set_limit(parse_name(additive), parse_volume(limit))
     ["bottle", _, additive, stock] => :stock_additive(parse_name(additive), parse_volume(stock))
     ["dose", _, additive, volume] => :dose(parse_name(additive), parse_volume(volume))
+    ["react", _, a, b] => :mark_reacting(parse_name(a), parse_name(b))
+    ["mixing", _, time] =>
+      :set_mixing_time(MixingTime.of(parse_minutes(time)) else fail Refusal.range)
     else => fail Refusal.usage
   }
 }

@@ -1,7 +1,7 @@
 // One simulated tank and its controller, which move forward together a minute at a time.
 import ./aquarium { Aquarium }
 import ./books { Books, Evaporation }
-import ./doser { Additive, AdditiveId, Dose, Doser, Source }
+import ./doser { Additive, AdditiveId, Dose, Doser, MixingTime, Source }
 import ./salt_books { SaltBooks }
 import ./sensor { Fault }
 import ./units { Level, Minute, TankSize, Volume }
@@ -167,6 +167,10 @@ pub fn Reef.add_additive(edit self, take additive: Additive) { @doser.add(additi
 pub fn Reef.set_limit(edit self, id: AdditiveId, limit: Volume) { @doser.set_limit(id, limit) }
 
 pub fn Reef.stock_additive(edit self, id: AdditiveId, stock: Volume) { @doser.set_stock(id, stock) }
+
+pub fn Reef.mark_reacting(edit self, a: AdditiveId, b: AdditiveId) { @doser.mark_reacting(a, b) }
+
+pub fn Reef.set_mixing_time(edit self, minutes: MixingTime) { @doser.set_mixing_time(minutes) }
 
 pub fn Reef.dose(edit self, id: AdditiveId, volume: Volume, source: Source) {
   dose = Dose { at: @now, additive: id, volume, source }

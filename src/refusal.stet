@@ -16,4 +16,6 @@ pub table Refusal | message: Str {
   overfill        | "that's more than was drained"
   empty           | "the reservoir doesn't hold that much"
   limit           | "that would exceed the additive's limit for 24 hours"
+  mixing          | "an additive that it reacts with is still mixing"
+  same            | "an additive can't react with itself"
 }

@@ -54,6 +54,7 @@ pub fn additives(reef: Reef) -> Text {
       "limit_ml={milliliters(additive.daily_limit)}",
       "allowed_ml={milliliters(reef.doser.allowance(id, reef.now))}",
       "stock_ml={milliliters(additive.stock)}",
+      "wait_minutes={reef.doser.mixing_wait(id, reef.now)}",
     ]
     lines.push(fields.join(" "))
   }
