@@ -8,6 +8,7 @@ pub fn answer(reef: Reef, query: Query) -> Text {
     :status => replies.status(reef)
     :truth => replies.truth(reef)
     :additives => replies.additives(reef)
+    :history(after) => replies.history(reef, after)
   }
 }
 

@@ -17,7 +17,7 @@ pub type Request =
   | query(tank: Name, query: Query)
   | command(tank: Name, command: Command)
 
-pub type Query = status | truth | additives
+pub type Query = status | truth | additives | history(after: Int)
 
 pub type Command =
   | run(minutes: RunTime)
@@ -64,6 +64,7 @@ pub const usages: List<Text> = [
   "additives TANK",
   "react TANK ADDITIVE ADDITIVE",
   "mixing TANK TIME",
+  "history TANK [AFTER_NUMBER]",
 ]
 
 pub fn parse(line: [u8]) -> Request {
@@ -79,6 +80,9 @@ pub fn parse(line: [u8]) -> Request {
     ["status", tank] => :query(parse_name(tank), :status)
     ["truth", tank] => :query(parse_name(tank), :truth)
     ["additives", tank] => :query(parse_name(tank), :additives)
+    ["history", tank] => :query(parse_name(tank), :history(0))
+    ["history", tank, after] =>
+      :query(parse_name(tank), :history(after.parse_digits(10) else fail Refusal.usage))
     else => {
       command = parse_command(words)
       :command(parse_name(words[1]), command)

@@ -2,6 +2,7 @@
 import ./aquarium { Aquarium }
 import ./books { Books, Evaporation }
 import ./doser { Additive, AdditiveId, Dose, Doser, MixingTime, Source }
+import ./history { History }
 import ./salt_books { SaltBooks }
 import ./sensor { Fault }
 import ./units { Level, Minute, TankSize, Volume }
@@ -25,6 +26,7 @@ pub type Reef {
   salt_books: SaltBooks,
   pub readonly alarm: Alarm? = none,
   pub readonly doser: Doser = Doser(),
+  pub readonly history: History = History(),
 }
   // No additive reaches the water but through the doser, and so past its checks.
   claim @aquarium.flows.dosed == @doser.given.sum(dose => dose.volume)
@@ -175,6 +177,7 @@ pub fn Reef.set_mixing_time(edit self, minutes: MixingTime) { @doser.set_mixing_
 pub fn Reef.dose(edit self, id: AdditiveId, volume: Volume, source: Source) {
   dose = Dose { at: @now, additive: id, volume, source }
   @doser.give(dose)
+  @history.record(dose)
 
   additive = @doser.additives[id]
   @aquarium.receive_dose(Water.solution(volume, additive.mineral, additive.concentration()))

@@ -1,4 +1,5 @@
 // Words the server's replies.
+import ./history { Entry }
 import ./reef { Alarm, Reef }
 import ./refusal { Refusal }
 import ./units { liters, milliliters }
@@ -60,4 +61,19 @@ pub fn additives(reef: Reef) -> Text {
   }
 
   listing(lines)
+}
+
+pub fn history(reef: Reef, after: Int) -> Text {
+  listing(reef.history.page_after(after).map(entry => history_line(reef, entry)))
+}
+
+fn history_line(reef: Reef, entry: Entry) -> Text {
+  fields: List<Text> = [
+    "number={entry.number}",
+    "minute={entry.dose.at}",
+    "additive={reef.doser.additives[entry.dose.additive].name}",
+    "ml={milliliters(entry.dose.volume)}",
+    "source={entry.dose.source.name}",
+  ]
+  fields.join(" ")
 }
