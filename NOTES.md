@@ -28,3 +28,7 @@
   alarm. After a sensor alarm, it believes the current reading. After a sensor or salinity alarm, it
   believes the next salinity test.
 - A new limit, reaction or mixing time binds the doses after it, counting those already given.
+- Consumption is measured from the latest test that's a week old, or else from the first, and is
+  never negative. A test replaces the previous one until an hour after the first of such a run.
+- Estimates assume a full tank, less what's been drained. They ignore the sensor, so they don't see
+  evaporation concentrate the water while the top-off is stopped.

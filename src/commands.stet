@@ -8,6 +8,7 @@ pub fn answer(reef: Reef, query: Query) -> Text {
     :status => replies.status(reef)
     :truth => replies.truth(reef)
     :additives => replies.additives(reef)
+    :minerals => replies.minerals(reef)
     :history(after) => replies.history(reef, after)
   }
 }
@@ -36,6 +37,7 @@ pub fn run(edit reef: Reef, command: Command) -> Text {
     :dose(name, volume) => reef.dose(reef.doser.find(name), volume, :manual)
     :mark_reacting(a, b) => reef.mark_reacting(reef.doser.find(a), reef.doser.find(b))
     :set_mixing_time(minutes) => reef.set_mixing_time(minutes)
+    :enter_test(mineral, level) => reef.enter_test(mineral, level)
   }
 
   "ok"

@@ -17,7 +17,7 @@ pub type Request =
   | query(tank: Name, query: Query)
   | command(tank: Name, command: Command)
 
-pub type Query = status | truth | additives | history(after: Int)
+pub type Query = status | truth | additives | history(after: Int) | minerals
 
 pub type Command =
   | run(minutes: RunTime)
@@ -36,6 +36,7 @@ pub type Command =
   | dose(additive: Name, volume: Volume)
   | mark_reacting(a: Name, b: Name)
   | set_mixing_time(MixingTime)
+  | enter_test(mineral: Mineral, level: Level)
 
 pub const usages: List<Text> = [
   "help",
@@ -65,6 +66,8 @@ pub const usages: List<Text> = [
   "react TANK ADDITIVE ADDITIVE",
   "mixing TANK TIME",
   "history TANK [AFTER_NUMBER]",
+  "test TANK MINERAL LEVEL",
+  "minerals TANK",
 ]
 
 pub fn parse(line: [u8]) -> Request {
@@ -80,6 +83,7 @@ pub fn parse(line: [u8]) -> Request {
     ["status", tank] => :query(parse_name(tank), :status)
     ["truth", tank] => :query(parse_name(tank), :truth)
     ["additives", tank] => :query(parse_name(tank), :additives)
+    ["minerals", tank] => :query(parse_name(tank), :minerals)
     ["history", tank] => :query(parse_name(tank), :history(0))
     ["history", tank, after] =>
       :query(parse_name(tank), :history(after.parse_digits(10) else fail Refusal.usage))
@@ -123,6 +127,7 @@ fn parse_command(words: [Str]) -> Command {
     ["react", _, a, b] => :mark_reacting(parse_name(a), parse_name(b))
     ["mixing", _, time] =>
       :set_mixing_time(MixingTime.of(parse_minutes(time)) else fail Refusal.range)
+    ["test", _, mineral, level] => :enter_test(parse_mineral(mineral), parse_level(level))
     else => fail Refusal.usage
   }
 }

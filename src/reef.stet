@@ -3,6 +3,7 @@ import ./aquarium { Aquarium }
 import ./books { Books, Evaporation }
 import ./doser { Additive, AdditiveId, Dose, Doser, MixingTime, Source }
 import ./history { History }
+import ./planner { Planner }
 import ./salt_books { SaltBooks }
 import ./sensor { Fault }
 import ./units { Level, Minute, TankSize, Volume }
@@ -27,6 +28,7 @@ pub type Reef {
   pub readonly alarm: Alarm? = none,
   pub readonly doser: Doser = Doser(),
   pub readonly history: History = History(),
+  pub readonly planner: Planner = Planner(),
 }
   // No additive reaches the water but through the doser, and so past its checks.
   claim @aquarium.flows.dosed == @doser.given.sum(dose => dose.volume)
@@ -77,6 +79,7 @@ pub fn Reef.pass_minute(edit self) {
 
   @aquarium.pass_minute(@now)
   @change.pass_minute()
+  @planner.pass_minute()
   @audit()  // This comes before the pumps, so that they don't act on a reading that it rejects.
   @top_off()
   @pump_water_change()
@@ -159,6 +162,7 @@ fn Reef.pump_water_change(edit self) {
     @change.record_filled(filled)
     @books.record_pumped(filled)
     @salt_books.record_filled(filled)
+    @planner.record_saltwater(@now, @share_of_tank(filled))
   }
 }
 
@@ -182,6 +186,18 @@ pub fn Reef.dose(edit self, id: AdditiveId, volume: Volume, source: Source) {
   additive = @doser.additives[id]
   @aquarium.receive_dose(Water.solution(volume, additive.mineral, additive.concentration()))
   @books.record_pumped(volume)
+  @planner.record_dose(additive.mineral, additive.concentration() * @share_of_tank(volume))
+}
+
+// ## Minerals
+
+pub fn Reef.enter_test(edit self, mineral: Mineral, level: Level) {
+  @planner.enter_test(mineral, @now, level)
+}
+
+// This goes by what the tank should hold, and not by the sensor.
+fn Reef.share_of_tank(self, volume: Volume) -> F64 {
+  F64(volume) / F64(@aquarium.size - @change.owed)
 }
 
 // ## The simulation's settings

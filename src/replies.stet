@@ -1,5 +1,6 @@
 // Words the server's replies.
 import ./history { Entry }
+import ./planner { Plan }
 import ./reef { Alarm, Reef }
 import ./refusal { Refusal }
 import ./units { liters, milliliters }
@@ -77,3 +78,16 @@ fn history_line(reef: Reef, entry: Entry) -> Text {
   ]
   fields.join(" ")
 }
+
+pub fn minerals(reef: Reef) -> Text { listing(reef.planner.plans.map(plan => mineral_line(plan))) }
+
+fn mineral_line(plan: Plan) -> Text {
+  fields: List<Text> = [
+    "mineral={plan.mineral.name}",
+    "level={estimated(plan.estimate.level)}",
+    "daily_use={estimated(plan.estimate.daily_use)}",
+  ]
+  fields.join(" ")
+}
+
+fn estimated(value: F64?) -> Text { value?.to_fixed(3) else "unknown" }

@@ -3,6 +3,7 @@ import ./commands
 import ./protocol
 import ./reef { Reef }
 import ./units { liter }
+import ./water { Mineral }
 
 pub const soda = "additive t soda alkalinity 0.05 100ml 5L"
 pub const lime = "additive t lime calcium 0.4 100ml 5L"
@@ -46,4 +47,12 @@ pub fn Script.field(edit self, line: Str, key: Str) -> Text {
 
 pub fn Script.number(edit self, line: Str, key: Str) -> F64 {
   @field(line, key).to_float() else panic("{key} isn't a number")
+}
+
+// Enters the true level of each mineral, as a perfect test kit would find it.
+pub fn Script.test_water(edit self) {
+  for mineral in Mineral.all {
+    level = @field("truth t", mineral.name)
+    @run(["test t {mineral.name} {level}"])
+  }
 }

@@ -1,0 +1,65 @@
+// What the controller believes about one mineral, from the keeper's tests and its own additions.
+import ./units { day, hour, Level, Minute }
+
+// Over less time than this, a test kit's error would swamp what the corals used.
+const shortest_span = 12 * hour
+
+// Consumption is measured from the latest test that's this old, or else from the first one.
+const preferred_span = 7 * day
+
+// A past test, carried forward through the doses and water changes since. It uses no estimate of
+// consumption, so a poor estimate doesn't skew the next.
+data Sample {
+  at: Minute,
+  unconsumed: F64,            // what the level would be now if the corals had taken nothing
+  minutes_erased: F64 = 0.0,  // how many minutes' consumption water changes have undone
+}
+
+// How many minutes' consumption since this test still shows in the water.
+fn Sample.minutes_showing(self, now: Minute) -> F64 { F64(now - @at) - @minutes_erased }
+
+pub type Estimate {
+  pub readonly level: F64? = none,
+  pub readonly daily_use: F64? = none,
+  samples: List<Sample> = [],
+  retests_until: Minute = 0,  // Before this minute, a test replaces the previous one.
+}
+
+pub fn Estimate.new() -> Estimate { Estimate {} }
+
+pub fn Estimate.enter_test(edit self, now: Minute, level: Level) {
+  if now < @retests_until { _ = @samples.pop() } else { @retests_until = now + hour }
+  @samples.push(Sample { at: now, unconsumed: level })
+  @level = level
+
+  if @samples.find_last_where(sample => now - sample.at >= preferred_span) is some(first) {
+    @samples.remove_range(0, first)
+  }
+
+  baseline = @samples[0]
+  if now - baseline.at >= shortest_span {
+    // A level that rose unexplained is a test's error, since corals give nothing back.
+    consumed = max(baseline.unconsumed - level, 0.0)
+    @daily_use = consumed * F64(day) / baseline.minutes_showing(now)
+  }
+}
+
+pub fn Estimate.pass_minute(edit self) {
+  if @daily_use is some(daily) {
+    @level = @level.map(level => max(level - daily / F64(day), 0.0))
+  }
+}
+
+pub fn Estimate.record_rise(edit self, rise: F64) {
+  @level = @level.map(level => level + rise)
+  for edit sample in @samples { sample.unconsumed += rise }
+}
+
+// Records that `share` of the tank is now new water, which has `new_level`.
+pub fn Estimate.record_new_water(edit self, now: Minute, share: F64, new_level: F64) {
+  @level = @level.map(level => level + (new_level - level) * share)
+  for edit sample in @samples {
+    sample.unconsumed += (new_level - sample.unconsumed) * share
+    sample.minutes_erased += sample.minutes_showing(now) * share
+  }
+}

@@ -1,0 +1,47 @@
+import ./script { soda, tank_after }
+
+// Each test is an hour and a level.
+fn use_after(tests: [(Int, Level)]) -> F64? {
+  var estimate = Estimate()
+  for (hours, level) in tests { estimate.enter_test(hours * hour, level) }
+  estimate.daily_use
+}
+
+test "consumption takes two tests, half a day apart" {
+  expect use_after([(0, 8.0)]) is none
+  expect use_after([(0, 8.0), (0, 7.0), (11, 6.0)]) is none
+  expect use_after([(0, 8.0), (12, 7.5)]) == 1.0
+}
+
+test "a retest within the hour corrects a typo" {
+  expect use_after([(0, 80.0), (0, 8.0), (24, 0.75), (24, 7.5)]) == 0.5
+}
+
+test "a level that rises by itself isn't negative consumption" {
+  expect use_after([(0, 8.0), (24, 9.0)]) == 0.0
+}
+
+test "consumption is averaged over the last week" {
+  expect use_after([(0, 20.0), (24, 10.0), (8 * 24 - 1, 7.0), (8 * 24, 6.5)]) == 0.5
+}
+
+test "a probe that reports every minute still gets an estimate, from few samples" {
+  var estimate = Estimate()
+  for now in 0..10 * day { estimate.enter_test(now, 20.0 - F64(now) / F64(day)) }
+  expect estimate.daily_use?.to_fixed(6) == "1.000000"
+  expect estimate.samples.size <= 7 * 24 + 2
+}
+
+test "the estimate follows the tank between tests" {
+  var tank = tank_after([])
+  expect tank.send("minerals t").contains("mineral=alkalinity level=unknown daily_use=unknown")
+  tank.run(["test t alkalinity 8", "run t 2d", "test t alkalinity 7", "run t 1d"])
+  expect tank.send("minerals t").contains("mineral=alkalinity level=6.500 daily_use=0.500")
+}
+
+test "doses and water changes aren't mistaken for less consumption" {
+  var tank = tank_after([soda, "test t alkalinity 8", "run t 4d"])
+  tank.run(["change t 50L", "run t 1d", "dose t soda 40ml", "run t 1d"])
+  tank.test_water()
+  expect (tank.number("minerals t", "daily_use") - 0.5).abs() < 0.005
+}
