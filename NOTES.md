@@ -32,3 +32,7 @@
   never negative. A test replaces the previous one until an hour after the first of such a run.
 - Estimates assume a full tank, less what's been drained. They ignore the sensor, so they don't see
   evaporation concentrate the water while the top-off is stopped.
+- An automatic dose shrinks to fit the limit and the bottle, and a manual one is refused whole.
+- Reacting additives take turns, the longest wait first. A dose that had to wait makes up for a day
+  at most, and one that the limit or an empty bottle cut short is made up only at the target's pace.
+- Dosing and water changes go on during an alarm, and dosing goes on during a water change.

@@ -115,9 +115,8 @@ fn pour(edit tank: Water, added: Water, size: TankSize) -> Int {
 
 // ## Time
 
-// In the next minute, the tank can neither evaporate to its dregs nor be pumped over its brim.
-pub spec fn Aquarium.has_leeway(self) -> Bool {
-  dregs(@size) + @daily_evaporation.ceil_div(day) <= @water.volume <= @size + @size / 20
+pub spec fn Aquarium.has_water_to_evaporate(self) -> Bool {
+  dregs(@size) + @daily_evaporation.ceil_div(day) <= @water.volume
 }
 
 // Evaporates a minute's water, and lets the corals take a minute's minerals.

@@ -1,4 +1,5 @@
 // Carries out a request for one tank, and returns the reply.
+import ./planner { Target }
 import ./protocol { Command, Query }
 import ./reef { Reef }
 import ./replies
@@ -38,6 +39,11 @@ pub fn run(edit reef: Reef, command: Command) -> Text {
     :mark_reacting(a, b) => reef.mark_reacting(reef.doser.find(a), reef.doser.find(b))
     :set_mixing_time(minutes) => reef.set_mixing_time(minutes)
     :enter_test(mineral, level) => reef.enter_test(mineral, level)
+    :set_target(mineral, level, name, pace) => {
+      target = Target { level, additive: reef.doser.find(name), pace: pace else mineral.usual_pace }
+      reef.set_target(mineral, target)
+    }
+    :clear_target(mineral) => reef.set_target(mineral, none)
   }
 
   "ok"

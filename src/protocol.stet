@@ -37,6 +37,8 @@ pub type Command =
   | mark_reacting(a: Name, b: Name)
   | set_mixing_time(MixingTime)
   | enter_test(mineral: Mineral, level: Level)
+  | set_target(mineral: Mineral, level: Level, additive: Name, pace: Level?)
+  | clear_target(Mineral)
 
 pub const usages: List<Text> = [
   "help",
@@ -68,6 +70,8 @@ pub const usages: List<Text> = [
   "history TANK [AFTER_NUMBER]",
   "test TANK MINERAL LEVEL",
   "minerals TANK",
+  "target TANK MINERAL LEVEL ADDITIVE [LEVEL_PER_DAY]",
+  "target TANK MINERAL off",
 ]
 
 pub fn parse(line: [u8]) -> Request {
@@ -128,6 +132,15 @@ fn parse_command(words: [Str]) -> Command {
     ["mixing", _, time] =>
       :set_mixing_time(MixingTime.of(parse_minutes(time)) else fail Refusal.range)
     ["test", _, mineral, level] => :enter_test(parse_mineral(mineral), parse_level(level))
+    ["target", _, mineral, "off"] => :clear_target(parse_mineral(mineral))
+    ["target", _, mineral, level, additive] =>
+      :set_target(parse_mineral(mineral), parse_level(level), parse_name(additive), none)
+    ["target", _, mineral, level, additive, pace] => :set_target(
+      parse_mineral(mineral),
+      parse_level(level),
+      parse_name(additive),
+      parse_level(pace),
+    )
     else => fail Refusal.usage
   }
 }

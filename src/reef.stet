@@ -3,7 +3,8 @@ import ./aquarium { Aquarium }
 import ./books { Books, Evaporation }
 import ./doser { Additive, AdditiveId, Dose, Doser, MixingTime, Source }
 import ./history { History }
-import ./planner { Planner }
+import ./planner { Planner, Target, Turn }
+import ./refusal { Refusal }
 import ./salt_books { SaltBooks }
 import ./sensor { Fault }
 import ./units { Level, Minute, TankSize, Volume }
@@ -51,6 +52,16 @@ pub type Reef {
     }
   }
 
+  // An honest sensor isn't called a liar, and the books stay right for whatever comes next. They
+  // can't know of water that spills. The two exceptions are private, so their callers cover them.
+  claim every method except [audit, raise] {
+    if (old self).books_are_right()
+        and (old self).is_as_expected()
+        and @aquarium.flows.spilled == old @aquarium.flows.spilled {
+      @books_are_right() and if @blames_sensor() { (old self).blames_sensor() }
+    }
+  }
+
 pub fn Reef.new(size: TankSize) -> Reef {
   claim result.books_are_right()
 
@@ -59,9 +70,14 @@ pub fn Reef.new(size: TankSize) -> Reef {
 
 spec fn Reef.books_are_right(self) -> Bool { @books.allow(@aquarium.water.volume) }
 
+spec fn Reef.has_booked_all_since(self, before: Reef) -> Bool {
+  spilled = @aquarium.flows.spilled - before.aquarium.flows.spilled
+  spilled >= 0 and if spilled == 0 and before.books_are_right() { @books_are_right() }
+}
+
 spec fn Reef.is_as_expected(self) -> Bool {
   @aquarium.sensor.fault is :honest
-    and @aquarium.has_leeway()
+    and @aquarium.has_water_to_evaporate()
     and @books.expected.least <= @aquarium.daily_evaporation <= @books.expected.most
 }
 
@@ -72,17 +88,13 @@ spec fn Reef.blames_sensor(self) -> Bool {
 // ## Time
 
 pub fn Reef.pass_minute(edit self) {
-  // An honest sensor isn't called a liar, and the books stay right for the next minute.
-  claim if (old self).books_are_right() and (old self).is_as_expected() {
-    @books_are_right() and @blames_sensor() == (old self).blames_sensor()
-  }
-
   @aquarium.pass_minute(@now)
   @change.pass_minute()
   @planner.pass_minute()
   @audit()  // This comes before the pumps, so that they don't act on a reading that it rejects.
   @top_off()
   @pump_water_change()
+  @dose_automatically()
   @now += 1
 }
 
@@ -135,6 +147,8 @@ pub fn Reef.top_off_state(self) -> TopOff {
 }
 
 fn Reef.top_off(edit self) {
+  claim @has_booked_all_since(old self)
+
   if @top_off_state() is not :pumping { return }
   @books.record_pumped(@aquarium.pump_fresh())
 }
@@ -150,6 +164,8 @@ pub fn Reef.change_water(edit self, drain: Volume, fill: Volume) {
 }
 
 fn Reef.pump_water_change(edit self) {
+  claim @has_booked_all_since(old self)
+
   if @change.to_drain > 0 {
     wanted = min(@change.to_drain, @aquarium.change_flow())
     drained = @aquarium.pump_out(wanted)
@@ -179,6 +195,8 @@ pub fn Reef.mark_reacting(edit self, a: AdditiveId, b: AdditiveId) { @doser.mark
 pub fn Reef.set_mixing_time(edit self, minutes: MixingTime) { @doser.set_mixing_time(minutes) }
 
 pub fn Reef.dose(edit self, id: AdditiveId, volume: Volume, source: Source) {
+  claim @has_booked_all_since(old self)
+
   dose = Dose { at: @now, additive: id, volume, source }
   @doser.give(dose)
   @history.record(dose)
@@ -195,10 +213,48 @@ pub fn Reef.enter_test(edit self, mineral: Mineral, level: Level) {
   @planner.enter_test(mineral, @now, level)
 }
 
-// This goes by what the tank should hold, and not by the sensor.
-fn Reef.share_of_tank(self, volume: Volume) -> F64 {
-  F64(volume) / F64(@aquarium.size - @change.owed)
+pub fn Reef.set_target(edit self, mineral: Mineral, target: Target?) {
+  if target is some(wanted) and @doser.additives[wanted.additive].mineral != mineral {
+    fail Refusal.wrong_mineral
+  }
+
+  @planner.set_target(mineral, @now, target)
 }
+
+fn Reef.dose_automatically(edit self) {
+  claim @has_booked_all_since(old self)
+
+  var waiting = List<AdditiveId>()
+  for turn in @planner.due_turns(@now) {
+    invariant @has_booked_all_since(old self)
+
+    volume = @volume_for(turn)
+    if volume > 0 {
+      // Going ahead of an additive that this one reacts with could keep that one waiting forever.
+      must_yield = waiting.any(other => @doser.reacts(other, turn.additive))
+      if must_yield or @doser.mixing_wait(turn.additive, @now) > 0 {
+        waiting.push(turn.additive)
+        continue
+      }
+
+      @dose(turn.additive, volume, :auto) catch _ { panic("the doser refused what it had allowed") }
+    }
+
+    @planner.end_turn(turn.mineral, @now)
+  }
+}
+
+// As much of what the turn asks for as the limit and the bottle allow.
+fn Reef.volume_for(self, turn: Turn) -> Volume {
+  additive = @doser.additives[turn.additive]
+  available = min(@doser.allowance(turn.additive, @now), additive.stock)
+  (turn.rise / additive.concentration() * @nominal_volume()).to_int_clamped(0, available)
+}
+
+// What the tank should hold. Dosing goes by this, so that a lying sensor can't mislead it.
+fn Reef.nominal_volume(self) -> F64 { F64(@aquarium.size - @change.owed) }
+
+fn Reef.share_of_tank(self, volume: Volume) -> F64 { F64(volume) / @nominal_volume() }
 
 // ## The simulation's settings
 

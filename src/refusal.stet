@@ -18,4 +18,5 @@ pub table Refusal | message: Str {
   limit           | "that would exceed the additive's limit for 24 hours"
   mixing          | "an additive that it reacts with is still mixing"
   same            | "an additive can't react with itself"
+  wrong_mineral   | "that additive doesn't supply that mineral"
 }

@@ -79,15 +79,24 @@ fn history_line(reef: Reef, entry: Entry) -> Text {
   fields.join(" ")
 }
 
-pub fn minerals(reef: Reef) -> Text { listing(reef.planner.plans.map(plan => mineral_line(plan))) }
+pub fn minerals(reef: Reef) -> Text {
+  listing(reef.planner.plans.map(plan => mineral_line(reef, plan)))
+}
 
-fn mineral_line(plan: Plan) -> Text {
+fn mineral_line(reef: Reef, plan: Plan) -> Text {
   fields: List<Text> = [
     "mineral={plan.mineral.name}",
     "level={estimated(plan.estimate.level)}",
     "daily_use={estimated(plan.estimate.daily_use)}",
+    target_fields(reef, plan),
   ]
   fields.join(" ")
+}
+
+fn target_fields(reef: Reef, plan: Plan) -> Text {
+  target = plan.target else return "target=off"
+  additive = reef.doser.additives[target.additive].name
+  "target={target.level.to_fixed(3)} additive={additive} pace={target.pace.to_fixed(3)}"
 }
 
 fn estimated(value: F64?) -> Text { value?.to_fixed(3) else "unknown" }

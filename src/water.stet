@@ -1,10 +1,11 @@
 // Seawater, and what's dissolved in it.
 
-// Alkalinity is measured in dKH, and the others in ppm. `usual_uptake` is per day.
-pub table Mineral | in_saltwater: F64 | usual_uptake: F64 {
-  alkalinity      | 8.0               | 0.5
-  calcium         | 420.0             | 3.5
-  magnesium       | 1350.0            | 0.3
+// Alkalinity is measured in dKH, and the others in ppm. The uptake, and the pace at which a low
+// level is corrected, are per day.
+pub table Mineral | in_saltwater: F64 | usual_uptake: F64 | usual_pace: F64 {
+  alkalinity      | 8.0               | 0.5               | 0.5
+  calcium         | 420.0             | 3.5               | 10.0
+  magnesium       | 1350.0            | 0.3               | 25.0
 }
 
 pub const saltwater_salinity = 35.0  // in parts per thousand

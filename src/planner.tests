@@ -1,0 +1,101 @@
+import ./script { lime, Script, soda, tank_after }
+
+// A tank at 7 dKH and 413 ppm of calcium, whose consumption is known.
+fn tested_tank() -> Script {
+  var tank = tank_after([soda, lime, "react t soda lime"])
+  tank.test_water()
+  tank.run(["run t 2d"])
+  tank.test_water()
+  tank
+}
+
+fn is_near(edit tank: Script, mineral: Str, level: F64, tolerance: F64) -> Bool {
+  (tank.number("truth t", mineral) - level).abs() <= tolerance
+}
+
+test "a correction is spread over days, and then the target is held" {
+  var tank = tested_tank()
+  tank.run(["target t alkalinity 9 soda"])
+  for level in [7.5, 8.0, 8.5, 9.0, 9.0, 9.0] {
+    tank.run(["run t 1d"])
+    expect is_near(edit tank, "alkalinity", level, 0.05)
+  }
+}
+
+test "the keeper can set the pace, or turn dosing off" {
+  var tank = tested_tank()
+  tank.run(["target t alkalinity 9 soda 0.1", "run t 5d"])
+  expect is_near(edit tank, "alkalinity", 7.5, 0.05)
+  expect tank.send("minerals t").contains("target=9.000 additive=soda pace=0.100")
+
+  tank.run(["target t alkalinity off", "run t 2d"])
+  expect is_near(edit tank, "alkalinity", 6.5, 0.05)
+}
+
+test "nothing is dosed before a test, or above the target" {
+  var tank = tank_after([soda, "target t alkalinity 6 soda", "run t 1d"])
+  tank.test_water()
+  tank.run(["run t 1d"])
+  expect tank.send("history t") == "ok lines=0"
+}
+
+test "a target's additive has to supply its mineral" {
+  var tank = tested_tank()
+  expect tank.send("target t calcium 430 soda") == "err wrong_mineral"
+}
+
+test "manual and automatic doses share the limit" {
+  var tank = tested_tank()
+  tank.run(["limit t soda 30ml", "dose t soda 29ml", "target t alkalinity 12 soda", "run t 23h"])
+  expect tank.send("history t 1")
+    == "ok lines=1\nnumber=2 minute=2940 additive=soda ml=1.000 source=auto"
+  expect tank.send("dose t soda 0.001ml") == "err limit"
+}
+
+test "an automatic dose waits for a manual one to mix, and the other way round" {
+  var tank = tested_tank()
+  tank.run(["target t alkalinity 9 soda", "run t 50m", "dose t lime 1ml", "run t 31m"])
+  expect tank.field("history t 1", "minute") == "2960"
+  expect tank.send("dose t lime 1ml") == "err mixing"
+}
+
+test "additives that react take turns, however long they take to mix" {
+  var tank = tested_tank()
+  tank.run(["mixing t {each(1, 30, 31, 60, 90, 720)}m"])
+  tank.run(["target t alkalinity 8 soda", "target t calcium 440 lime", "run t 10d"])
+
+  // Each is within a day's consumption of its target.
+  expect is_near(edit tank, "alkalinity", 8.0, 0.5)
+  expect is_near(edit tank, "calcium", 440.0, 3.5)
+}
+
+test "an additive that's kept waiting holds up only those it reacts with" {
+  var tank = tested_tank()
+  tank.run(["additive t mag magnesium 0.5 1L 1L", "mixing t 24h", "dose t lime 1ml"])
+  tank.run(["target t alkalinity 9 soda", "target t magnesium 1400 mag", "run t 1d"])
+  expect tank.send("history t").count("additive=mag") == 23
+}
+
+test "an empty bottle isn't made up for in one dose" {
+  var tank = tested_tank()
+  tank.run(["bottle t soda 0ml", "target t alkalinity 7 soda", "run t 4d"])
+  tank.run(["bottle t soda 1L", "run t 1d"])
+  expect is_near(edit tank, "alkalinity", 5.5, 0.05)
+}
+
+test "sending the same target again doesn't delay or hurry it" {
+  var once = tested_tank(), often = tested_tank()
+  once.run(["target t alkalinity 9 soda", "run t 1d"])
+  for _ in 0..48 { often.run(["target t alkalinity 9 soda", "run t 30m"]) }
+  expect often.send("history t") == once.send("history t")
+}
+
+test "weekly tests keep up with growing corals and water changes" {
+  var tank = tested_tank()
+  tank.run(["target t alkalinity 8.5 soda"])
+  for week in 1..=8 {
+    tank.run(["uptake t alkalinity 0.{50 + 3 * week}", "change t 20L", "run t 7d"])
+    expect is_near(edit tank, "alkalinity", 8.5, 0.3)
+    tank.test_water()
+  }
+}
