@@ -30,7 +30,7 @@ pub fn WaterChange.order_drain(edit self, volume: Volume, size: TankSize) {
 
 pub fn WaterChange.order_fill(edit self, volume: Volume, stock: Volume) {
   if @to_fill + volume > @to_drain + @owed { fail Refusal.overfill }
-  if @to_fill + volume > stock { fail Refusal.empty }
+  if volume > 0 and @to_fill + volume > stock { fail Refusal.empty }
   @to_fill += volume
 }
 

@@ -43,6 +43,11 @@ test "a fill whose reservoir is emptied goes on when it's restocked" {
   expect tank.field("run t 15m", "owed_ml") == "0.000"
 }
 
+test "a drain needs no saltwater, even while a fill is waiting for some" {
+  var tank = tank_after(["change t 20L", "stock t saltwater 0L"])
+  expect tank.send("drain t 1L") == "ok"
+}
+
 test "a drain that runs dry is repaid only what it took" {
   var tank = tank_after(["stock t fresh 0L", "evaporation t 170L", "run t 1d", "evaporation t 0L"])
   tank.run(["change t 50L", "run t 2h"])
