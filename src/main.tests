@@ -22,6 +22,13 @@ test "clients share the tanks" {
   })
 }
 
+test "tanks are listed by name" {
+  with_server(() => {
+    for tank in ["nano", "frag"] { expect send("a", "new {tank} 40L") == "ok" }
+    expect send("b", "tanks") == "ok lines=2\nfrag\nnano"
+  })
+}
+
 test "each tank has its own clock" {
   with_server(() => {
     for tank in ["one", "two"] { expect send("a", "new {tank} 200L") == "ok" }

@@ -12,6 +12,7 @@ pub type RunTime = Int where 0 <= it <= 366 * day
 
 pub type Request =
   | help
+  | tanks
   | create(tank: Name, size: TankSize)
   | remove(tank: Name)
   | query(tank: Name, query: Query)
@@ -42,6 +43,7 @@ pub type Command =
 
 pub const usages: List<Text> = [
   "help",
+  "tanks",
   "new TANK VOLUME",
   "drop TANK",
   "run TANK TIME",
@@ -81,6 +83,7 @@ pub fn parse(line: [u8]) -> Request {
 
   match words[..] {
     ["help"] => :help
+    ["tanks"] => :tanks
     ["new", tank, size] =>
       :create(parse_name(tank), TankSize.of(parse_microliters(size)) else fail Refusal.range)
     ["drop", tank] => :remove(parse_name(tank))

@@ -15,6 +15,8 @@ fn State.visit_tables(edit self, edit visitor: Visitor) { @tanks.visit(edit visi
 
 pub fn new() -> SharedState<State> { shared_state.new(State {}, State.visit_tables) }
 
+pub fn State.names(self) -> List<Text> { @tanks.keys().sorted() }
+
 pub fn State.create(edit self, name: Name, size: TankSize) {
   if @tanks.has(name) { fail Refusal.exists }
   if @tanks.size() >= max_tanks { fail Refusal.quota }

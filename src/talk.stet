@@ -33,6 +33,7 @@ pub fn handle_connection(edit connection: listener.Connection) {
 fn respond(line: [u8]) -> Text {
   match protocol.parse(line) {
     :help => replies.listing(protocol.usages)
+    :tanks => replies.listing(shared_state.read(Shared, state => state.names()))
     :create(tank, size) => {
       shared_state.change(Shared, (state, _) => state.create(tank, size))
       "ok"
