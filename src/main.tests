@@ -1,6 +1,7 @@
 // These tests run the real main on a simulated network and clock.
 import tasks
 import server/scenarios { checkpoint, send_sigterm, write_bytes }
+import ./script { lime, soda }
 
 with scenarios
 
@@ -67,6 +68,32 @@ test "when clients create the same tank at once, only one succeeds" {
     replies = simulate(only: [], () => tasks.map_index(3, i => send("client-{i}", "new t 200L")))
     expect replies.count(reply => reply == "ok") == 1
     expect replies.count(reply => reply.starts_with("err exists")) == 2
+  })
+}
+
+fn set_up_two_part() {
+  for request in ["new t 200L", soda, lime, "react t soda lime"] {
+    expect send("keeper", request) == "ok"
+  }
+}
+
+test "scripts that dose at once share one limit" {
+  with_server(() => {
+    set_up_two_part()
+    replies =
+      simulate(only: [], () => tasks.map_index(3, i => send("client-{i}", "dose t soda 40ml")))
+    expect replies.count(reply => reply == "ok") == 2
+    expect replies.count(reply => reply.starts_with("err limit")) == 1
+    expect send("keeper", "history t").starts_with("ok lines=2\n")
+  })
+}
+
+test "of two reacting doses that are sent at once, only one is given" {
+  with_server(() => {
+    set_up_two_part()
+    replies =
+      simulate(only: [], () => tasks.map(["soda", "lime"], name => send(name, "dose t {name} 1ml")))
+    expect replies.sorted() == ["err mixing an additive that it reacts with is still mixing", "ok"]
   })
 }
 

@@ -35,15 +35,14 @@ fn Script.respond(edit self, line: Str) -> Text {
   }
 }
 
-// Returns the value of the first key=value in the reply that has this key.
-pub fn Script.field(edit self, line: Str, key: Str) -> Text {
-  reply = @send(line)
-  for word in reply.words() {
-    if word.strip_prefix("{key}=") is some(value) { return value }
-  }
-
-  panic("no {key} in {reply}")
+// Returns the value of the first key=value that has this key.
+pub fn value_of(reply: Str, key: Str) -> Text {
+  word =
+    reply.words().first_where(word => word.starts_with("{key}=")) else panic("no {key} in {reply}")
+  word.trim_prefix("{key}=")
 }
+
+pub fn Script.field(edit self, line: Str, key: Str) -> Text { value_of(@send(line), key) }
 
 pub fn Script.number(edit self, line: Str, key: Str) -> F64 {
   @field(line, key).to_float() else panic("{key} isn't a number")
