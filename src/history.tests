@@ -9,7 +9,7 @@ test "the history lists the doses that were given, oldest first" {
   second = "number=2 minute=60 additive=lime ml=7.000 source=manual"
   expect tank.send("history t") == "ok lines=2\n{first}\n{second}"
   expect tank.send("history t 1") == "ok lines=1\n{second}"
-  expect tank.send("history t 2") == "ok lines=0"
+  expect tank.send(each("history t 2", "history t 9223372036854775807")) == "ok lines=0"
 }
 
 test "the latest 10,000 doses are kept, and come 1,000 at a time" {

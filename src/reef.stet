@@ -1,4 +1,5 @@
 // One simulated tank and its controller, which move forward together a minute at a time.
+import shared_state { Visitor }
 import ./aquarium { Aquarium }
 import ./books { Books, Evaporation }
 import ./doser { Additive, AdditiveId, Dose, Doser, MixingTime, Source }
@@ -67,6 +68,8 @@ pub fn Reef.new(size: TankSize) -> Reef {
 
   Reef { aquarium: Aquarium(size), books: Books(size), salt_books: SaltBooks(size) }
 }
+
+pub fn Reef.visit_tables(edit self, edit visitor: Visitor) { @history.visit_tables(edit visitor) }
 
 spec fn Reef.books_are_right(self) -> Bool { @books.allow(@aquarium.water.volume) }
 

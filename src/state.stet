@@ -11,7 +11,9 @@ pub shared port Shared = SharedState<State>
 
 pub type State { tanks: Table<Text, Reef> = Table() }
 
-fn State.visit_tables(edit self, edit visitor: Visitor) { @tanks.visit(edit visitor) }
+fn State.visit_tables(edit self, edit visitor: Visitor) {
+  @tanks.visit_with_rows(edit visitor, Reef.visit_tables)
+}
 
 pub fn new() -> SharedState<State> { shared_state.new(State {}, State.visit_tables) }
 
