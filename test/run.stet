@@ -1,4 +1,5 @@
-// Checks the built server over real sockets, with as many clients as there can be tanks.
+// Checks the built server over real sockets, with the most tanks, each as large and as busy as a
+// tank can be, and the longest run.
 import exec
 import net
 import settings
@@ -16,12 +17,38 @@ fn main() {
   for _ in 0..100 { clients.push(net.connect("127.0.0.1", port)) }
   for i, client in clients { check_reply(client, "new t{i} 100000L", "ok") }
   check_reply(clients[0], "new another 1L", "err quota")
+  for i, client in clients { run_busy_year(client, "t{i}") }
 
   // On Windows, :term is a kill.
   stopped = exec.stop(server, :term, 10s)
   if stopped is not :exited(0) and Process.system() is not :windows {
     panic("the server didn't stop cleanly")
   }
+}
+
+fn run_busy_year(client: net.Conn, tank: Str) {
+  minerals = ["alkalinity", "calcium", "magnesium"]
+  for i in 0..16 {
+    check_reply(client, "additive {tank} a{i} {minerals[i % 3]} 1 1000L 1000000L", "ok")
+    for other in 0..i { check_reply(client, "react {tank} a{i} a{other}", "ok") }
+  }
+
+  for i, mineral in minerals {
+    check_reply(client, "test {tank} {mineral} 0", "ok")
+    check_reply(client, "target {tank} {mineral} 10000 a{i}", "ok")
+  }
+
+  check_reply(
+    client,
+    List.filled(1_000, "dose {tank} a15 1ml").join("\n"),
+    "ok\n".repeat(1_000),
+    lines: 1_000,
+  )
+  check_reply(client, "stock {tank} fresh 1000000L", "ok")
+  check_reply(client, "run {tank} 366d", "ok minute=527040 alarm=none")
+
+  // After the first hour there's a dose every 30 minutes, which makes 18,566 with the manual ones.
+  check_reply(client, "history {tank}", "ok lines=1000\nnumber=8567 ", lines: 1_001)
 }
 
 // Sends a request, reads that many lines, and checks how they begin.
