@@ -1,6 +1,136 @@
 # Reef tank dosing controller
 
-A server of simulated reef tanks, where a reef keeper's scripts can make mistakes harmlessly.
+A server of simulated reef tanks, where a reef keeper's scripts can make mistakes harmlessly. In
+each tank, water evaporates and corals consume minerals. A controller tops it off, changes its
+water, learns its consumption from your test results and doses toward your targets. It also keeps
+its own books, and latches an alarm when the level sensor disagrees with them.
 
     stet build
     tmp/main --listen 127.0.0.1:7333
+
+Tanks are kept in memory until the server stops. There's no sign-in, so listen only where you trust
+everyone who can connect.
+
+## A session
+Connect with any TCP client, and send the lines that are marked `>`. This sets up two additives that
+react, lets two tests reveal the consumption, and then raises alkalinity from 7 toward 9 dKH:
+
+    > new reef 200L
+    ok
+    > additive reef soda alkalinity 0.05 60ml 2L
+    ok
+    > additive reef lime calcium 0.4 60ml 2L
+    ok
+    > react reef soda lime
+    ok
+    > test reef alkalinity 8
+    ok
+    > run reef 2d
+    ok minute=2880 alarm=none sensor_l=200.000 top_off=idle topped_off_l=6.000 fresh_l=194.000 saltwater_l=200.000 owed_ml=0.000
+    > test reef alkalinity 7
+    ok
+    > target reef alkalinity 9 soda
+    ok
+    > run reef 2881m
+    ok minute=5761 alarm=none sensor_l=199.877 top_off=idle topped_off_l=11.800 fresh_l=188.200 saltwater_l=200.000 owed_ml=0.000
+    > minerals reef
+    ok lines=3
+    mineral=alkalinity level=7.999 daily_use=0.500 target=9.000 additive=soda pace=0.500
+    mineral=calcium level=unknown daily_use=unknown target=off
+    mineral=magnesium level=unknown daily_use=unknown target=off
+    > history reef 47
+    ok lines=1
+    number=48 minute=5760 additive=soda ml=1.666 source=auto
+    > dose reef soda 25ml
+    err limit that would exceed the additive's limit for 24 hours
+    > dose reef lime 5ml
+    err mixing an additive that it reacts with is still mixing
+
+Now the sensor sticks just below full, and asks for fresh water forever. It gets about a liter:
+
+    > sensor reef stuck 199.7L
+    ok
+    > run reef 1h
+    ok minute=5821 alarm=reads_low alarm_minute=5766 sensor_l=199.700 top_off=locked topped_off_l=12.800 fresh_l=187.200 saltwater_l=200.000 owed_ml=0.000
+    > truth reef
+    ok water_l=200.754 salinity=34.868 alkalinity=7.990 calcium=404.326 magnesium=1343.718 evaporated_l=12.127 spilled_l=0.000
+
+## The protocol
+A request is one line of words. The reply is `ok`, perhaps with `key=value` fields, or
+`err CODE message` (src/refusal.stet lists them). `ok lines=N` is followed by N lines. The server
+closes the connection after a line that isn't a command or is over 1,024 bytes, and after ten idle
+minutes.
+
+A volume is written `20L` or `2.5ml`, to the microliter, and a time `90m`, `12h` or `7d`. A mineral
+is `alkalinity` (in dKH), `calcium` or `magnesium` (in ppm). Salinity is in ppt.
+
+| Tanks | |
+|-|-|
+| `help`, `tanks` | List the commands, or the tanks. |
+| `new TANK VOLUME`, `drop TANK` | Make or remove a tank. It starts full of new saltwater: 35 ppt, 8 dKH, 420 ppm calcium and 1,350 ppm magnesium. |
+| `run TANK TIME` | Move the tank's clock, which otherwise stands still, and return its status. |
+| `status TANK` | The alarm, the sensor's reading, the fresh water added so far, the reservoirs, and the drained water that's still owed. `top_off` is `idle`, `pumping`, `paused` by a water change or `locked` by the alarm. |
+
+| Water | |
+|-|-|
+| `stock TANK fresh VOLUME`, `stock TANK saltwater VOLUME` | Set what a reservoir holds. Each starts with a tankful. |
+| `change TANK VOLUME` | Drain that much, up to half the tank, and then replace it with saltwater. The pumps move 0.5% of the tank a minute. |
+| `drain TANK VOLUME`, `fill TANK VOLUME` | The two halves of a change. No fresh water goes in until all that was drained has been filled. |
+| `expect TANK LEAST MOST` | Tell the controller what volume evaporates in a day. It starts at 1% to 2% of the tank. |
+| `test TANK salinity LEVEL` | Enter a salinity test, as a check on the sensor. |
+| `reset TANK` | Clear the alarm. |
+
+| Dosing | |
+|-|-|
+| `additive TANK NAME MINERAL STRENGTH LIMIT BOTTLE` | Add an additive. STRENGTH is how far 1 ml raises 100 liters, LIMIT is the volume allowed in any 24 hours, and BOTTLE is the volume in stock. |
+| `limit TANK ADDITIVE VOLUME`, `bottle TANK ADDITIVE VOLUME` | Set its limit, or what its bottle holds. |
+| `react TANK ADDITIVE ADDITIVE` | Mark two additives as reacting, for good. |
+| `mixing TANK TIME` | Set the mixing time, from a minute to a day. It starts at 30 minutes. |
+| `dose TANK ADDITIVE VOLUME` | Dose by hand, at once. |
+| `test TANK MINERAL LEVEL` | Enter a test result. Two that are 12 hours apart or more give a daily consumption. To correct a typo, send it again within the hour. |
+| `target TANK MINERAL LEVEL ADDITIVE [PACE]` | Once there's a test, dose hourly to replace consumption and climb to LEVEL by PACE a day. The usual pace is 0.5 dKH, 10 ppm calcium or 25 ppm magnesium. |
+| `target TANK MINERAL off` | Stop that dosing. |
+| `minerals TANK` | Each mineral's estimated level, consumption and target. |
+| `additives TANK` | Each additive's stock, what its limit still allows, and how long it has to wait. |
+| `history TANK [NUMBER]` | Up to 1,000 doses, from the oldest or from after that one. |
+
+| The simulation, which the controller can't see | |
+|-|-|
+| `truth TANK` | What's really in the tank. Take your test results from here. |
+| `evaporation TANK VOLUME` | Set a day's evaporation. It starts at 1.5% of the tank. |
+| `uptake TANK MINERAL LEVEL` | Set what the corals consume in a day. It starts at 0.5 dKH, 3.5 ppm calcium and 0.3 ppm magnesium. |
+| `sensor TANK stuck VOLUME`, `sensor TANK drift VOLUME`, `sensor TANK honest` | Make the sensor stick at a reading, drift by that much a day (`-1L` reads ever lower), or tell the truth. |
+
+There can be 100 tanks, of 1 to 100,000 liters. Each has up to 16 additives, takes 1,000 manual
+doses a day and remembers its last 10,000 doses. One `run` lasts up to 366 days. A volume is at most
+a million liters, and a level or a strength at most 10,000.
+
+## The alarm
+| `alarm=` | |
+|-|-|
+| `reads_low` | More water has gone in than the readings and the expected evaporation explain, by over 0.5% of the tank. The sensor reads low, or the tank is losing more water than you said. |
+| `reads_high` | Less has gone in, by the same margin. The sensor reads high, or less evaporates than you said. |
+| `salinity` | A salinity test is over 2% from what the sensor and the salt put in would give. This catches a drift that's slow enough to pass for evaporation. |
+| `no_fresh_water` | The tank needs fresh water, and the reservoir is empty. |
+| `unfinished_change` | A water change has been open for over a day. |
+
+## What's proved
+- No dose, manual or automatic, takes an additive's total for any 24 hours over its current limit.
+- Each dose comes at least the mixing time after every dose that it's marked as reacting with.
+- A dose that breaks neither rule is given, unless it's of nothing, the bottle is short or the quota
+  of manual doses is used up. The volume of additive in the water's accounts is that of these doses.
+- No fresh water goes in while any drained water hasn't been replaced by saltwater, whatever the
+  sensor says.
+- Only a reset clears or changes the alarm, and no fresh water goes in while it's on.
+- An honest sensor never gets `reads_low` or `reads_high`, so long as it has always been honest,
+  evaporation has stayed in the expected range, and the tank has neither spilled nor run dry.
+- The tank's volume is exactly what it started with, plus what went in, less what came out.
+  Evaporation removes no salt.
+- A refused command leaves its tank as it was.
+
+## What's only tested
+That a lying sensor is caught and how soon, the other three alarms, that evaporation gets replaced,
+the chemistry, the estimates and the pace of corrections, the history, reading requests and wording
+replies, and clients that act at the same time. That the controller asks only for doses that are
+allowed, and that no arithmetic overflows, is checked at run time: a failure would end that
+connection and leave the tank as it was.
