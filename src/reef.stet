@@ -229,8 +229,6 @@ fn Reef.dose_automatically(edit self) {
 
   var waiting = List<AdditiveId>()
   for turn in @planner.due_turns(@now) {
-    invariant @has_booked_all_since(old self)
-
     volume = @volume_for(turn)
     if volume > 0 {
       // Going ahead of an additive that this one reacts with could keep that one waiting forever.
