@@ -36,6 +36,9 @@ pub type Doser {
 }
   claim every dose in @given { dose.at <= @latest }
   claim @recent == @given.filter(dose => dose.at > @latest - day)
+  claim every i, dose in @recent {
+    every earlier in @recent[..i] { earlier.at <= dose.at }
+  }
 
   // Nothing takes an additive's total over its limit in any 24 hours, wherever they start. A total
   // can be over it only if the limit was lowered afterward, and then it doesn't grow.
@@ -116,8 +119,8 @@ pub fn Doser.mixing_wait(self, id: AdditiveId, now: Minute) -> Int {
   claim result >= 0
   claim (result == 0) == @is_mixed_for(id, now)
 
-  last = @recent.filter(dose => @reacts(dose.additive, id)).map(dose => dose.at).max() else return 0
-  max(last + @mixing_time - now, 0)
+  last = @recent.last_where(dose => @reacts(dose.additive, id)) else return 0
+  max(last.at + @mixing_time - now, 0)
 }
 
 spec fn Doser.is_mixed_for(self, id: AdditiveId, now: Int) -> Bool {
