@@ -15,7 +15,7 @@
 2. Two additives that I've marked as reacting never go in closer together than the mixing time.
 3. Fresh water is never added to make up for a water change, whatever the level sensor says.
 4. When the fresh water added stops making sense, the alarm goes off. An honest sensor in a tank
-   that evaporates as I said it would is never called a liar.
+   that evaporates as I said it would, and doesn't overflow, is never called a liar.
 5. The alarm stays on until I reset it, and no fresh water is added meanwhile.
 6. No water appears or vanishes unaccounted for, and evaporation leaves the salt behind.
 7. A command that's refused changes nothing.
@@ -36,3 +36,4 @@
 - Reacting additives take turns, the longest wait first. A dose that had to wait makes up for a day
   at most, and one that the limit or an empty bottle cut short is made up only at the target's pace.
 - Dosing and water changes go on during an alarm, and dosing goes on during a water change.
+- The books can't see a spill, so a large one raises `reads_low` even if the sensor is honest.

@@ -102,8 +102,9 @@ is `alkalinity` (in dKH), `calcium` or `magnesium` (in ppm). Salinity is in ppt.
 | `sensor TANK stuck VOLUME`, `sensor TANK drift VOLUME`, `sensor TANK honest` | Make the sensor stick at a reading, drift by that much a day (`-1L` reads ever lower), or tell the truth. |
 
 There can be 100 tanks, of 1 to 100,000 liters. Each has up to 16 additives, takes 1,000 manual
-doses a day and remembers its last 10,000 doses. One `run` lasts up to 366 days. A volume is at most
-a million liters, and a level or a strength at most 10,000.
+doses a day and remembers its last 10,000 doses. One `run` lasts up to 366 days, which holds up other
+clients for about a tenth of a second. A volume is at most a million liters, and a level or a
+strength at most 10,000.
 
 ## The alarm
 | `alarm=` | |
@@ -126,11 +127,13 @@ a million liters, and a level or a strength at most 10,000.
   evaporation has stayed in the expected range, and the tank has neither spilled nor run dry.
 - The tank's volume is exactly what it started with, plus what went in, less what came out.
   Evaporation removes no salt.
-- A refused command leaves its tank as it was.
+- A command that a tank refuses leaves it as it was.
 
 ## What's only tested
-That a lying sensor is caught and how soon, the other three alarms, that evaporation gets replaced,
-the chemistry, the estimates and the pace of corrections, the history, reading requests and wording
-replies, and clients that act at the same time. That the controller asks only for doses that are
-allowed, and that no arithmetic overflows, is checked at run time: a failure would end that
-connection and leave the tank as it was.
+- That a lying sensor is caught, and how soon, and the other three alarms.
+- That evaporation gets replaced, the chemistry, the estimates and the pace of corrections.
+- That each request sets what it says it does, the replies and the history, and clients that act at
+  the same time.
+
+That the controller asks only for doses that are allowed, and that no arithmetic overflows, is
+checked at run time. A failure would end that connection and leave the tank as it was.
