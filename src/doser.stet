@@ -31,10 +31,10 @@ pub type Doser {
   pub readonly mixing_time: MixingTime = 30,
   reactions: Set<(AdditiveId, AdditiveId)> = Set(),
   pub readonly given: ProofOnly<List<Dose>> = proof_only([]),  // every dose, from the start
-  latest: Minute = 0,
+  pub readonly latest: Minute = 0,
   recent: List<Dose> = [],
 }
-  claim every dose in @given { dose.at <= @latest }
+  claim every dose in @given { dose.at <= @latest and dose.additive < @additives.size }
   claim @recent == @given.filter(dose => dose.at > @latest - day)
   claim every i, dose in @recent {
     every earlier in @recent[..i] { earlier.at <= dose.at }
@@ -68,6 +68,20 @@ pub type Doser {
   claim every method {
     every pair in old @reactions { @reactions.has(pair) }
   }
+
+  // An additive keeps its id and its label for good, and only `set_limit` changes its limit.
+  claim every method { @has_additives_of(old self) }
+  claim every method except [set_limit] {
+    every id, was in old @additives { @additives.get(id)?.daily_limit == was.daily_limit }
+  }
+
+pub spec fn Doser.has_additives_of(self, before: Doser) -> Bool {
+  @additives.size >= before.additives.size and every id, was in before.additives {
+    @additives[id].name == was.name
+      and @additives[id].mineral == was.mineral
+      and identical(@additives[id].strength, was.strength)
+  }
+}
 
 // How much of an additive was given in the 24 hours that end with that minute.
 spec fn days_total(doses: [Dose], id: Int, end: Int) -> Int {
@@ -151,17 +165,20 @@ fn Doser.is_over_quota(self, dose: Dose) -> Bool {
       >= max_manual_doses_per_day
 }
 
+pub spec fn Doser.permits(self, dose: Dose) -> Bool {
+  @additives.get(dose.additive) is some(additive)
+    and 0 < dose.volume <= additive.stock
+    and days_total(@given, dose.additive, dose.at) + dose.volume <= additive.daily_limit
+    and @is_mixed_for(dose.additive, dose.at)
+    and not @is_over_quota(dose)
+}
+
 pub fn Doser.give(edit self, dose: Dose) {
   require dose.at >= @latest
   claim @given == if succeeds { old @given + [dose] } else { old @given }
 
   // A dose is refused only for a reason.
-  claim succeeds
-    == (0 < dose.volume <= old @additives[dose.additive].stock
-      and days_total(old @given, dose.additive, dose.at) + dose.volume
-        <= @additives[dose.additive].daily_limit
-      and (old self).is_mixed_for(dose.additive, dose.at)
-      and not (old self).is_over_quota(dose))
+  claim succeeds == (old self).permits(dose)
 
   if dose.volume == 0 { fail Refusal.range }
   if dose.volume > @allowance(dose.additive, dose.at) { fail Refusal.limit }

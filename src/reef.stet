@@ -35,6 +35,13 @@ pub type Reef {
   // No additive reaches the water but through the doser, and so past its checks.
   claim @aquarium.flows.dosed == @doser.given.sum(dose => dose.volume)
 
+  // Each new dose is recorded with the minute on the tank's clock, which only `pass_minute` moves.
+  claim @doser.latest <= @now
+  claim every method except [pass_minute] { @now == old @now }
+  claim every method {
+    every i in old @doser.given.size..@doser.given.size { @doser.given[i].at == old @now }
+  }
+
   // What the controller thinks it owes is what the pumps really took out and haven't put back.
   claim @change.owed == @aquarium.flows.drained - @aquarium.flows.filled
 
@@ -91,6 +98,8 @@ spec fn Reef.blames_sensor(self) -> Bool {
 // ## Time
 
 pub fn Reef.pass_minute(edit self) {
+  claim @now == old @now + 1
+
   @aquarium.pass_minute(@now)
   @change.pass_minute()
   @planner.pass_minute()
@@ -198,6 +207,9 @@ pub fn Reef.mark_reacting(edit self, a: AdditiveId, b: AdditiveId) { @doser.mark
 pub fn Reef.set_mixing_time(edit self, minutes: MixingTime) { @doser.set_mixing_time(minutes) }
 
 pub fn Reef.dose(edit self, id: AdditiveId, volume: Volume, source: Source) {
+  spec asked = Dose { at: old @now, additive: id, volume, source }
+  claim succeeds == (old @doser).permits(asked)
+  claim @doser.given == if succeeds { old @doser.given + [asked] } else { old @doser.given }
   claim @has_booked_all_since(old self)
 
   dose = Dose { at: @now, additive: id, volume, source }
@@ -225,6 +237,8 @@ pub fn Reef.set_target(edit self, mineral: Mineral, target: Target?) {
 }
 
 fn Reef.dose_automatically(edit self) {
+  // The controller asks only for doses that the doser allows.
+  claim Reef.dose never failed
   claim @has_booked_all_since(old self)
 
   var waiting = List<AdditiveId>()
