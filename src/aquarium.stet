@@ -1,7 +1,7 @@
 // The physical tank, with its reservoirs and pumps. It makes no decisions, and the controller
 // knows it only by its sensor and by what its pumps report.
 import ./sensor { Fault, Sensor }
-import ./units { day, Level, Minute, TankSize, Volume }
+import ./units { day, Level, liter, Minute, tally, TankSize, Volume }
 import ./water { Mineral, Water }
 
 // All the water that has come or gone since the tank was filled.
@@ -27,6 +27,8 @@ pub type Aquarium {
   pub readonly daily_evaporation: Volume,
   daily_uptake: List<F64> = Mineral.all.map(mineral => mineral.usual_uptake),
 }
+  claim @daily_uptake.size == Mineral.all.size
+
   // No water appears or vanishes unaccounted for.
   claim @water.volume == @size + inflow(@flows) - outflow(@flows)
   claim dregs(@size) <= @water.volume <= brim(@size)
@@ -64,7 +66,7 @@ pub fn Aquarium.set_uptake(edit self, mineral: Mineral, daily: Level) {
 // ## The sensor and the pumps
 
 // The volume that the level sensor reports.
-pub fn Aquarium.reading(self) -> Int { @sensor.reading(@water.volume, brim(@size)) }
+pub fn Aquarium.reading(self) -> Volume { @sensor.reading(@water.volume, brim(@size)) }
 
 // What the fresh water pump moves in a minute.
 pub fn Aquarium.top_off_flow(self) -> Volume { @size / 1_000 }
@@ -73,8 +75,8 @@ pub fn Aquarium.top_off_flow(self) -> Volume { @size / 1_000 }
 pub fn Aquarium.pump_fresh(edit self) -> Volume {
   volume = min(@top_off_flow(), @fresh_stock)
   @fresh_stock -= volume
-  @flows.topped_off += volume
-  @flows.spilled += pour(edit @water, Water.fresh(volume), @size)
+  tally(edit @flows.topped_off, volume)
+  tally(edit @flows.spilled, pour(edit @water, Water.fresh(volume), @size))
   volume
 }
 
@@ -85,7 +87,7 @@ pub fn Aquarium.change_flow(self) -> Volume { @size / 200 }
 pub fn Aquarium.pump_out(edit self, wanted: Volume) -> Volume {
   volume = min(wanted, @water.volume - dregs(@size))
   @water.remove(volume)
-  @flows.drained += volume
+  tally(edit @flows.drained, volume)
   volume
 }
 
@@ -93,20 +95,22 @@ pub fn Aquarium.pump_out(edit self, wanted: Volume) -> Volume {
 pub fn Aquarium.pump_saltwater(edit self, wanted: Volume) -> Volume {
   volume = min(wanted, @saltwater_stock)
   @saltwater_stock -= volume
-  @flows.filled += volume
-  @flows.spilled += pour(edit @water, Water.saltwater(volume), @size)
+  tally(edit @flows.filled, volume)
+  tally(edit @flows.spilled, pour(edit @water, Water.saltwater(volume), @size))
   volume
 }
 
 pub fn Aquarium.receive_dose(edit self, solution: Water) {
-  require solution.volume >= 0
+  require 0 <= solution.volume <= 1_000_000 * liter
 
-  @flows.dosed += solution.volume
-  @flows.spilled += pour(edit @water, solution, @size)
+  tally(edit @flows.dosed, solution.volume)
+  tally(edit @flows.spilled, pour(edit @water, solution, @size))
 }
 
 // Returns the volume that spills.
 fn pour(edit tank: Water, added: Water, size: TankSize) -> Int {
+  require 0 < tank.volume <= brim(size) and 0 <= added.volume <= 1_000_000 * liter
+
   tank.mix_in(added)
   spilled = max(tank.volume - brim(size), 0)
   tank.remove(spilled)
@@ -126,7 +130,7 @@ pub fn Aquarium.pass_minute(edit self, now: Minute) {
   @sensor.pass_minute()
   evaporated = min(minutes_share(@daily_evaporation, now), @water.volume - dregs(@size))
   @water.evaporate(evaporated)
-  @flows.evaporated += evaporated
+  tally(edit @flows.evaporated, evaporated)
   for mineral in Mineral.all {
     @water.consume(mineral, @daily_uptake[Int(mineral)] * F64(@size) / F64(day))
   }

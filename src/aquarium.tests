@@ -1,5 +1,4 @@
 import ./script { tank_after }
-import ./units { liter }
 
 fn aquarium_after(days: Int, daily_evaporation: Volume) -> Aquarium {
   var aquarium = Aquarium(200 * liter)

@@ -4,7 +4,7 @@
 // that can have evaporated. An honest sensor now reads between those two. Only the tightest bounds
 // from all the earlier readings matter, so two numbers stand for the whole history, and a quiet
 // month earns no credit for a flood.
-import ./units { day, TankSize, Volume }
+import ./units { day, tally, TankSize, Volume }
 
 // How much the keeper expects to evaporate in a day.
 pub data Evaporation { least: Volume, most: Volume } where least <= most
@@ -35,14 +35,16 @@ pub fn Books.reopen(edit self, reading: Int) {
 
 // The volume is negative for water that was pumped out.
 pub fn Books.record_pumped(edit self, volume: Int) {
-  @floor += volume
-  @ceiling += volume
+  tally(edit @floor, volume)
+  tally(edit @ceiling, volume)
 }
 
 // Allows for a minute's evaporation, and judges the reading at the end of it.
-pub fn Books.audit_minute(edit self, reading: Int) -> Verdict {
-  @floor = max(@floor - @expected.most.ceil_div(day), reading)
-  @ceiling = min(@ceiling - @expected.least / day, reading)
-  if reading < @floor - @margin { return :reads_low }
-  if reading > @ceiling + @margin { :reads_high } else { :plausible }
+pub fn Books.audit_minute(edit self, reading: Volume) -> Verdict {
+  tally(edit @floor, -@expected.most.ceil_div(day))
+  tally(edit @ceiling, -(@expected.least / day))
+  @floor = max(@floor, reading)
+  @ceiling = min(@ceiling, reading)
+  if reading + @margin < @floor { return :reads_low }
+  if reading - @margin > @ceiling { :reads_high } else { :plausible }
 }

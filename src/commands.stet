@@ -1,8 +1,10 @@
 // Carries out a request for one tank, and returns the reply.
+import shared_state { Table }
 import ./planner { Target }
 import ./protocol { Command, Query }
 import ./reef { Reef }
 import ./replies
+import ./units
 
 pub fn answer(reef: Reef, query: Query) -> Text {
   match query {
@@ -17,6 +19,10 @@ pub fn answer(reef: Reef, query: Query) -> Text {
 pub fn run(edit reef: Reef, command: Command) -> Text {
   // A command that's refused changes nothing.
   claim if fails { identical(reef, old reef) }
+
+  // No command ends its connection, unless a running total or the clock passes 2^63, or the
+  // library's table that holds the history panics.
+  claim never panics except [units.tally, units.later, Table.put, Table.remove]
 
   match command {
     :run(minutes) => {

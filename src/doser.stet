@@ -1,6 +1,6 @@
 // The additives and their pumps. Every dose, whoever asks for it, is given by `Doser.give`.
 import ./refusal { Refusal }
-import ./units { day, Minute, Name, Volume }
+import ./units { day, liter, Minute, Name, Volume }
 import ./water { Mineral }
 
 const max_additives = 16
@@ -38,6 +38,11 @@ pub type Doser {
   claim @recent == @given.filter(dose => dose.at > @latest - day)
   claim every i, dose in @recent {
     every earlier in @recent[..i] { earlier.at <= dose.at }
+  }
+
+  // A day's total always fits in a Volume, since every limit does.
+  claim every id: Int {
+    every end: Int { days_total(@given, id, end) <= 1_000_000 * liter }
   }
 
   // Nothing takes an additive's total over its limit in any 24 hours, wherever they start. A total
@@ -103,14 +108,22 @@ pub fn Doser.add(edit self, take additive: Additive) {
 }
 
 pub fn Doser.find(self, name: Name) -> AdditiveId {
+  claim if succeeds { result < @additives.size and @additives[result].name == name }
+
   @additives.find_where(additive => additive.name == name) else fail Refusal.no_additive
 }
 
 pub fn Doser.set_limit(edit self, id: AdditiveId, limit: Volume) {
+  require id < @additives.size
+
   @additives[id].daily_limit = limit
 }
 
-pub fn Doser.set_stock(edit self, id: AdditiveId, stock: Volume) { @additives[id].stock = stock }
+pub fn Doser.set_stock(edit self, id: AdditiveId, stock: Volume) {
+  require id < @additives.size
+
+  @additives[id].stock = stock
+}
 
 // ## Reactions
 
@@ -134,7 +147,7 @@ pub fn Doser.mixing_wait(self, id: AdditiveId, now: Minute) -> Int {
   claim (result == 0) == @is_mixed_for(id, now)
 
   last = @recent.last_where(dose => @reacts(dose.additive, id)) else return 0
-  max(last.at + @mixing_time - now, 0)
+  max(@mixing_time - (now - last.at), 0)
 }
 
 spec fn Doser.is_mixed_for(self, id: AdditiveId, now: Int) -> Bool {
@@ -147,8 +160,15 @@ spec fn Doser.is_mixed_for(self, id: AdditiveId, now: Int) -> Bool {
 
 // How much more of an additive its limit allows at this minute.
 pub fn Doser.allowance(self, id: AdditiveId, now: Minute) -> Volume {
-  require now >= @latest
+  require id < @additives.size and now >= @latest
+  claim never panics
   claim result == max(@additives[id].daily_limit - days_total(@given, id, now), 0)
+
+  prove @recent.sum(dose => if dose.additive == id and dose.at > now - day {
+    Int(dose.volume)
+  } else {
+    0
+  }) == days_total(@given, id, now)
 
   used = @recent.sum(dose => if dose.additive == id and dose.at > now - day {
     Int(dose.volume)
@@ -174,7 +194,7 @@ pub spec fn Doser.permits(self, dose: Dose) -> Bool {
 }
 
 pub fn Doser.give(edit self, dose: Dose) {
-  require dose.at >= @latest
+  require dose.additive < @additives.size and dose.at >= @latest
   claim @given == if succeeds { old @given + [dose] } else { old @given }
 
   // A dose is refused only for a reason.

@@ -1,5 +1,5 @@
 // What the controller believes about one mineral, from the keeper's tests and its own additions.
-import ./units { day, hour, Level, Minute }
+import ./units { day, hour, later, Level, Minute }
 
 // Over less time than this, a test kit's error would swamp what the corals used.
 const shortest_span = 12 * hour
@@ -28,7 +28,7 @@ pub type Estimate {
 pub fn Estimate.new() -> Estimate { Estimate {} }
 
 pub fn Estimate.enter_test(edit self, now: Minute, level: Level) {
-  if now < @retests_until { _ = @samples.pop() } else { @retests_until = now + hour }
+  if now < @retests_until { _ = @samples.pop() } else { @retests_until = later(now, hour) }
   @samples.push(Sample { at: now, unconsumed: level })
   @level = level
 

@@ -19,6 +19,8 @@ pub data Turn { mineral: Mineral, additive: AdditiveId, rise: F64, waited: Int }
 
 // The plans are in the order of `Mineral.all`.
 pub type Planner { pub readonly plans: List<Plan> }
+  claim @plans.size == Mineral.all.size
+  claim every i, plan in @plans { Int(plan.mineral) == i }
 
 pub fn Planner.new() -> Planner {
   Planner { plans: Mineral.all.map(mineral => Plan { mineral }) }
@@ -55,6 +57,8 @@ pub fn Planner.set_target(edit self, mineral: Mineral, now: Minute, target: Targ
 
 // A turn is due an hour after the last. The one that has waited longest comes first.
 pub fn Planner.due_turns(self, now: Minute) -> List<Turn> {
+  claim every turn in result { @plans[Int(turn.mineral)].target?.additive == turn.additive }
+
   var turns = List<Turn>()
   for plan in @plans {
     target = plan.target else continue

@@ -1,5 +1,5 @@
 // One simulated tank and its controller, which move forward together a minute at a time.
-import shared_state { Visitor }
+import shared_state { Table, Visitor }
 import ./aquarium { Aquarium }
 import ./books { Books, Evaporation }
 import ./doser { Additive, AdditiveId, Dose, Doser, MixingTime, Source }
@@ -8,7 +8,7 @@ import ./planner { Planner, Target, Turn }
 import ./refusal { Refusal }
 import ./salt_books { SaltBooks }
 import ./sensor { Fault }
-import ./units { Level, Minute, TankSize, Volume }
+import ./units { later, Level, Minute, TankSize, Volume }
 import ./water { Mineral, Water }
 import ./water_change { WaterChange }
 
@@ -44,6 +44,14 @@ pub type Reef {
 
   // What the controller thinks it owes is what the pumps really took out and haven't put back.
   claim @change.owed == @aquarium.flows.drained - @aquarium.flows.filled
+  claim @change.to_drain + @change.owed <= @aquarium.size / 2
+
+  // A target is dosed with an additive that supplies its mineral.
+  claim every plan in @planner.plans {
+    if plan.target is some(target) {
+      @doser.additives.get(target.additive)?.mineral == plan.mineral
+    }
+  }
 
   // No fresh water goes in while any drained water hasn't been replaced by saltwater.
   claim every method {
@@ -98,6 +106,7 @@ spec fn Reef.blames_sensor(self) -> Bool {
 // ## Time
 
 pub fn Reef.pass_minute(edit self) {
+  claim never panics except [units.tally, units.later, Table.put, Table.remove]
   claim @now == old @now + 1
 
   @aquarium.pass_minute(@now)
@@ -107,7 +116,7 @@ pub fn Reef.pass_minute(edit self) {
   @top_off()
   @pump_water_change()
   @dose_automatically()
-  @now += 1
+  @now = later(@now, 1)
 }
 
 // ## The alarm
@@ -198,15 +207,24 @@ fn Reef.pump_water_change(edit self) {
 
 pub fn Reef.add_additive(edit self, take additive: Additive) { @doser.add(additive) }
 
-pub fn Reef.set_limit(edit self, id: AdditiveId, limit: Volume) { @doser.set_limit(id, limit) }
+pub fn Reef.set_limit(edit self, id: AdditiveId, limit: Volume) {
+  require id < @doser.additives.size
 
-pub fn Reef.stock_additive(edit self, id: AdditiveId, stock: Volume) { @doser.set_stock(id, stock) }
+  @doser.set_limit(id, limit)
+}
+
+pub fn Reef.stock_additive(edit self, id: AdditiveId, stock: Volume) {
+  require id < @doser.additives.size
+
+  @doser.set_stock(id, stock)
+}
 
 pub fn Reef.mark_reacting(edit self, a: AdditiveId, b: AdditiveId) { @doser.mark_reacting(a, b) }
 
 pub fn Reef.set_mixing_time(edit self, minutes: MixingTime) { @doser.set_mixing_time(minutes) }
 
 pub fn Reef.dose(edit self, id: AdditiveId, volume: Volume, source: Source) {
+  require id < @doser.additives.size
   spec asked = Dose { at: old @now, additive: id, volume, source }
   claim succeeds == (old @doser).permits(asked)
   claim @doser.given == if succeeds { old @doser.given + [asked] } else { old @doser.given }
@@ -229,6 +247,8 @@ pub fn Reef.enter_test(edit self, mineral: Mineral, level: Level) {
 }
 
 pub fn Reef.set_target(edit self, mineral: Mineral, target: Target?) {
+  require if target is some(wanted) { wanted.additive < @doser.additives.size }
+
   if target is some(wanted) and @doser.additives[wanted.additive].mineral != mineral {
     fail Refusal.wrong_mineral
   }
@@ -261,6 +281,8 @@ fn Reef.dose_automatically(edit self) {
 
 // As much of what the turn asks for as the limit and the bottle allow.
 fn Reef.volume_for(self, turn: Turn) -> Volume {
+  require turn.additive < @doser.additives.size
+
   additive = @doser.additives[turn.additive]
   available = min(@doser.allowance(turn.additive, @now), additive.stock)
   (turn.rise / additive.concentration() * @nominal_volume()).to_int_clamped(0, available)

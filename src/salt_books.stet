@@ -14,7 +14,7 @@ pub fn SaltBooks.new(size: TankSize) -> SaltBooks {
 
 pub fn SaltBooks.forget(edit self) { @salt = none }
 
-pub fn SaltBooks.record_drained(edit self, volume: Volume, reading_after: Int) {
+pub fn SaltBooks.record_drained(edit self, volume: Volume, reading_after: Volume) {
   if volume == 0 { return }
   @salt = @salt.map(salt => salt * F64(reading_after) / F64(reading_after + volume))
 }

@@ -22,6 +22,12 @@ fn is_name(text: Str) -> Bool {
   1 <= text.size <= 32 and text.bytes.all(c => c is 'a'..='z' | '0'..='9' | '-' | '_')
 }
 
+// Running totals and the clock have no limit of their own. They grow by these two, so that the
+// claim that no command panics can leave out just their overflow.
+pub inline fn tally(edit total: Int, amount: Int) { total += amount }
+
+pub inline fn later(minute: Minute, minutes: Size) -> Minute { minute + minutes }
+
 // Formats a volume as liters, to the milliliter.
 pub fn liters(volume: Int) -> Text { decimal.text(volume / 1_000, 3) }
 

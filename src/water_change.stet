@@ -1,6 +1,6 @@
 // The controller's account of water that's taken out on purpose, which only saltwater can repay.
 import ./refusal { Refusal }
-import ./units { day, TankSize, Volume }
+import ./units { day, liter, tally, TankSize, Volume }
 
 pub type WaterChange {
   pub readonly to_drain: Volume = 0,
@@ -16,7 +16,7 @@ pub fn WaterChange.new() -> WaterChange { WaterChange {} }
 pub fn WaterChange.is_open(self) -> Bool { @to_drain + @owed > 0 }
 
 pub fn WaterChange.pass_minute(edit self) {
-  @minutes_open = if @is_open() { @minutes_open + 1 } else { 0 }
+  if @is_open() { tally(edit @minutes_open, 1) } else { @minutes_open = 0 }
 }
 
 pub fn WaterChange.is_overdue(self) -> Bool { @minutes_open > day }
@@ -35,7 +35,7 @@ pub fn WaterChange.order_fill(edit self, volume: Volume, stock: Volume) {
 }
 
 pub fn WaterChange.record_drained(edit self, volume: Volume) {
-  require volume <= @to_drain
+  require volume <= @to_drain and @owed + volume <= 1_000_000 * liter
 
   @to_drain -= volume
   @owed += volume
