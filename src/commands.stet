@@ -7,6 +7,8 @@ import ./replies
 import ./units
 
 pub fn answer(reef: Reef, query: Query) -> Text {
+  claim never panics
+
   match query {
     :status => replies.status(reef)
     :truth => replies.truth(reef)

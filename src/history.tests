@@ -20,4 +20,5 @@ test "the latest 10,000 doses are kept, and come 1,000 at a time" {
 
   expect history.page_after(0).map(entry => entry.number) == List.filled_by(1_000, i => i + 6)
   expect history.page_after(10_003).map(entry => entry.number) == [10_004, 10_005]
+  expect history.by_number.size() == 10_000
 }

@@ -3,7 +3,7 @@ import shared_state { Table, Visitor }
 import ./aquarium { Aquarium }
 import ./books { Books, Evaporation }
 import ./doser { Additive, AdditiveId, Dose, Doser, MixingTime, Source }
-import ./history { History }
+import ./history { Entry, History }
 import ./planner { Planner, Target, Turn }
 import ./refusal { Refusal }
 import ./salt_books { SaltBooks }
@@ -29,11 +29,14 @@ pub type Reef {
   salt_books: SaltBooks,
   pub readonly alarm: Alarm? = none,
   pub readonly doser: Doser = Doser(),
-  pub readonly history: History = History(),
+  history: History = History(),
   pub readonly planner: Planner = Planner(),
 }
   // No additive reaches the water but through the doser, and so past its checks.
   claim @aquarium.flows.dosed == @doser.given.sum(dose => dose.volume)
+
+  // The history is of those same doses.
+  claim @history.recorded == @doser.given
 
   // Each new dose is recorded with the minute on the tank's clock, which only `pass_minute` moves.
   claim @doser.latest <= @now
@@ -238,6 +241,13 @@ pub fn Reef.dose(edit self, id: AdditiveId, volume: Volume, source: Source) {
   @aquarium.receive_dose(Water.solution(volume, additive.mineral, additive.concentration()))
   @books.record_pumped(volume)
   @planner.record_dose(additive.mineral, additive.concentration() * @share_of_tank(volume))
+}
+
+// What `history` lists.
+pub fn Reef.doses_after(self, number: Int) -> List<Entry> {
+  claim history.is_page_of(result, @doser.given, number)
+
+  @history.page_after(number)
 }
 
 // ## Minerals

@@ -65,7 +65,7 @@ pub fn additives(reef: Reef) -> Text {
 }
 
 pub fn history(reef: Reef, after: Int) -> Text {
-  listing(reef.history.page_after(after).map(entry => history_line(reef, entry)))
+  listing(reef.doses_after(after).map(entry => history_line(reef, entry)))
 }
 
 fn history_line(reef: Reef, entry: Entry) -> Text {
