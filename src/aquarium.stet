@@ -2,7 +2,7 @@
 // knows it only by its sensor and by what its pumps report.
 import ./sensor { Fault, Sensor }
 import ./units { day, Level, liter, Minute, tally, TankSize, Volume }
-import ./water { Mineral, Water }
+import ./water { is_same_amount, Mineral, Water }
 
 // All the water that has come or gone since the tank was filled.
 pub data Flows {
@@ -32,6 +32,37 @@ pub type Aquarium {
   // No water appears or vanishes unaccounted for.
   claim @water.volume == @size + inflow(@flows) - outflow(@flows)
   claim dregs(@size) <= @water.volume <= brim(@size)
+
+  claim every method { @has_only_gained_salt_by_filling(old self) }
+
+  // Several claims leave out a spill, which happens only at 110% of the tank's size.
+  claim every method {
+    @flows.spilled == old @flows.spilled or @water.volume == @size * 11 / 10
+  }
+
+// Salt leaves only by a drain or a spill, and comes only in a fill, which is of 35 ppt.
+pub spec fn Aquarium.has_only_gained_salt_by_filling(self, before: Aquarium) -> Bool {
+  (drained, spilled) =
+    (@flows.drained - before.flows.drained, @flows.spilled - before.flows.spilled)
+  filled = @flows.filled - before.flows.filled
+  drained >= 0
+    and spilled >= 0
+    and 0 <= filled <= 1_000_000 * liter
+    and if drained == 0 and spilled == 0 {
+      is_same_amount(
+        @water.salt,
+        if filled == 0 { before.water.salt } else { before.water.salt + 35.0 * F64(filled) },
+      )
+    }
+}
+
+// Unless the tank spilled, that mineral has risen by that amount, and the others are as they were.
+pub spec fn Aquarium.has_gained(self, before: Aquarium, mineral: Mineral, amount: F64) -> Bool {
+  @flows.spilled != before.flows.spilled or every other: Mineral {
+    was = before.water.amount_of(other)
+    is_same_amount(@water.amount_of(other), if other == mineral { was + amount } else { was })
+  }
+}
 
 // Evaporation stops at this volume, so that there's always water to measure.
 fn dregs(size: TankSize) -> Volume { size / 10 }
@@ -73,6 +104,10 @@ pub fn Aquarium.top_off_flow(self) -> Volume { @size / 1_000 }
 
 // Runs the fresh water pump for a minute, and returns what it moved.
 pub fn Aquarium.pump_fresh(edit self) -> Volume {
+  claim @flows.spilled != old @flows.spilled or every mineral: Mineral {
+    is_same_amount(@water.amount_of(mineral), (old @water).amount_of(mineral))
+  }
+
   volume = min(@top_off_flow(), @fresh_stock)
   @fresh_stock -= volume
   tally(edit @flows.topped_off, volume)
@@ -85,6 +120,8 @@ pub fn Aquarium.change_flow(self) -> Volume { @size / 200 }
 
 // Returns what the pump moved, which is less than was wanted if the tank is nearly dry.
 pub fn Aquarium.pump_out(edit self, wanted: Volume) -> Volume {
+  claim @water.is_as_salty_as(old @water)
+
   volume = min(wanted, @water.volume - dregs(@size))
   @water.remove(volume)
   tally(edit @flows.drained, volume)
@@ -93,6 +130,13 @@ pub fn Aquarium.pump_out(edit self, wanted: Volume) -> Volume {
 
 // Returns what the pump moved, which is less than was wanted if the reservoir runs out.
 pub fn Aquarium.pump_saltwater(edit self, wanted: Volume) -> Volume {
+  claim @flows.spilled != old @flows.spilled or every mineral: Mineral {
+    is_same_amount(
+      @water.amount_of(mineral),
+      (old @water).amount_of(mineral) + mineral.in_saltwater * F64(result),
+    )
+  }
+
   volume = min(wanted, @saltwater_stock)
   @saltwater_stock -= volume
   tally(edit @flows.filled, volume)
@@ -100,11 +144,11 @@ pub fn Aquarium.pump_saltwater(edit self, wanted: Volume) -> Volume {
   volume
 }
 
-pub fn Aquarium.receive_dose(edit self, solution: Water) {
-  require 0 <= solution.volume <= 1_000_000 * liter
+pub fn Aquarium.receive_dose(edit self, volume: Volume, mineral: Mineral, level: F64) {
+  claim @has_gained(old self, mineral, level * F64(volume))
 
-  tally(edit @flows.dosed, solution.volume)
-  tally(edit @flows.spilled, pour(edit @water, solution, @size))
+  tally(edit @flows.dosed, volume)
+  tally(edit @flows.spilled, pour(edit @water, Water.solution(volume, mineral, level), @size))
 }
 
 // Returns the volume that spills.
@@ -113,7 +157,7 @@ fn pour(edit tank: Water, added: Water, size: TankSize) -> Int {
 
   tank.mix_in(added)
   spilled = max(tank.volume - brim(size), 0)
-  tank.remove(spilled)
+  if spilled > 0 { tank.remove(spilled) }
   spilled
 }
 

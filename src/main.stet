@@ -6,8 +6,15 @@ import cli
 import net
 import tasks
 import server/listener
+import ./aquarium { Aquarium }
+import ./doser { Doser }
+import ./reef { Reef }
 import ./state { Shared }
 import ./talk
+
+// Every dose is checked, recorded and poured by the one function whose claims tie those together.
+claim never uses Aquarium.receive_dose except [Reef.dose]
+claim never uses Doser.give except [Reef.dose]
 
 data Options is cli.Cli {
   listen: net.Address,  // where clients connect

@@ -45,6 +45,9 @@ pub type Reef {
     every i in old @doser.given.size..@doser.given.size { @doser.given[i].at == old @now }
   }
 
+  // A fill pours saltwater, and evaporation, top-off and doses leave the salt as it was.
+  claim every method { @aquarium.has_only_gained_salt_by_filling(old @aquarium) }
+
   // What the controller thinks it owes is what the pumps really took out and haven't put back.
   claim @change.owed == @aquarium.flows.drained - @aquarium.flows.filled
   claim @change.to_drain + @change.owed <= @aquarium.size / 2
@@ -233,12 +236,24 @@ pub fn Reef.dose(edit self, id: AdditiveId, volume: Volume, source: Source) {
   claim @doser.given == if succeeds { old @doser.given + [asked] } else { old @doser.given }
   claim @has_booked_all_since(old self)
 
+  // The dose leaves that additive's bottle, and the water gets what its label says: 1 ml raises
+  // 100,000 ml by its strength.
+  spec label = (old @doser).additives[id]
+  claim if succeeds {
+    @doser.additives[id].stock == label.stock - volume
+      and @aquarium.has_gained(
+        old @aquarium,
+        label.mineral,
+        label.strength * 100_000.0 * F64(volume),
+      )
+  }
+
   dose = Dose { at: @now, additive: id, volume, source }
   @doser.give(dose)
   @history.record(dose)
 
   additive = @doser.additives[id]
-  @aquarium.receive_dose(Water.solution(volume, additive.mineral, additive.concentration()))
+  @aquarium.receive_dose(volume, additive.mineral, additive.concentration())
   @books.record_pumped(volume)
   @planner.record_dose(additive.mineral, additive.concentration() * @share_of_tank(volume))
 }
