@@ -17,6 +17,9 @@ pub data Flows {
 spec fn inflow(flows: Flows) -> Int { flows.topped_off + flows.filled + flows.dosed }
 spec fn outflow(flows: Flows) -> Int { flows.evaporated + flows.drained + flows.spilled }
 
+// All that the pumps have put in, less what they've taken out.
+pub spec fn Flows.pumped(self) -> Int { inflow(self) - @drained }
+
 pub type Aquarium {
   pub readonly size: TankSize,  // the volume at the full mark
   pub readonly water: Water,

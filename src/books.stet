@@ -13,9 +13,9 @@ pub type Verdict = plausible | reads_low | reads_high
 
 pub type Books {
   pub readonly expected: Evaporation,
-  margin: Volume,  // how far a reading may stray before it's called a lie
-  floor: Int,      // By the earlier readings, the tank holds at least this much,
-  ceiling: Int,    // and at most this much. A sensor that lies can make the two cross.
+  pub readonly margin: Volume,  // how far a reading may stray before it's called a lie
+  pub readonly floor: Int,      // By the earlier readings, the tank holds at least this much,
+  pub readonly ceiling: Int,    // and at most this much. A sensor that lies can make the two cross.
 }
 
 pub fn Books.new(size: TankSize) -> Books {

@@ -50,3 +50,45 @@ test "the keeper says how much evaporation to expect" {
   tank.run(["expect t 2L 4L"])
   expect tank.field("run t 1d", "alarm") == "reads_low"
 }
+
+test "the bound on fresh water is nearly reached, so it isn't a loose one" {
+  // Ten days allow 40 liters and the margin one more.
+  var tank = tank_after(["sensor t drift -1.09L", "run t 10d"])
+  expect tank.send("status t").contains("alarm=none")
+  expect tank.field("status t", "topped_off_l") == "40.800"
+}
+
+test "a reset believes a sensor that has drifted, and replaces all that it says is missing" {
+  var tank = tank_after(["sensor t drift -2L", "run t 8d"])
+  expect tank.field("status t", "alarm") == "reads_low"
+  tank.run(["reset t", "run t 4h"])
+  expect tank.send("status t").contains("alarm=none")
+  expect 216.0 < tank.number("truth t", "water_l") < 216.5
+}
+
+// In deciliters, what's pumped before a minute and how far the reading then moves.
+type Deciliters = Int where -12 <= it <= 12
+
+test "two bounds judge a reading as every earlier reading would" (
+  minutes: List<(Deciliters, Deciliters)>,
+) {
+  var books = Books(200_000_000)
+  books.set_expected(Evaporation { least: 144_000_000, most: 432_000_000 })  // 1 to 3 a minute
+
+  var level = 2_000, unexplained: List<Int> = [2_000], pumped = 0
+  for (added, moved) in minutes {
+    pumped += added
+    level = (level + added + moved).clamp(0, 2_200)
+    unexplained.push(level - pumped)
+
+    var verdict = Verdict.plausible
+    for then, earlier in unexplained {
+      (gone, span) = (earlier - (level - pumped), unexplained.size - 1 - then)
+      if gone > 3 * span + 10 { verdict = :reads_low }
+      if gone < span - 10 and verdict is :plausible { verdict = :reads_high }
+    }
+
+    books.record_pumped(added * 100_000)
+    expect books.audit_minute(level * 100_000) == verdict
+  }
+}

@@ -26,9 +26,20 @@ pub fn run(edit reef: Reef, command: Command) -> Text {
   // library's table that holds the history panics.
   claim never panics except [units.tally, units.later, Table.put, Table.remove]
 
+  // Only `run` moves the clock, and only the reset of a sensor alarm wipes the books.
+  claim reef.now == old reef.now + if command is :run(minutes) { minutes } else { 0 }
+  claim (command is :reset_alarm and (old reef).blames_sensor())
+    or reef.has_kept_watch_since(old reef)
+
   match command {
     :run(minutes) => {
-      for _ in 0..minutes { reef.pass_minute() }
+      for done in 0..minutes {
+        invariant reef.now == old reef.now + done and reef.books.expected == old reef.books.expected
+        invariant reef.has_kept_watch_since(old reef)
+
+        reef.pass_minute()
+      }
+
       return replies.status(reef)
     }
     :set_evaporation(daily) => reef.set_evaporation(daily)

@@ -8,7 +8,7 @@ import ./planner { Planner, Target, Turn }
 import ./refusal { Refusal }
 import ./salt_books { SaltBooks }
 import ./sensor { Fault }
-import ./units { later, Level, Minute, TankSize, Volume }
+import ./units { day, later, Level, Minute, TankSize, Volume }
 import ./water { Mineral, Water }
 import ./water_change { WaterChange }
 
@@ -74,6 +74,11 @@ pub type Reef {
     }
   }
 
+  // The books forget nothing but by a reset. src/watch.stet builds on this to prove that a lying
+  // sensor is caught, and that the fresh water is bounded.
+  claim @books.margin == @aquarium.size / 200
+  claim every pub method except [reset_alarm] { @has_kept_watch_since(old self) }
+
   // An honest sensor isn't called a liar, and the books stay right for whatever comes next. They
   // can't know of water that spills. The two exceptions are private, so their callers cover them.
   claim every method except [audit, raise] {
@@ -105,8 +110,47 @@ spec fn Reef.is_as_expected(self) -> Bool {
     and @books.expected.least <= @aquarium.daily_evaporation <= @books.expected.most
 }
 
-spec fn Reef.blames_sensor(self) -> Bool {
+pub fn Reef.blames_sensor(self) -> Bool {
   @alarm is some(alarm) and alarm.cause is :reads_low | :reads_high
+}
+
+// The books' bounds have moved by no more than the pumps and the expected evaporation explain, and
+// only that evaporation has made room for more fresh water.
+pub spec fn Reef.has_kept_watch_since(self, before: Reef) -> Bool {
+  pumped = @aquarium.flows.pumped() - before.aquarium.flows.pumped()
+  least = (@now - before.now) * (before.books.expected.least / day)
+  most = (@now - before.now) * before.books.expected.most.ceil_div(day)
+  @aquarium.size == before.aquarium.size
+    and @books.floor >= before.books.floor + pumped - most
+    and @books.ceiling <= before.books.ceiling + pumped - least
+    and @fresh_cap() <= before.fresh_cap() + most
+}
+
+// The books hold the sensor to the reading that it gave then, which was earlier in this minute.
+pub spec fn Reef.holds_sensor_to(self, then: Aquarium) -> Bool {
+  level = then.reading() + @aquarium.flows.pumped() - then.flows.pumped()
+  @aquarium.size == then.size
+    and @books.ceiling <= level <= @books.floor
+    and @fresh_cap() <= then.flows.topped_off + room_for_fresh(then, then.reading())
+}
+
+// The total that the top-off could reach if no more evaporation were expected.
+pub spec fn Reef.fresh_cap(self) -> Int {
+  @aquarium.flows.topped_off + room_for_fresh(@aquarium, @books.floor)
+}
+
+// What it takes to go from that level to 0.5% over full, less the saltwater that's owed.
+pub spec fn room_for_fresh(aquarium: Aquarium, level: Int) -> Int {
+  owed = aquarium.flows.drained - aquarium.flows.filled
+  max(aquarium.size + aquarium.size / 200 - level - owed, 0)
+}
+
+// The tank as the controller will find it in the next minute, before any pump runs. Only claims and
+// tests need this.
+pub fn Reef.at_next_audit(self) -> Aquarium {
+  var aquarium = @aquarium
+  aquarium.pass_minute(@now)
+  aquarium
 }
 
 // ## Time
@@ -114,6 +158,15 @@ spec fn Reef.blames_sensor(self) -> Bool {
 pub fn Reef.pass_minute(edit self) {
   claim never panics except [units.tally, units.later, Table.put, Table.remove]
   claim @now == old @now + 1
+
+  // Each minute's reading goes in the books, and one that's at odds with them raises the alarm.
+  spec found = (old self).at_next_audit()
+  claim @holds_sensor_to(found)
+  claim if @alarm is none {
+    old @books.floor - old @books.expected.most.ceil_div(day) - @books.margin
+      <= found.reading()
+      <= old @books.ceiling - old @books.expected.least / day + @books.margin
+  }
 
   @aquarium.pass_minute(@now)
   @change.pass_minute()
@@ -148,6 +201,13 @@ fn Reef.raise(edit self, cause: Cause) {
 
 // With no alarm this does nothing, or a script that resets every minute would erase the evidence.
 pub fn Reef.reset_alarm(edit self) {
+  claim @alarm is none
+  claim if (old self).blames_sensor() {
+    @holds_sensor_to(old @aquarium)
+  } else {
+    @has_kept_watch_since(old self)
+  }
+
   alarm = @alarm.take() else return
   match alarm.cause {
     :reads_low | :reads_high => {
@@ -191,6 +251,7 @@ pub fn Reef.change_water(edit self, drain: Volume, fill: Volume) {
 }
 
 fn Reef.pump_water_change(edit self) {
+  claim never panics except [units.tally]
   claim @has_booked_all_since(old self)
 
   if @change.to_drain > 0 {
@@ -284,6 +345,7 @@ pub fn Reef.set_target(edit self, mineral: Mineral, target: Target?) {
 fn Reef.dose_automatically(edit self) {
   // The controller asks only for doses that the doser allows.
   claim Reef.dose never failed
+  claim never panics except [units.tally, Table.put, Table.remove]
   claim @has_booked_all_since(old self)
 
   var waiting = List<AdditiveId>()

@@ -1,0 +1,103 @@
+// Proves, for every script and whatever the sensor says, that a lying sensor is caught and that the
+// fresh water is bounded. The server doesn't run this module.
+//
+// Each proof starts from one reading, and then sends any commands, up to the first reset that
+// clears a sensor alarm. `keeps_watch` says what's true after them.
+import ./aquarium { Aquarium }
+import ./commands
+import ./protocol { Command }
+import ./reef { Reef, room_for_fresh }
+import ./units { day, TankSize }
+
+// From when a tank is made, which is full.
+pub fn from_a_new_tank(size: TankSize, script: [Command]) -> ProofOnly<Bool> {
+  claim result
+
+  reef = Reef(size)
+  keeps_watch(reef.aquarium, reef, script)
+}
+
+// From the reading that a reset believes.
+pub fn from_a_reset(take reef: Reef, script: [Command]) -> ProofOnly<Bool> {
+  require reef.blames_sensor()
+  claim result
+
+  start = reef.aquarium
+  _ = commands.run(edit reef, :reset_alarm) catch _ { panic("a reset is never refused") }
+  keeps_watch(start, reef, script)
+}
+
+// From any minute's reading in any tank, so a quiet month earns no credit for a flood.
+pub fn from_any_minute(take reef: Reef, script: [Command]) -> ProofOnly<Bool> {
+  claim result
+
+  start = reef.at_next_audit()
+  reef.pass_minute()
+  keeps_watch(start, reef, script)
+}
+
+fn keeps_watch(start: Aquarium, take reef: Reef, script: [Command]) -> ProofOnly<Bool> {
+  proved require reef.holds_sensor_to(start)
+  claim result
+
+  // What the keeper expects to evaporate, with each minute's share rounded outward.
+  var least = 0, most = 0
+  for command in script {
+    invariant reef.aquarium.size == start.size and 0 <= least <= most
+    invariant reef.books.floor >= level_by_pumps(start, reef.aquarium) - most
+    invariant reef.books.ceiling <= level_by_pumps(start, reef.aquarium) - least
+    invariant reef.fresh_cap()
+      <= start.flows.topped_off + room_for_fresh(start, start.reading()) + most
+
+    if command is :reset_alarm and reef.blames_sensor() { break }
+    if command is :run(minutes) {
+      least += minutes * (reef.books.expected.least / day)
+      most += minutes * reef.books.expected.most.ceil_div(day)
+    }
+
+    _ = commands.run(edit reef, command) catch _ { "refused" }
+  }
+
+  spec is_bounded = fresh_water_is_bounded(start, reef.aquarium, most)
+
+  // The next minute's reading is the one that's judged.
+  least += reef.books.expected.least / day
+  most += reef.books.expected.most.ceil_div(day)
+  end = reef.at_next_audit()
+  reef.pass_minute()
+  proof_only(
+    is_bounded
+      and (reef.alarm is not none
+        or (reading_makes_sense(start, end, least, most)
+          and reading_is_near_truth(start, end, least, most)))
+  )
+}
+
+// The fresh water is at most what the first reading showed to be missing, other than drained water,
+// plus 0.5% of the tank, plus the most that was expected to evaporate.
+spec fn fresh_water_is_bounded(start: Aquarium, end: Aquarium, most: Int) -> Bool {
+  missing = start.size - start.reading() - (start.flows.drained - start.flows.filled)
+  end.flows.topped_off - start.flows.topped_off <= max(missing + start.size / 200, 0) + most
+}
+
+// The water that has gone, by the two readings and the pumps, is within 0.5% of the tank of what
+// was expected to evaporate.
+spec fn reading_makes_sense(start: Aquarium, end: Aquarium, least: Int, most: Int) -> Bool {
+  gone = level_by_pumps(start, end) - end.reading()
+  least - start.size / 200 <= gone <= most + start.size / 200
+}
+
+// A sensor that was right at first is off by no more than 0.5% of the tank plus the width of the
+// expected range, if what the tank really lost is in that range.
+spec fn reading_is_near_truth(start: Aquarium, end: Aquarium, least: Int, most: Int) -> Bool {
+  lost = end.flows.evaporated + end.flows.spilled - start.flows.evaporated - start.flows.spilled
+  if start.reading() == start.water.volume and least <= lost <= most {
+    (end.reading() - end.water.volume).abs() <= start.size / 200 + (most - least)
+  } else {
+    true
+  }
+}
+
+spec fn level_by_pumps(start: Aquarium, end: Aquarium) -> Int {
+  start.reading() + end.flows.pumped() - start.flows.pumped()
+}
