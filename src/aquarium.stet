@@ -173,6 +173,11 @@ pub spec fn Aquarium.has_water_to_evaporate(self) -> Bool {
 // Evaporates a minute's water, and lets the corals take a minute's minerals.
 pub fn Aquarium.pass_minute(edit self, now: Minute) {
   claim identical(@water.salt, old @water.salt)
+  claim if (old self).has_water_to_evaporate() {
+    @daily_evaporation / day
+      <= old @water.volume - @water.volume
+      <= @daily_evaporation.ceil_div(day)
+  }
 
   @sensor.pass_minute()
   evaporated = min(minutes_share(@daily_evaporation, now), @water.volume - dregs(@size))

@@ -97,14 +97,14 @@ pub fn Reef.new(size: TankSize) -> Reef {
 
 pub fn Reef.visit_tables(edit self, edit visitor: Visitor) { @history.visit_tables(edit visitor) }
 
-spec fn Reef.books_are_right(self) -> Bool { @books.allow(@aquarium.water.volume) }
+pub spec fn Reef.books_are_right(self) -> Bool { @books.allow(@aquarium.water.volume) }
 
 spec fn Reef.has_booked_all_since(self, before: Reef) -> Bool {
   spilled = @aquarium.flows.spilled - before.aquarium.flows.spilled
   spilled >= 0 and if spilled == 0 and before.books_are_right() { @books_are_right() }
 }
 
-spec fn Reef.is_as_expected(self) -> Bool {
+pub spec fn Reef.is_as_expected(self) -> Bool {
   @aquarium.sensor.fault is :honest
     and @aquarium.has_water_to_evaporate()
     and @books.expected.least <= @aquarium.daily_evaporation <= @books.expected.most
@@ -167,6 +167,31 @@ pub fn Reef.pass_minute(edit self) {
       <= found.reading()
       <= old @books.ceiling - old @books.expected.least / day + @books.margin
   }
+
+  // The other alarms go off when they should, and only then.
+  spec needs_fresh =
+    not (old @change).is_open() and found.reading() + found.size / 1_000 <= found.size
+  claim @change.minutes_open
+    == if (old @change).is_open() { old @change.minutes_open + 1 } else { 0 }
+  claim if @change.minutes_open > 24 * 60 or (needs_fresh and found.fresh_stock == 0) {
+    @alarm is not none
+  }
+
+  claim if old @alarm is none and @alarm is some(alarm) {
+    alarm.at == old @now and match alarm.cause {
+      :reads_low | :reads_high => true  // The claim on honest sensors covers these.
+      :salinity => false
+      :no_fresh_water => needs_fresh and found.fresh_stock == 0
+      :unfinished_change => @change.minutes_open > 24 * 60
+    }
+  }
+
+  // Each pump runs whenever it has work and may do it.
+  claim @aquarium.flows.topped_off - found.flows.topped_off
+    == if needs_fresh and @alarm is none { min(found.size / 1_000, found.fresh_stock) } else { 0 }
+  claim @aquarium.fresh_stock + @aquarium.flows.topped_off
+    == old @aquarium.fresh_stock + old @aquarium.flows.topped_off
+  claim @has_worked_on(old @change, found)
 
   @aquarium.pass_minute(@now)
   @change.pass_minute()
@@ -244,14 +269,43 @@ fn Reef.top_off(edit self) {
 
 // Orders both or neither. The pumps drain first, and then fill.
 pub fn Reef.change_water(edit self, drain: Volume, fill: Volume) {
+  spec to_drain = old @change.to_drain + drain
+  spec to_fill = old @change.to_fill + fill
+  claim succeeds
+    == (to_fill <= to_drain + @change.owed <= @aquarium.size / 2
+      and (fill == 0 or to_fill <= @aquarium.saltwater_stock))
+  claim if succeeds { @change.to_drain == to_drain and @change.to_fill == to_fill }
+
   var change = @change
   change.order_drain(drain, @aquarium.size)
   change.order_fill(fill, @aquarium.saltwater_stock)
   @change = change
 }
 
+// The pumps have done a minute's work on that change, which is 0.5% of the tank: first the drain,
+// and then the fill. A drain that runs dry gives up, and the fill then replaces only what it took.
+pub spec fn Reef.has_worked_on(self, change: WaterChange, before: Aquarium) -> Bool {
+  wanted = min(change.to_drain, before.size / 200)
+  drained = min(wanted, before.water.volume - before.size / 10)
+  filled = if change.to_drain > 0 {
+    0
+  } else {
+    min(min(change.to_fill, before.size / 200), before.saltwater_stock)
+  }
+
+  @aquarium.flows.drained == before.flows.drained + drained
+    and @aquarium.flows.filled == before.flows.filled + filled
+    and @aquarium.saltwater_stock == before.saltwater_stock - filled
+    and if drained == wanted {
+      @change.to_drain == change.to_drain - drained and @change.to_fill == change.to_fill - filled
+    } else {
+      @change.to_drain == 0 and @change.to_fill == min(change.to_fill, @change.owed)
+    }
+}
+
 fn Reef.pump_water_change(edit self) {
   claim never panics except [units.tally]
+  claim @has_worked_on(old @change, old @aquarium)
   claim @has_booked_all_since(old self)
 
   if @change.to_drain > 0 {

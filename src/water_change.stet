@@ -6,7 +6,7 @@ pub type WaterChange {
   pub readonly to_drain: Volume = 0,
   pub readonly owed: Volume = 0,  // drained, and not yet replaced
   pub readonly to_fill: Volume = 0,
-  minutes_open: Int = 0,
+  pub readonly minutes_open: Int = 0,
 }
   // No more saltwater is ever ordered than was taken out.
   claim @to_fill <= @to_drain + @owed
