@@ -36,6 +36,39 @@ pub fn from_any_minute(take reef: Reef, script: [Command]) -> ProofOnly<Bool> {
   keeps_watch(start, reef, script)
 }
 
+// Wherever a sensor sticks, the alarm is on within a day, if 1% to 2% a day is expected to
+// evaporate. This leaves out a day with a water change or a dose, which can make the stuck reading
+// true.
+pub fn catches_a_stuck_sensor(take reef: Reef) -> ProofOnly<Bool> {
+  require reef.aquarium.sensor.fault is :stuck(_) and not reef.change.is_open()
+  require reef.books.expected.least >= reef.aquarium.size / 100
+  require reef.books.expected.most <= reef.aquarium.size / 50
+  claim result
+
+  spec start = reef.aquarium
+  spec expected = reef.books.expected
+  spec stuck = start.reading()
+  spec step = start.size / 200 / 1_000  // The books move away from the reading by this each minute.
+  for done in 0..day {
+    invariant reef.aquarium.size == start.size and reef.aquarium.sensor.fault == start.sensor.fault
+    invariant reef.books.expected == expected and not reef.change.is_open()
+    invariant done == 0
+      or if stuck + start.size / 1_000 <= start.size {
+        reef.aquarium.fresh_stock == 0 or reef.books.floor >= stuck + done * 2 * step
+      } else {
+        reef.books.ceiling <= stuck - (done - 1) * step
+      }
+
+    invariant done < 1_300
+
+    dosed = reef.aquarium.flows.dosed
+    reef.pass_minute()
+    if reef.alarm is not none or reef.aquarium.flows.dosed != dosed { return proof_only(true) }
+  }
+
+  proof_only(false)
+}
+
 fn keeps_watch(start: Aquarium, take reef: Reef, script: [Command]) -> ProofOnly<Bool> {
   proved require reef.holds_sensor_to(start)
   claim result
