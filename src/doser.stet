@@ -7,7 +7,7 @@ const max_additives = 16
 const max_manual_doses_per_day = 1_000
 
 // How far 1 ml raises its mineral in 100 liters, as on a bottle's label.
-pub type Strength = F64 where 0.0 < it <= 10_000.0
+pub type Strength = F64 where 0.000_001 <= it <= 10_000.0
 
 pub data Additive {
   name: Name,
@@ -193,12 +193,27 @@ pub spec fn Doser.permits(self, dose: Dose) -> Bool {
     and not @is_over_quota(dose)
 }
 
+// The limit, the bottle and the mixing time allow at least a microliter.
+pub spec fn Doser.is_ready(self, id: AdditiveId, now: Minute) -> Bool {
+  @permits(Dose { at: now, additive: id, volume: 1, source: :auto })
+}
+
+// A dose of that additive has held up only itself and those that it reacts with.
+pub spec fn Doser.is_as_ready_as(self, before: Doser, given: AdditiveId, now: Minute) -> Bool {
+  every id: AdditiveId {
+    if id != given and not before.reacts(given, id) and before.is_ready(id, now) {
+      @is_ready(id, now)
+    }
+  }
+}
+
 pub fn Doser.give(edit self, dose: Dose) {
   require dose.additive < @additives.size and dose.at >= @latest
   claim @given == if succeeds { old @given + [dose] } else { old @given }
 
   // A dose is refused only for a reason.
   claim succeeds == (old self).permits(dose)
+  claim @is_as_ready_as(old self, dose.additive, dose.at)
 
   if dose.volume == 0 { fail Refusal.range }
   if dose.volume > @allowance(dose.additive, dose.at) { fail Refusal.limit }

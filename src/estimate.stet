@@ -44,7 +44,18 @@ pub fn Estimate.enter_test(edit self, now: Minute, level: Level) {
   }
 }
 
+pub spec fn Estimate.has_only_fallen_from(self, before: Estimate) -> Bool {
+  identical(@daily_use, before.daily_use)
+    and if before.level is some(was)
+        and 0.0 <= was <= 10_000.0
+        and 0.0 <= (@daily_use else 0.0) <= 1e20 {
+          @level is some(level) and 0.0 <= level <= was
+        }
+}
+
 pub fn Estimate.pass_minute(edit self) {
+  claim @has_only_fallen_from(old self)
+
   if @daily_use is some(daily) {
     @level = @level.map(level => max(level - daily / F64(day), 0.0))
   }

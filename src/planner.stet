@@ -14,8 +14,38 @@ pub data Plan {
   last_turn: Minute = 0,
 }
 
+pub spec fn Plan.is_due(self, now: Minute) -> Bool {
+  @target is not none and now - @last_turn >= 60
+}
+
+pub spec fn Plan.goes_before(self, other: Plan) -> Bool {
+  @last_turn < other.last_turn
+    or (@last_turn == other.last_turn and Int(@mineral) < Int(other.mineral))
+}
+
+// By its estimate, the mineral is at least that far below its target, and the pace allows that much
+// in an hour.
+pub spec fn needs(estimate: Estimate, target: Target, rise: F64) -> Bool {
+  estimate.level is some(level)
+    and 0.0 <= level <= 10_000.0
+    and 0.0 <= (estimate.daily_use else 0.0) <= 1e20
+    and 1e-6 <= rise <= 10_000.0
+    and level <= target.level - rise
+    and rise * 24.0 <= target.pace
+}
+
 // A mineral's chance to be dosed. It may need no rise at all.
 pub data Turn { mineral: Mineral, additive: AdditiveId, rise: F64, waited: Int }
+
+pub spec fn Turn.is_for(self, plan: Plan, now: Minute) -> Bool {
+  plan.is_due(now)
+    and plan.target is some(target)
+    and target.additive == @additive
+    and @waited == now - plan.last_turn
+    and every rise: F64 {
+      if needs(plan.estimate, target, rise) { rise * 0.999 <= @rise <= 10_000.0 }
+    }
+}
 
 // The plans are in the order of `Mineral.all`.
 pub type Planner { pub readonly plans: List<Plan> }
@@ -32,7 +62,18 @@ pub fn Planner.enter_test(edit self, mineral: Mineral, now: Minute, level: Level
   @plans[Int(mineral)].estimate.enter_test(now, level)
 }
 
+// The targets and the turns are as they were, and no mineral needs any less.
+pub spec fn Planner.is_as_needy_as(self, before: Planner) -> Bool {
+  every i, was in before.plans {
+    identical(@plans[i].target, was.target)
+      and @plans[i].last_turn == was.last_turn
+      and @plans[i].estimate.has_only_fallen_from(was.estimate)
+  }
+}
+
 pub fn Planner.pass_minute(edit self) {
+  claim @is_as_needy_as(old self)
+
   for edit plan in @plans { plan.estimate.pass_minute() }
 }
 
@@ -57,10 +98,36 @@ pub fn Planner.set_target(edit self, mineral: Mineral, now: Minute, target: Targ
 
 // A turn is due an hour after the last. The one that has waited longest comes first.
 pub fn Planner.due_turns(self, now: Minute) -> List<Turn> {
-  claim every turn in result { @plans[Int(turn.mineral)].target?.additive == turn.additive }
+  claim every turn in result { turn.is_for(@plans[Int(turn.mineral)], now) }
+  claim every plan in @plans {
+    if plan.is_due(now) {
+      any turn in result { turn.mineral == plan.mineral }
+    }
+  }
+
+  claim every i, turn in result {
+    every ahead in result[..i] {
+      ahead.mineral != turn.mineral
+        and @plans[Int(ahead.mineral)].goes_before(@plans[Int(turn.mineral)])
+    }
+  }
 
   var turns = List<Turn>()
-  for plan in @plans {
+  for done, plan in @plans {
+    invariant every turn in turns {
+      Int(turn.mineral) < done and turn.is_for(@plans[Int(turn.mineral)], now)
+    }
+
+    invariant every seen in @plans[..done] {
+      if seen.is_due(now) {
+        any turn in turns { turn.mineral == seen.mineral }
+      }
+    }
+
+    invariant every i, turn in turns {
+      every ahead in turns[..i] { Int(ahead.mineral) < Int(turn.mineral) }
+    }
+
     target = plan.target else continue
     waited = now - plan.last_turn
     if waited < hour { continue }
@@ -79,6 +146,10 @@ pub fn Planner.end_turn(edit self, mineral: Mineral, now: Minute) {
 // Replaces what was consumed during the wait, and takes a step toward the target. However long the
 // wait was, one dose covers a day at most.
 fn wanted_rise(estimate: Estimate, target: Target, waited: Int) -> F64 {
+  claim every rise: F64 {
+    if waited >= 60 and needs(estimate, target, rise) { rise * 0.999 <= result <= 10_000.0 }
+  }
+
   level = estimate.level else return 0.0
   daily = (estimate.daily_use else 0.0) + target.pace
   (target.level - level).clamp(0.0, daily * F64(min(waited, day)) / F64(day))

@@ -99,3 +99,12 @@ test "weekly tests keep up with growing corals and water changes" {
     tank.test_water()
   }
 }
+
+test "a turn that needs less than a microliter is passed over" {
+  var tank = tested_tank()
+  tank.run(["additive t acid alkalinity 100 1ml 1ml", "target t alkalinity 9 acid", "run t 1d"])
+  expect tank.send("history t") == "ok lines=0"
+
+  tank.run(["target t alkalinity 9 acid 12", "run t 1h"])
+  expect tank.field("history t", "ml") == "0.010"
+}

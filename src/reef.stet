@@ -1,10 +1,10 @@
 // One simulated tank and its controller, which move forward together a minute at a time.
 import shared_state { Table, Visitor }
-import ./aquarium { Aquarium }
+import ./aquarium { Aquarium, Flows }
 import ./books { Books, Evaporation }
 import ./doser { Additive, AdditiveId, Dose, Doser, MixingTime, Source }
 import ./history { Entry, History }
-import ./planner { Planner, Target, Turn }
+import ./planner { Plan, Planner, Target, Turn }
 import ./refusal { Refusal }
 import ./salt_books { SaltBooks }
 import ./sensor { Fault }
@@ -168,6 +168,9 @@ pub fn Reef.pass_minute(edit self) {
       <= old @books.ceiling - old @books.expected.least / day + @books.margin
   }
 
+  // A mineral that's owed a dose gets one. A fill is left out, since it can raise the estimate.
+  claim old @change.to_fill > 0 or @has_given_doses_owed_by(old self)
+
   // The other alarms go off when they should, and only then.
   spec needs_fresh =
     not (old @change).is_open() and found.reading() + found.size / 1_000 <= found.size
@@ -199,6 +202,16 @@ pub fn Reef.pass_minute(edit self) {
   @audit()  // This comes before the pumps, so that they don't act on a reading that it rejects.
   @top_off()
   @pump_water_change()
+  prove old @change.to_fill > 0 or @planner.is_as_needy_as(old @planner)
+  spec before_dosing = self
+  prove every i, plan in old @planner.plans {
+    if old @change.to_fill == 0
+        and plan.target is some(target)
+        and (old self).owes_dose(plan, target) {
+      before_dosing.owes_dose(before_dosing.planner.plans[i], target)
+    }
+  }
+
   @dose_automatically()
   @now = later(@now, 1)
 }
@@ -306,6 +319,7 @@ pub spec fn Reef.has_worked_on(self, change: WaterChange, before: Aquarium) -> B
 fn Reef.pump_water_change(edit self) {
   claim never panics except [units.tally]
   claim @has_worked_on(old @change, old @aquarium)
+  claim old @change.to_fill > 0 or identical(@planner, old @planner)
   claim @has_booked_all_since(old self)
 
   if @change.to_drain > 0 {
@@ -349,6 +363,8 @@ pub fn Reef.dose(edit self, id: AdditiveId, volume: Volume, source: Source) {
   spec asked = Dose { at: old @now, additive: id, volume, source }
   claim succeeds == (old @doser).permits(asked)
   claim @doser.given == if succeeds { old @doser.given + [asked] } else { old @doser.given }
+  claim @doser.is_as_ready_as(old @doser, id, @now)
+  claim @has_only_dosed_since(old self)
   claim @has_booked_all_since(old self)
 
   // The dose leaves that additive's bottle, and the water gets what its label says: 1 ml raises
@@ -396,37 +412,143 @@ pub fn Reef.set_target(edit self, mineral: Mineral, target: Target?) {
   @planner.set_target(mineral, @now, target)
 }
 
+// The mineral's turn has come, it needs a drop or more of an additive that the doser allows, and
+// none that reacts with that one is ahead of it in line.
+spec fn Reef.owes_dose(self, plan: Plan, target: Target) -> Bool {
+  plan.is_due(@now)
+    and @doser.is_ready(target.additive, @now)
+    and planner.needs(plan.estimate, target, @rise_of_a_drop(target.additive))
+    and every other in @planner.plans {
+      if other.target is some(ahead) and other.goes_before(plan) {
+        not @doser.reacts(ahead.additive, target.additive)
+      }
+    }
+}
+
+// A dose is rounded down to the microliter, and four leave room for that even in half a tank.
+spec fn Reef.rise_of_a_drop(self, id: AdditiveId) -> F64 {
+  strength = @doser.additives.get(id)?.strength else 0.0
+  max(4.0 * strength * 100_000.0 / F64(@aquarium.size), 1e-6)
+}
+
+spec fn Reef.has_given_doses_owed_by(self, before: Reef) -> Bool {
+  every plan in before.planner.plans {
+    if plan.target is some(target) and before.owes_dose(plan, target) {
+      @has_dosed_since(before, target.additive)
+    }
+  }
+}
+
+// The books have counted the doses as water, and no other pump has run.
+spec fn Reef.has_only_dosed_since(self, before: Reef) -> Bool {
+  (flows, was) = (@aquarium.flows, before.aquarium.flows)
+  flows.dosed >= was.dosed
+    and flows == Flows { ..was, dosed: flows.dosed, spilled: flows.spilled }
+    and @books.floor == before.books.floor + flows.dosed - was.dosed
+    and @books.ceiling == before.books.ceiling + flows.dosed - was.dosed
+    and @alarm == before.alarm
+    and @change == before.change
+}
+
+spec fn Reef.has_dosed_since(self, before: Reef, id: AdditiveId) -> Bool {
+  any i in before.doser.given.size..@doser.given.size {
+    @doser.given[i].additive == id and @doser.given[i].source is :auto
+  }
+}
+
 fn Reef.dose_automatically(edit self) {
+  claim @has_given_doses_owed_by(old self)
+  claim @has_only_dosed_since(old self)
+  claim never panics except [units.tally, Table.put, Table.remove]
+  claim @has_booked_all_since(old self)
+
+  var waiting = List<AdditiveId>()
+  turns = @planner.due_turns(@now)
+  spec start = self
+  for done, turn in turns {
+    invariant every j in 0..done {
+      if start.may_take(turns, j) { @has_dosed_since(start, turns[j].additive) }
+    }
+
+    invariant every j in done..turns.size {
+      if start.may_take(turns, j) { @can_take(turns[j], waiting) }
+    }
+
+    prove every j in done + 1..turns.size { turns[j].additive != turn.additive }
+    @take_turn(turn, edit waiting)
+  }
+
+  prove every j, turn in turns {
+    plan = start.planner.plans[Int(turn.mineral)]
+    if plan.target is some(target) and start.owes_dose(plan, target) { start.may_take(turns, j) }
+  }
+}
+
+fn Reef.take_turn(edit self, turn: Turn, edit waiting: List<AdditiveId>) {
+  require turn.additive < @doser.additives.size
+  claim if (old self).can_take(turn, old waiting) { @has_dosed_since(old self, turn.additive) }
+  claim waiting == old waiting or waiting == old waiting + [turn.additive]
+  claim @doser.is_as_ready_as(old @doser, turn.additive, @now)
+  claim @doser.has_additives_of(old @doser)
+  claim @has_only_dosed_since(old self)
+  claim @doser.given.size >= old @doser.given.size
+    and @doser.given[..old @doser.given.size] == old @doser.given
+
   // The controller asks only for doses that the doser allows.
   claim Reef.dose never failed
   claim never panics except [units.tally, Table.put, Table.remove]
   claim @has_booked_all_since(old self)
 
-  var waiting = List<AdditiveId>()
-  for turn in @planner.due_turns(@now) {
-    volume = @volume_for(turn)
-    if volume > 0 {
-      // Going ahead of an additive that this one reacts with could keep that one waiting forever.
-      must_yield = waiting.any(other => @doser.reacts(other, turn.additive))
-      if must_yield or @doser.mixing_wait(turn.additive, @now) > 0 {
-        waiting.push(turn.additive)
-        continue
-      }
-
-      @dose(turn.additive, volume, :auto) catch _ { panic("the doser refused what it had allowed") }
+  volume = @volume_for(turn)
+  if volume > 0 {
+    // Going ahead of an additive that this one reacts with could keep that one waiting forever.
+    must_yield = waiting.any(other => @doser.reacts(other, turn.additive))
+    if must_yield or @doser.mixing_wait(turn.additive, @now) > 0 {
+      return waiting.push(turn.additive)
     }
 
-    @planner.end_turn(turn.mineral, @now)
+    @dose(turn.additive, volume, :auto) catch _ { panic("the doser refused what it had allowed") }
   }
+
+  @planner.end_turn(turn.mineral, @now)
+}
+
+spec fn Reef.can_take(self, turn: Turn, waiting: [AdditiveId]) -> Bool {
+  @asks_a_drop(turn)
+    and @doser.is_ready(turn.additive, @now)
+    and every other in waiting { not @doser.reacts(other, turn.additive) }
+}
+
+spec fn Reef.may_take(self, turns: [Turn], j: Int) -> Bool {
+  0 <= j < turns.size
+    and @asks_a_drop(turns[j])
+    and @doser.is_ready(turns[j].additive, @now)
+    and every ahead in turns[..j] { not @doser.reacts(ahead.additive, turns[j].additive) }
+}
+
+spec fn Reef.asks_a_drop(self, turn: Turn) -> Bool {
+  @rise_of_a_drop(turn.additive) * 0.999 <= turn.rise <= 10_000.0
 }
 
 // As much of what the turn asks for as the limit and the bottle allow.
 fn Reef.volume_for(self, turn: Turn) -> Volume {
   require turn.additive < @doser.additives.size
+  claim if @asks_a_drop(turn) and @doser.is_ready(turn.additive, @now) { result > 0 }
 
   additive = @doser.additives[turn.additive]
   available = min(@doser.allowance(turn.additive, @now), additive.stock)
-  (turn.rise / additive.concentration() * @nominal_volume()).to_int_clamped(0, available)
+  wanted = turn.rise / additive.concentration() * @nominal_volume()
+  proof if @asks_a_drop(turn) {
+    a_drop_is_a_microliter(turn.rise, additive.strength, F64(@aquarium.size), @nominal_volume())
+  }
+
+  wanted.to_int_clamped(0, available)
+}
+
+proof fn a_drop_is_a_microliter(rise: F64, strength: F64, size: F64, nominal: F64) {
+  require 1e-6 <= strength <= 1e4, 1e6 <= size <= 1e11, size * 0.49 <= nominal <= size
+  require max(4.0 * strength * 100_000.0 / size, 1e-6) * 0.999 <= rise <= 10_000.0
+  claim 1.0 <= rise / (strength * 100_000.0) * nominal <= 1e18
 }
 
 // What the tank should hold. Dosing goes by this, so that a lying sensor can't mislead it.
