@@ -1,0 +1,148 @@
+// The terms that the claims in reef.stet are written in. The server runs none of this.
+part of reef
+
+// ## The books
+
+// The tank as the controller will find it in the next minute, before any pump runs.
+pub fn Reef.at_next_audit(self) -> Aquarium {
+  var aquarium = @aquarium
+  aquarium.pass_minute(@now)
+  aquarium
+}
+
+pub spec fn Reef.books_are_right(self) -> Bool { @books.allow(@aquarium.water.volume) }
+
+spec fn Reef.has_booked_all_since(self, before: Reef) -> Bool {
+  spilled = @aquarium.flows.spilled - before.aquarium.flows.spilled
+  spilled >= 0 and if spilled == 0 and before.books_are_right() { @books_are_right() }
+}
+
+pub spec fn Reef.is_as_expected(self) -> Bool {
+  @aquarium.sensor.fault is :honest
+    and @aquarium.has_water_to_evaporate()
+    and @books.expected.least <= @aquarium.daily_evaporation <= @books.expected.most
+}
+
+// The books' bounds have moved by no more than the pumps and the expected evaporation explain, and
+// only that evaporation has made room for more fresh water.
+pub spec fn Reef.has_kept_watch_since(self, before: Reef) -> Bool {
+  pumped = @aquarium.flows.pumped() - before.aquarium.flows.pumped()
+  least = (@now - before.now) * (before.books.expected.least / day)
+  most = (@now - before.now) * before.books.expected.most.ceil_div(day)
+  @aquarium.size == before.aquarium.size
+    and @books.floor >= before.books.floor + pumped - most
+    and @books.ceiling <= before.books.ceiling + pumped - least
+    and @fresh_cap() <= before.fresh_cap() + most
+}
+
+// The books hold the sensor to the reading that it gave then, which was earlier in this minute.
+pub spec fn Reef.holds_sensor_to(self, then: Aquarium) -> Bool {
+  level = then.reading() + @aquarium.flows.pumped() - then.flows.pumped()
+  @aquarium.size == then.size
+    and @books.ceiling <= level <= @books.floor
+    and @fresh_cap() <= then.flows.topped_off + room_for_fresh(then, then.reading())
+}
+
+// The total that the top-off could reach if no more evaporation were expected.
+pub spec fn Reef.fresh_cap(self) -> Int {
+  @aquarium.flows.topped_off + room_for_fresh(@aquarium, @books.floor)
+}
+
+// What it takes to go from that level to 0.5% over full, less the saltwater that's owed.
+pub spec fn room_for_fresh(aquarium: Aquarium, level: Int) -> Int {
+  owed = aquarium.flows.drained - aquarium.flows.filled
+  max(aquarium.size + aquarium.size / 200 - level - owed, 0)
+}
+
+// ## The pumps
+
+// The pumps have done a minute's work on that change, which is 0.5% of the tank: first the drain,
+// and then the fill. A drain that runs dry gives up, and the fill then replaces only what it took.
+pub spec fn Reef.has_worked_on(self, change: WaterChange, before: Aquarium) -> Bool {
+  wanted = min(change.to_drain, before.size / 200)
+  drained = min(wanted, before.water.volume - before.size / 10)
+  filled = if change.to_drain > 0 {
+    0
+  } else {
+    min(min(change.to_fill, before.size / 200), before.saltwater_stock)
+  }
+
+  @aquarium.flows.drained == before.flows.drained + drained
+    and @aquarium.flows.filled == before.flows.filled + filled
+    and @aquarium.saltwater_stock == before.saltwater_stock - filled
+    and if drained == wanted {
+      @change.to_drain == change.to_drain - drained and @change.to_fill == change.to_fill - filled
+    } else {
+      @change.to_drain == 0 and @change.to_fill == min(change.to_fill, @change.owed)
+    }
+}
+
+// The books have counted the doses as water, and no other pump has run.
+spec fn Reef.has_only_dosed_since(self, before: Reef) -> Bool {
+  (flows, was) = (@aquarium.flows, before.aquarium.flows)
+  flows.dosed >= was.dosed
+    and flows == Flows { ..was, dosed: flows.dosed, spilled: flows.spilled }
+    and @books.floor == before.books.floor + flows.dosed - was.dosed
+    and @books.ceiling == before.books.ceiling + flows.dosed - was.dosed
+    and @alarm == before.alarm
+    and @change == before.change
+}
+
+// ## Automatic doses
+
+spec fn Reef.has_given_doses_owed_by(self, before: Reef) -> Bool {
+  every plan in before.planner.plans {
+    if plan.target is some(target) and before.owes_dose(plan, target) {
+      @has_dosed_since(before, target.additive)
+    }
+  }
+}
+
+// The mineral's turn has come, it needs a drop or more of an additive that the doser allows, and
+// none that reacts with that one is ahead of it in line.
+spec fn Reef.owes_dose(self, plan: Plan, target: Target) -> Bool {
+  plan.is_due(@now)
+    and @doser.is_ready(target.additive, @now)
+    and planner.needs(plan.estimate, target, @rise_of_a_drop(target.additive))
+    and every other in @planner.plans {
+      if other.target is some(ahead) and other.goes_before(plan) {
+        not @doser.reacts(ahead.additive, target.additive)
+      }
+    }
+}
+
+// A dose is rounded down to the microliter, and four leave room for that even in half a tank.
+spec fn Reef.rise_of_a_drop(self, id: AdditiveId) -> F64 {
+  strength = @doser.additives.get(id)?.strength else 0.0
+  max(4.0 * strength * 100_000.0 / F64(@aquarium.size), 1e-6)
+}
+
+spec fn Reef.has_dosed_since(self, before: Reef, id: AdditiveId) -> Bool {
+  any i in before.doser.given.size..@doser.given.size {
+    @doser.given[i].additive == id and @doser.given[i].source is :auto
+  }
+}
+
+spec fn Reef.can_take(self, turn: Turn, waiting: [AdditiveId]) -> Bool {
+  @asks_a_drop(turn)
+    and @doser.is_ready(turn.additive, @now)
+    and every other in waiting { not @doser.reacts(other, turn.additive) }
+}
+
+// As `can_take`, but before the minute's first turn, when any of those ahead might have to wait.
+spec fn Reef.may_take(self, turns: [Turn], j: Int) -> Bool {
+  0 <= j < turns.size
+    and @asks_a_drop(turns[j])
+    and @doser.is_ready(turns[j].additive, @now)
+    and every ahead in turns[..j] { not @doser.reacts(ahead.additive, turns[j].additive) }
+}
+
+spec fn Reef.asks_a_drop(self, turn: Turn) -> Bool {
+  @rise_of_a_drop(turn.additive) * 0.999 <= turn.rise <= 10_000.0
+}
+
+proof fn a_drop_is_a_microliter(rise: F64, strength: F64, size: F64, nominal: F64) {
+  require 1e-6 <= strength <= 1e4, 1e6 <= size <= 1e11, size * 0.49 <= nominal <= size
+  require max(4.0 * strength * 100_000.0 / size, 1e-6) * 0.999 <= rise <= 10_000.0
+  claim 1.0 <= rise / (strength * 100_000.0) * nominal <= 1e18
+}
