@@ -31,11 +31,22 @@ pub fn run(edit reef: Reef, command: Command) -> Text {
   claim (command is :reset_alarm and (old reef).blames_sensor())
     or reef.has_kept_watch_since(old reef)
 
+  // The rules are judged by the keeper's settings, which only their own commands change.
+  claim if succeeds { has_done(reef, old reef, command) }
+  claim command is :set_limit(_, _) or reef.doser.has_limits_of(old reef.doser)
+  claim command is :set_mixing_time(_) or reef.doser.mixing_time == old reef.doser.mixing_time
+  claim command is :expect_evaporation(_) or reef.books.expected == old reef.books.expected
+
+  // No other command clears an alarm.
+  claim command is :reset_alarm or old reef.alarm is none or reef.alarm == old reef.alarm
+
   match command {
     :run(minutes) => {
       for done in 0..minutes {
         invariant reef.now == old reef.now + done and reef.books.expected == old reef.books.expected
         invariant reef.has_kept_watch_since(old reef)
+        invariant reef.doser.has_limits_of(old reef.doser)
+        invariant old reef.alarm is none or reef.alarm == old reef.alarm
 
         reef.pass_minute()
       }
@@ -66,4 +77,38 @@ pub fn run(edit reef: Reef, command: Command) -> Text {
   }
 
   "ok"
+}
+
+// What the commands that the rules depend on have to do, for the additives that they name.
+spec fn has_done(reef: Reef, before: Reef, command: Command) -> Bool {
+  (doser, additives) = (reef.doser, before.doser.additives)
+  match command {
+    :add_additive(additive) => doser.additives.size == additives.size + 1
+      and identical(doser.additives[additives.size], additive)
+    :set_limit(name, limit) => every id, was in additives {
+      doser.additives.get(id)?.daily_limit == if was.name == name { limit } else { was.daily_limit }
+    }
+    :mark_reacting(a, b) => every i, first in additives {
+      every j, second in additives {
+        if first.name == a and second.name == b { doser.reacts(i, j) }
+      }
+    }
+    :set_mixing_time(minutes) => doser.mixing_time == minutes
+    :dose(name, volume) => doser.given.last() is some(dose)
+      and doser.given == before.doser.given + [dose]
+      and additives.get(dose.additive) is some(additive)
+      and additive.name == name
+      and dose.volume == volume
+      and dose.at == before.now
+      and dose.source is :manual
+    :expect_evaporation(expected) => reef.books.expected == expected
+    :change_water(drain, fill) => reef.change.to_drain == before.change.to_drain + drain
+      and reef.change.to_fill == before.change.to_fill + fill
+    :enter_test(mineral, level) => reef.planner.plans[Int(mineral)].estimate.level == level
+    :set_target(mineral, level, name, _) => reef.planner.plans[Int(mineral)].target is some(target)
+      and target.level == level
+      and additives.get(target.additive) is some(additive)
+      and additive.name == name
+    else => true
+  }
 }

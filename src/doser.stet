@@ -40,6 +40,10 @@ pub type Doser {
     every earlier in @recent[..i] { earlier.at <= dose.at }
   }
 
+  claim every i, additive in @additives {
+    every earlier in @additives[..i] { earlier.name != additive.name }
+  }
+
   // A day's total always fits in a Volume, since every limit does.
   claim every id: Int {
     every end: Int { days_total(@given, id, end) <= 1_000_000 * liter }
@@ -76,9 +80,11 @@ pub type Doser {
 
   // An additive keeps its id and its label for good, and only `set_limit` changes its limit.
   claim every method { @has_additives_of(old self) }
-  claim every method except [set_limit] {
-    every id, was in old @additives { @additives.get(id)?.daily_limit == was.daily_limit }
-  }
+  claim every method except [set_limit] { @has_limits_of(old self) }
+
+pub spec fn Doser.has_limits_of(self, before: Doser) -> Bool {
+  every id, was in before.additives { @additives.get(id)?.daily_limit == was.daily_limit }
+}
 
 pub spec fn Doser.has_additives_of(self, before: Doser) -> Bool {
   @additives.size >= before.additives.size and every id, was in before.additives {

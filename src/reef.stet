@@ -37,6 +37,9 @@ pub type Reef {
   // No additive reaches the water but through the doser, and so past its checks.
   claim @aquarium.flows.dosed == @doser.given.sum(dose => dose.volume)
 
+  // The controller never changes a limit for itself.
+  claim every method except [set_limit] { @doser.has_limits_of(old @doser) }
+
   // The history is of those same doses.
   claim @history.recorded == @doser.given
 
@@ -53,6 +56,9 @@ pub type Reef {
   // What the controller thinks it owes is what the pumps really took out and haven't put back.
   claim @change.owed == @aquarium.flows.drained - @aquarium.flows.filled
   claim @change.to_drain + @change.owed <= @aquarium.size / 2
+
+  // No mineral's turn is more than an hour away.
+  claim every plan in @planner.plans { plan.last_turn <= @now }
 
   // A target is dosed with an additive that supplies its mineral.
   claim every plan in @planner.plans {
