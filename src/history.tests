@@ -22,3 +22,8 @@ test "the latest 10,000 doses are kept, and come 1,000 at a time" {
   expect history.page_after(10_003).map(entry => entry.number) == [10_004, 10_005]
   expect history.by_number.size() == 10_000
 }
+
+test "the history shows a dose to the microliter" {
+  var tank = tank_after([soda, "dose t soda 12.345ml"])
+  expect tank.field("history t", "ml") == "12.345"
+}

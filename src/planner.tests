@@ -108,3 +108,14 @@ test "a turn that needs less than a microliter is passed over" {
   tank.run(["target t alkalinity 9 acid 12", "run t 1h"])
   expect tank.field("history t", "ml") == "0.010"
 }
+
+test "a dose that waited for days makes up for only one" {
+  var tank = tested_tank()
+  tank.run(["mixing t 24h", "target t alkalinity 12 soda"])
+  for _ in 0..6 { tank.run(["dose t lime 1ml", "run t 12h"]) }
+  tank.run(["run t 721m"])
+
+  // A day's consumption and a day's climb come to 1 dKH.
+  expect tank.send("history t 6")
+    == "ok lines=1\nnumber=7 minute=7920 additive=soda ml=40.000 source=auto"
+}

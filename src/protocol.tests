@@ -28,3 +28,28 @@ test "a level is a finite number that isn't negative" {
   expect parse_level(each("nan", "inf", "8,25")) fails :bad_number
   expect parse_level(each("-1", "10001")) fails :range
 }
+
+// The proofs start from a Command, so each of these numbers has to get there as it was sent.
+test "the settings that the rules depend on are read exactly" {
+  expect parse("expect t 1.001L 2.002L")
+    == :command("t", :expect_evaporation(Evaporation { least: 1_001_000, most: 2_002_000 }))
+  expect parse("limit t a 3.003ml") == :command("t", :set_limit("a", 3_003))
+  expect parse("dose t a 4.004ml") == :command("t", :dose("a", 4_004))
+  expect parse("react t a b") == :command("t", :mark_reacting("a", "b"))
+  expect parse("mixing t 47m") == :command("t", :set_mixing_time(47))
+  expect parse("change t 5.005ml") == :command("t", :change_water(5_005, 5_005))
+  expect parse("drain t 6.006ml") == :command("t", :change_water(6_006, 0))
+  expect parse("fill t 7.007ml") == :command("t", :change_water(0, 7_007))
+
+  additive = Additive {
+    name: "a",
+    mineral: :calcium,
+    strength: 1e-6,
+    daily_limit: 8_008,
+    stock: 9_009,
+  }
+
+  expect parse("additive t a calcium 0.000001 8.008ml 9.009ml")
+    == :command("t", :add_additive(additive))
+  expect parse("additive t a calcium 0 1ml 1ml") fails :range
+}

@@ -31,3 +31,40 @@ test "after a reset, the next salinity test is believed and the rest are held to
   tank.run(["test t salinity 32"])
   expect tank.field("status t", "alarm") == "salinity"
 }
+
+test "a salinity test may be off by 2% either way, and no more" {
+  (level, alarm) = each((34.29, "salinity"), (34.31, "none"), (35.69, "none"), (35.71, "salinity"))
+  var tank = tank_after(["test t salinity {level}"])
+  expect tank.field("status t", "alarm") == alarm
+}
+
+test "a reset forgives the salt only if the alarm was about the sensor or the salinity" {
+  for (line, cause, after_test) in [
+    ("evaporation t 6L", "reads_low", "none"),
+    ("evaporation t 0L", "reads_high", "none"),
+    ("stock t fresh 0L", "no_fresh_water", "salinity"),
+    ("drain t 1L", "unfinished_change", "salinity"),
+  ] {
+    var tank = tank_after([line])
+    expect tank.field("run t 2d", "alarm") == cause
+    tank.run(["reset t", "test t salinity 30"])
+    expect tank.field("status t", "alarm") == after_test
+  }
+}
+
+type Liters = Int where 0 <= it <= 100
+type Minutes = Int where 0 <= it <= 250
+type Rounds = List<(Liters, Minutes)> where it.size <= 8
+
+test "a true salinity test never contradicts an honest sensor, even during a change" (
+  rounds: Rounds,
+) {
+  var tank = tank_after(["stock t saltwater 1000L", "additive t kalk calcium 0.008 5L 20L"])
+  for (liters, minutes) in rounds {
+    // These are refused if half the tank is owed, or the limit is reached.
+    _ = tank.send("change t {liters}L")
+    _ = tank.send("dose t kalk {20 * liters}ml")
+    tank.run(["run t {minutes}m"])
+    expect alarm_after_test(edit tank) != "salinity"
+  }
+}
