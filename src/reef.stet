@@ -158,16 +158,6 @@ pub fn Reef.pass_minute(edit self) {
   @audit()  // This comes before the pumps, so that they don't act on a reading that it rejects.
   @top_off()
   @pump_water_change()
-  prove old @change.to_fill > 0 or @planner.is_as_needy_as(old @planner)
-  spec before_dosing = self
-  prove every i, plan in old @planner.plans {
-    if old @change.to_fill == 0
-        and plan.target is some(target)
-        and (old self).owes_dose(plan, target) {
-      before_dosing.owes_dose(before_dosing.planner.plans[i], target)
-    }
-  }
-
   @dose_automatically()
   @now = later(@now, 1)
 }

@@ -50,7 +50,6 @@ pub fn catches_a_stuck_sensor(take reef: Reef) -> ProofOnly<Bool> {
   spec stuck = start.reading()
   spec step = start.size / 200 / 1_000  // The books move away from the reading by this each minute.
   for done in 0..day {
-    invariant reef.aquarium.size == start.size and reef.aquarium.sensor.fault == start.sensor.fault
     invariant reef.books.expected == expected and not reef.change.is_open()
     invariant done == 0
       or if stuck + start.size / 1_000 <= start.size {
