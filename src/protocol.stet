@@ -77,6 +77,8 @@ pub const usages: List<Text> = [
 ]
 
 pub fn parse(line: [u8]) -> Request {
+  claim never panics
+
   text = line.utf8() else fail Refusal.unknown
   words = text.words().list()
   if not (words.first() is some(verb) and is_verb(verb)) { fail Refusal.unknown }
@@ -105,6 +107,8 @@ fn is_verb(word: Str) -> Bool { usages.any(usage => usage.cut(' ').0 == word) }
 
 // The second word of every command is its tank.
 fn parse_command(words: [Str]) -> Command {
+  claim fails or words.size >= 2
+
   match words {
     ["run", _, time] => :run(RunTime.of(parse_minutes(time)) else fail Refusal.range)
     ["evaporation", _, daily] => :set_evaporation(parse_volume(daily))

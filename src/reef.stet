@@ -74,6 +74,11 @@ pub type Reef {
     }
   }
 
+  // Only a reset can put off the alarm for an unfinished change.
+  claim every method except [pass_minute, reset_alarm] {
+    @change.minutes_open == old @change.minutes_open
+  }
+
   // Only a reset clears or changes an alarm, and no fresh water goes in while there's one.
   claim every method except [reset_alarm] { old @alarm is none or @alarm == old @alarm }
   claim every method {
