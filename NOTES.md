@@ -9,6 +9,9 @@
   in memory, and anyone who can connect may change any tank.
 - **May evaporation be replaced during a water change?** Here it waits until the change is over,
   since only that keeps rule 3 when the sensor lies.
+- **Should a reset believe a sensor that it has just called a liar?** It does, since that's the only
+  way to recover after unexpected evaporation. So resetting without mending a sensor that reads 16 L
+  low lets in 16 L too much fresh water, with no new alarm until it drifts further.
 
 ## Rules that must always hold
 1. My doses and the controller's together never exceed an additive's daily limit, in any 24 hours.
@@ -19,6 +22,12 @@
 5. The alarm stays on until I reset it, and no fresh water is added meanwhile.
 6. No water appears or vanishes unaccounted for, and evaporation leaves the salt behind.
 7. A command that's refused changes nothing.
+8. Between two resets, the fresh water added is at most what the sensor first showed to be missing,
+   plus the most evaporation that I expected, plus 0.5% of the tank, whatever the sensor says later.
+9. A fill pours saltwater, a dose pours the additive that it names, and the history shows each dose
+   with the minute that it was given.
+10. When no rule forbids it, the controller tops off, finishes a water change and doses toward a
+    target.
 
 ## Other rules that a user would notice
 - A tank spills above 110% of its size, and neither evaporates nor drains below 10%.
@@ -33,6 +42,8 @@
 - Estimates assume a full tank, less what's been drained. They ignore the sensor, so they don't see
   evaporation concentrate the water while the top-off is stopped.
 - An automatic dose shrinks to fit the limit and the bottle, and a manual one is refused whole.
+- An automatic dose is rounded down to the microliter, so an additive that's too strong for an hour's
+  dose to reach one is never given.
 - Reacting additives take turns, the longest wait first. A dose that had to wait makes up for a day
   at most, and one that the limit or an empty bottle cut short is made up only at the target's pace.
 - Dosing and water changes go on during an alarm, and dosing goes on during a water change.

@@ -116,24 +116,77 @@ strength at most 10,000.
 | `unfinished_change` | A water change has been open for over a day. |
 
 ## What's proved
+The proofs are about one tank. They start from a command that has been parsed, and end before a
+reply is put into words. They assume that the standard library works as it says.
+
+**Doses**
 - No dose, manual or automatic, takes an additive's total for any 24 hours over its current limit.
 - Each dose comes at least the mixing time after every dose that it's marked as reacting with.
+- `limit`, `mixing` and `react` set what you sent. Nothing else changes a limit or the mixing time.
 - A dose that breaks neither rule is given, unless it's of nothing, the bottle is short or the quota
-  of manual doses is used up. The volume of additive in the water's accounts is that of these doses.
-- No fresh water goes in while any drained water hasn't been replaced by saltwater, whatever the
-  sensor says.
-- Only a reset clears or changes the alarm, and no fresh water goes in while it's on.
+  of manual doses is used up.
+- Each dose is recorded with the tank's minute, and comes from the bottle of the additive that it
+  names. Unless the tank spills, the water gains that additive's mineral at its strength, and no
+  other. No additive gets in any other way.
+- `history` gets those same doses, numbered in order, with none left out of the latest 10,000.
+- The controller never asks for a dose that would be refused.
+- It does dose. A mineral whose last turn was an hour ago or more gets some of its additive in that
+  minute, if the rules and the bottle allow it, no additive that reacts with it is ahead in line,
+  and no fill is pending. Both its estimated shortfall and an hour of its pace have to be worth 4
+  microliters, and a millionth of a unit. How much it gets is only tested, and so is that the
+  estimates are numbers in range, which this assumes.
+
+**The sensor and the alarm** (src/watch.stet)
+
+Take the reading of any minute, of a new tank, or of a reset that clears `reads_low` or
+`reads_high`. Until the next such reset, whatever commands you send and whatever the sensor says:
+- The fresh water added is at most what that reading showed to be missing (not counting drained
+  water), plus 0.5% of the tank, plus the most that you expected to evaporate since.
+- The alarm is on in the very minute that the water lost since, going by the sensor and the pumps, is
+  more than 0.5% of the tank outside what you expected to evaporate.
+- So if that first reading was true, and the tank really lost what you expected, a sensor that has
+  raised no alarm is off by at most 0.5% of the tank plus the gap between the least and the most
+  that you expected over that time.
+
+Each minute's expected evaporation is rounded outward to a microliter. The gap grows with time, so a
+slow drift can stay inside it. A reset believes the sensor, so each one starts a new allowance.
+
+Also:
+- In a tank that's left to run, with no water change, no dose and an expected evaporation within 1%
+  to 2%, a stuck sensor raises the alarm within a day, wherever it sticks.
 - An honest sensor never gets `reads_low` or `reads_high`, so long as it has always been honest,
   evaporation has stayed in the expected range, and the tank has neither spilled nor run dry.
+- As time passes, `no_fresh_water` and `unfinished_change` go off just when the table above says,
+  unless another alarm is on. A reset may start a change's day again.
+- Only a reset clears or changes the alarm, and no fresh water goes in while it's on.
+
+**Water and salt**
+- No fresh water goes in while any drained water hasn't been replaced by saltwater, whatever the
+  sensor says.
+- A fill pours new saltwater, with its salt and minerals. Top-off and doses leave the salt as it was,
+  and top-off the minerals too. These leave out a minute in which the tank spills, at 110%.
+  Evaporation removes no salt, and a drain keeps the salinity, to within rounding.
 - The tank's volume is exactly what it started with, plus what went in, less what came out.
-  Evaporation removes no salt.
+- The top-off runs in every minute when the sensor reads 0.1% low or more, there's fresh water, and
+  there's no alarm or water change. So a new tank that's left to run stays within 0.1% of full with
+  no alarm, until its fresh water runs out or it spills (src/duties.stet).
+- If no change is open, one of up to half the tank that there's saltwater for is accepted. Left to
+  run, it's drained and refilled within 202 minutes. It drains less only if the tank nears 10%.
+
+**Commands**
 - A command that a tank refuses leaves it as it was.
+- No line can make the parser panic, and no command or query can make a tank panic, but for the two
+  cases under "What's checked at run time".
 
 ## What's only tested
-- That a lying sensor is caught, and how soon, and the other three alarms.
-- That evaporation gets replaced, the chemistry, the estimates and the pace of corrections.
-- That each request sets what it says it does, the replies and the history, and clients that act at
-  the same time.
+- The `salinity` alarm, which is all that catches a slow drift, and which resets forgive the salt.
+- The estimates, the size and pace of automatic doses, and that reacting additives all get a turn.
+- The corals' uptake, and the salt and minerals in a spill.
+- That a line is parsed into the command that it spells, the wording of replies and of `history`'s
+  lines, and that the simulation's settings and the stocks are set as you asked.
+- The table of tanks, connections, and clients that act at the same time.
 
-That the controller asks only for doses that are allowed, and that no arithmetic overflows, is
-checked at run time. A failure would end that connection and leave the tank as it was.
+## What's checked at run time
+That a tank's clock and running totals stay under 2^63, which takes over a thousand simulated years
+at the largest settings, and the library's own checks as it stores a dose in the history. A
+failure would end that connection and leave the tank as it was.
