@@ -1,4 +1,4 @@
-import ./script { soda, tank_after }
+import ./script { lime, soda, tank_after }
 
 // Each test is an hour and a level.
 fn use_after(tests: [(Int, Level)]) -> F64? {
@@ -44,4 +44,20 @@ test "doses and water changes aren't mistaken for less consumption" {
   tank.run(["change t 50L", "run t 1d", "dose t soda 40ml", "run t 1d"])
   tank.test_water()
   expect (tank.number("minerals t", "daily_use") - 0.5).abs() < 0.005
+}
+
+test "the top-off that ends an outage isn't mistaken for consumption" {
+  var tank = tank_after([lime, "stock t fresh 0L", "run t 3d"])
+  tank.test_water()
+  tank.run(["stock t fresh 200L", "reset t", "run t 1d"])
+  tank.test_water()
+  tank.run(["target t calcium 420 lime", "run t 7d"])
+  expect tank.number("truth t", "calcium") <= 421.0
+}
+
+test "a drain that's left for hours doesn't inflate the consumption" {
+  var tank = tank_after(["test t alkalinity 8", "drain t 100L", "run t 22h"])
+  tank.run(["fill t 100L", "run t 2h"])
+  tank.test_water()
+  expect (tank.number("minerals t", "daily_use") - 0.5).abs() < 0.01
 }
