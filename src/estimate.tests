@@ -1,4 +1,5 @@
-import ./script { lime, soda, tank_after }
+import ./script { lime, Script, soda, tank_after, value_of }
+import ./water { Mineral }
 
 // Each test is an hour and a level.
 fn use_after(tests: [(Int, Level)]) -> F64? {
@@ -60,4 +61,44 @@ test "a drain that's left for hours doesn't inflate the consumption" {
   tank.run(["fill t 100L", "run t 2h"])
   tank.test_water()
   expect (tank.number("minerals t", "daily_use") - 0.5).abs() < 0.01
+}
+
+type Hours = Int where 1 <= it <= 48
+type Percent = Int where 1 <= it <= 100
+
+// Enters true results, and expects the true consumption, to within 1% of seawater's level a day.
+fn check_consumption(edit tank: Script) {
+  tank.test_water()
+  for i, mineral in Mineral.all {
+    if value_of(tank.send("minerals t").lines()[i + 1], "daily_use").to_float() is some(daily) {
+      expect (daily - mineral.usual_uptake).abs() <= mineral.in_saltwater / 100.0
+    }
+  }
+}
+
+test "true results give the true consumption, whatever happens to the water level" (
+  percent: Percent,
+  hours: Hours,
+) {
+  (upset, remedy): (Text, Text) = each(
+    ("stock t fresh 0L", "stock t fresh 200L"),
+    ("sensor t stuck 200L", "sensor t honest"),
+    ("dose t kalk {60 * percent}ml", "bottle t kalk 0L"),
+    ("drain t {percent}L", "fill t {percent}L"),
+  )
+
+  // Without a test before it, the one during the upset is what later ones would be measured from.
+  var tank = tank_after(["additive t kalk calcium 0.008 6L 6L"])
+  if each(true, false) { tank.test_water() }
+  tank.run(["run t 1d", upset, "run t {hours}h"])
+  check_consumption(edit tank)
+
+  // A mended sensor's reading jumps, which can raise one more alarm.
+  tank.run([remedy, "run t 1m", "reset t", "run t 1m", "reset t"])
+  for _ in 0..3 {
+    tank.run(["run t 1d"])
+    check_consumption(edit tank)
+  }
+
+  expect not tank.send("minerals t").contains("unknown")
 }
