@@ -39,8 +39,8 @@
 - A new limit, reaction or mixing time binds the doses after it, counting those already given.
 - Consumption is measured from the latest test that's a week old, or else from the first, and is
   never negative. A test replaces the previous one until an hour after the first of such a run.
-- Estimates assume a full tank, less what's been drained. They ignore the sensor, so they don't see
-  evaporation concentrate the water while the top-off is stopped.
+- An estimated level assumes a full tank, less what's been drained. So one from a test of
+  concentrated or diluted water stays off by that much until the next test.
 - An automatic dose shrinks to fit the limit and the bottle, and a manual one is refused whole.
 - An automatic dose is rounded down to the microliter, so an additive that's too strong for an hour's
   dose to reach one is never given.

@@ -87,7 +87,7 @@ is `alkalinity` (in dKH), `calcium` or `magnesium` (in ppm). Salinity is in ppt.
 | `react TANK ADDITIVE ADDITIVE` | Mark two additives as reacting, for good. |
 | `mixing TANK TIME` | Set the mixing time, from a minute to a day. It starts at 30 minutes. |
 | `dose TANK ADDITIVE VOLUME` | Dose by hand, at once. |
-| `test TANK MINERAL LEVEL` | Enter a test result. Two that are 12 hours apart or more give a daily consumption. To correct a typo, send it again within the hour. |
+| `test TANK MINERAL LEVEL` | Enter a test result. Two that are 12 hours apart or more give a daily consumption. During an alarm, or when the sensor reads over 0.5% from full (less any drained water), a test only sets the level, and the reply is `ok consumption=skipped`. To correct a typo, send it again within the hour. |
 | `target TANK MINERAL LEVEL ADDITIVE [PACE]` | Once there's a test, dose hourly to replace consumption and climb to LEVEL by PACE a day. The usual pace is 0.5 dKH, 10 ppm calcium or 25 ppm magnesium. |
 | `target TANK MINERAL off` | Stop that dosing. |
 | `minerals TANK` | Each mineral's estimated level, consumption and target. |

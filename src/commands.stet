@@ -68,7 +68,10 @@ pub fn run(edit reef: Reef, command: Command) -> Text {
     :dose(name, volume) => reef.dose(reef.doser.find(name), volume, :manual)
     :mark_reacting(a, b) => reef.mark_reacting(reef.doser.find(a), reef.doser.find(b))
     :set_mixing_time(minutes) => reef.set_mixing_time(minutes)
-    :enter_test(mineral, level) => reef.enter_test(mineral, level)
+    :enter_test(mineral, level) => {
+      reef.enter_test(mineral, level)
+      if not reef.is_fair_to_test() { return "ok consumption=skipped" }
+    }
     :set_target(mineral, level, name, pace) => {
       target = Target { level, additive: reef.doser.find(name), pace: pace else mineral.usual_pace }
       reef.set_target(mineral, target)

@@ -89,9 +89,11 @@ test "extreme settings still give numbers" {
   var tank = Script { reef: Reef(each(1_000_000, 100_000_000_000)) }
   tank.run([
     "additive t a calcium {each("0.000001", "10000")} 1000000L 1000000L",
-    "evaporation t {each("0L", "1000000L")}",
     "uptake t calcium 10000",
     "test t calcium 10000",
+    "run t 12h",
+    "test t calcium 0",
+    "evaporation t {each("0L", "1000000L")}",
     "run t 12h",
     "test t calcium 0",
     "target t calcium 10000 a 10000",

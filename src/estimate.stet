@@ -22,16 +22,29 @@ pub type Estimate {
   pub readonly level: F64? = none,
   pub readonly daily_use: F64? = none,
   samples: List<Sample> = [],
-  retests_until: Minute = 0,  // Before this minute, a test replaces the previous one.
+  retests_until: Minute = 0,  // Before this minute, a test replaces the previous sample,
+  earlier_use: F64? = none,   // and this is the daily use without that sample.
 }
 
 pub fn Estimate.new() -> Estimate { Estimate {} }
 
-pub fn Estimate.enter_test(edit self, now: Minute, level: Level) {
-  if now < @retests_until { _ = @samples.pop() } else { @retests_until = later(now, hour) }
-  @samples.push(Sample { at: now, unconsumed: level })
-  @level = level
+// Every test sets the level, but one from water that's concentrated or diluted isn't a fair sample,
+// since the return to normal would pass for consumption.
+pub fn Estimate.enter_test(edit self, now: Minute, level: Level, is_fair: Bool) {
+  if now < @retests_until {
+    _ = @samples.pop()
+    @daily_use = @earlier_use
+  } else {
+    @retests_until = later(now, hour)
+  }
 
+  @level = level
+  if is_fair { @add_sample(now, level) } else { @retests_until = now }
+}
+
+fn Estimate.add_sample(edit self, now: Minute, level: Level) {
+  @earlier_use = @daily_use
+  @samples.push(Sample { at: now, unconsumed: level })
   if @samples.find_last_where(sample => now - sample.at >= preferred_span) is some(first) {
     @samples.remove_range(0, first)
   }

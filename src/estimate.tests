@@ -4,7 +4,7 @@ import ./water { Mineral }
 // Each test is an hour and a level.
 fn use_after(tests: [(Int, Level)]) -> F64? {
   var estimate = Estimate()
-  for (hours, level) in tests { estimate.enter_test(hours * hour, level) }
+  for (hours, level) in tests { estimate.enter_test(hours * hour, level, true) }
   estimate.daily_use
 }
 
@@ -28,7 +28,7 @@ test "consumption is averaged over the last week" {
 
 test "a probe that reports every minute still gets an estimate, from few samples" {
   var estimate = Estimate()
-  for now in 0..10 * day { estimate.enter_test(now, 20.0 - F64(now) / F64(day)) }
+  for now in 0..10 * day { estimate.enter_test(now, 20.0 - F64(now) / F64(day), true) }
   expect estimate.daily_use?.to_fixed(6) == "1.000000"
   expect estimate.samples.size <= 7 * 24 + 2
 }
@@ -54,6 +54,34 @@ test "the top-off that ends an outage isn't mistaken for consumption" {
   tank.test_water()
   tank.run(["target t calcium 420 lime", "run t 7d"])
   expect tank.number("truth t", "calcium") <= 421.0
+}
+
+test "a test during an alarm, or over 0.5% from full, sets only the level" {
+  var tank = tank_after(["additive t kalk calcium 0.008 6L 6L", "test t alkalinity 8", "run t 1d"])
+  tank.run([each("dose t kalk 1000.001ml", "sensor t stuck 198.999L", "test t salinity 30")])
+  expect tank.send("test t alkalinity 7") == "ok consumption=skipped"
+  expect tank.send("minerals t").contains("level=7.000 daily_use=unknown")
+}
+
+test "a test at any minute of the largest change still measures consumption" {
+  var tank = tank_after(["run t 95m", "change t 100L"])
+  for _ in 0..210 {
+    expect tank.send("test t alkalinity 8") == "ok"
+    tank.run(["run t 1m"])
+  }
+}
+
+test "a skipped test still takes back a typo, and only that" {
+  var estimate = Estimate()
+  for (days, level) in [(0, 8.0), (1, 7.5), (2, 0.7)] {
+    estimate.enter_test(days * day, level, true)
+  }
+
+  for _ in 0..3 { estimate.enter_test(2 * day, 7.0, false) }
+  expect estimate.daily_use == 0.5
+
+  estimate.enter_test(8 * day, 0.5, true)
+  expect estimate.daily_use == 1.0
 }
 
 test "a drain that's left for hours doesn't inflate the consumption" {

@@ -329,7 +329,14 @@ pub fn Reef.doses_after(self, number: Int) -> List<Entry> {
 // ## Minerals
 
 pub fn Reef.enter_test(edit self, mineral: Mineral, level: Level) {
-  @planner.enter_test(mineral, @now, level)
+  @planner.enter_test(mineral, @now, level, @is_fair_to_test())
+}
+
+// As far as the controller can tell, the tank is within 0.5% of what it should hold. The sensor can
+// only rule a test out, so one that lies never scales a result.
+pub fn Reef.is_fair_to_test(self) -> Bool {
+  nominal = @aquarium.size - @change.owed
+  @alarm is none and (@aquarium.reading() - nominal).abs() <= nominal / 200
 }
 
 pub fn Reef.set_target(edit self, mineral: Mineral, target: Target?) {
