@@ -7,12 +7,16 @@ const shortest_span = 12 * hour
 // Consumption is measured from the latest test that's this old, or else from the first one.
 const preferred_span = 7 * day
 
+// How many times faster than in a full tank the corals bring a level down. They take the same
+// amount from less water, and up to half of it can be drained.
+pub type Crowding = F64 where 1.0 <= it <= 2.001
+
 // A past test, carried forward through the doses and water changes since. It uses no estimate of
 // consumption, so a poor estimate doesn't skew the next.
 data Sample {
   at: Minute,
   unconsumed: F64,            // what the level would be now if the corals had taken nothing
-  minutes_erased: F64 = 0.0,  // how many minutes' consumption water changes have undone
+  minutes_erased: F64 = 0.0,  // the minutes' consumption that fills undid, less what drains added
 }
 
 // How many minutes' consumption since this test still shows in the water.
@@ -66,11 +70,15 @@ pub spec fn Estimate.has_only_fallen_from(self, before: Estimate) -> Bool {
         }
 }
 
-pub fn Estimate.pass_minute(edit self) {
+pub fn Estimate.pass_minute(edit self, crowding: Crowding) {
   claim @has_only_fallen_from(old self)
 
   if @daily_use is some(daily) {
-    @level = @level.map(level => max(level - daily / F64(day), 0.0))
+    @level = @level.map(level => max(level - daily / F64(day) * crowding, 0.0))
+  }
+
+  if crowding > 1.0 {
+    for edit sample in @samples { sample.minutes_erased -= crowding - 1.0 }
   }
 }
 

@@ -91,6 +91,12 @@ test "a drain that's left for hours doesn't inflate the consumption" {
   expect (tank.number("minerals t", "daily_use") - 0.5).abs() < 0.01
 }
 
+test "the estimate follows a drained tank, whose level falls faster" {
+  var tank = tank_after(["evaporation t 0L", "expect t 0L 0L", "test t alkalinity 8", "run t 1d"])
+  tank.run(["test t alkalinity 7.5", "drain t 100L", "run t 1d"])
+  expect (tank.number("minerals t", "level") - tank.number("truth t", "alkalinity")).abs() < 0.002
+}
+
 type Hours = Int where 1 <= it <= 48
 type Percent = Int where 1 <= it <= 100
 

@@ -1,6 +1,6 @@
 // Follows the three minerals, and proposes doses for them. The doser decides what's safe to give.
 import ./doser { AdditiveId }
-import ./estimate { Estimate }
+import ./estimate { Crowding, Estimate }
 import ./units { day, hour, Level, Minute }
 import ./water { Mineral }
 
@@ -71,10 +71,10 @@ pub spec fn Planner.is_as_needy_as(self, before: Planner) -> Bool {
   }
 }
 
-pub fn Planner.pass_minute(edit self) {
+pub fn Planner.pass_minute(edit self, crowding: Crowding) {
   claim @is_as_needy_as(old self)
 
-  for edit plan in @plans { plan.estimate.pass_minute() }
+  for edit plan in @plans { plan.estimate.pass_minute(crowding) }
 }
 
 pub fn Planner.record_dose(edit self, mineral: Mineral, rise: F64) {

@@ -5,6 +5,7 @@ import shared_state { Table, Visitor }
 import ./aquarium { Aquarium, Flows }
 import ./books { Books, Evaporation }
 import ./doser { Additive, AdditiveId, Dose, Doser, MixingTime, Source }
+import ./estimate { Crowding }
 import ./history { Entry, History }
 import ./planner { Plan, Planner, Target, Turn }
 import ./refusal { Refusal }
@@ -159,7 +160,7 @@ pub fn Reef.pass_minute(edit self) {
 
   @aquarium.pass_minute(@now)
   @change.pass_minute()
-  @planner.pass_minute()
+  @planner.pass_minute(@crowding())
   @audit()  // This comes before the pumps, so that they don't act on a reading that it rejects.
   @top_off()
   @pump_water_change()
@@ -423,6 +424,8 @@ fn Reef.volume_for(self, turn: Turn) -> Volume {
 
 // What the tank should hold. Dosing goes by this, so that a lying sensor can't mislead it.
 fn Reef.nominal_volume(self) -> F64 { F64(@aquarium.size - @change.owed) }
+
+fn Reef.crowding(self) -> Crowding { F64(@aquarium.size) / @nominal_volume() }
 
 fn Reef.share_of_tank(self, volume: Volume) -> F64 { F64(volume) / @nominal_volume() }
 
