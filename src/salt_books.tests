@@ -68,3 +68,11 @@ test "a true salinity test never contradicts an honest sensor, even during a cha
     expect alarm_after_test(edit tank) != "salinity"
   }
 }
+
+test "a salinity test that fails during another alarm isn't forgiven by that alarm's reset" {
+  var tank = tank_after(["sensor t drift -0.9L", "stock t fresh 40L", "run t 11d"])
+  expect alarm_after_test(edit tank) == "no_fresh_water"
+  tank.run(["stock t fresh 200L", "reset t"])
+  expect tank.field("run t 5d", "alarm") == "salinity"
+  expect tank.field("status t", "topped_off_l") == "40.000"
+}
