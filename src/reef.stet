@@ -29,7 +29,7 @@ pub type Reef {
   pub readonly aquarium: Aquarium,
   pub readonly change: WaterChange = WaterChange(),
   pub readonly books: Books,
-  salt_books: SaltBooks,
+  pub readonly salt_books: SaltBooks,
   pub readonly alarm: Alarm? = none,
   pub readonly doser: Doser = Doser(),
   history: History = History(),

@@ -6,7 +6,7 @@ import ./water { saltwater_salinity }
 const tolerance = 0.02  // 0.7 ppt in seawater, which is more than a refractometer is off by
 
 // The salt is salinity times volume, or none until the next test.
-pub type SaltBooks { salt: F64? }
+pub type SaltBooks { pub readonly salt: F64? }
 
 pub fn SaltBooks.new(size: TankSize) -> SaltBooks {
   SaltBooks { salt: saltwater_salinity * F64(size) }

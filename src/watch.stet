@@ -7,7 +7,7 @@ import ./aquarium { Aquarium }
 import ./commands
 import ./protocol { Command }
 import ./reef { Reef, room_for_fresh }
-import ./units { day, TankSize }
+import ./units { day, Level, TankSize }
 
 // From when a tank is made, which is full.
 pub fn from_a_new_tank(size: TankSize, script: [Command]) -> ProofOnly<Bool> {
@@ -66,6 +66,31 @@ pub fn catches_a_stuck_sensor(take reef: Reef) -> ProofOnly<Bool> {
   }
 
   proof_only(false)
+}
+
+// A salinity test that's over 2% from the books keeps the fresh water out and the alarm on, until
+// the keeper has reset an alarm about the salinity or the sensor. Resetting any other won't do.
+pub fn heeds_a_salinity_test(
+  take reef: Reef,
+  salinity: Level,
+  script: [Command],
+) -> ProofOnly<Bool> {
+  require reef.salt_books.salt is some(salt)
+    and (salinity * F64(reef.aquarium.reading()) - salt).abs() > salt * 0.02
+  claim result
+
+  topped_off = reef.aquarium.flows.topped_off
+  _ = commands.run(edit reef, :enter_salinity(salinity)) catch _ { return proof_only(false) }
+  for command in script {
+    if command is :reset_alarm and (reef.blames_sensor() or reef.alarm?.cause == :salinity) {
+      return proof_only(reef.aquarium.flows.topped_off == topped_off)
+    }
+
+    _ = commands.run(edit reef, command) catch _ { "refused" }
+  }
+
+  reef.pass_minute()
+  proof_only(reef.alarm is not none and reef.aquarium.flows.topped_off == topped_off)
 }
 
 fn keeps_watch(start: Aquarium, take reef: Reef, script: [Command]) -> ProofOnly<Bool> {
