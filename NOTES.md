@@ -34,8 +34,9 @@
 - A drain that runs dry stops, and the fill replaces only what it took. A fill whose reservoir runs
   out waits until that's restocked.
 - The alarm keeps its first cause. A reset forgives only that cause, and does nothing if there's no
-  alarm. After a sensor alarm, it believes the current reading. After a sensor or salinity alarm, it
-  believes the next salinity test.
+  alarm. A salinity test that failed meanwhile raises its own alarm in the next minute.
+- After a sensor alarm, a reset believes the current reading. After a sensor or salinity alarm, it
+  forgives the salinity tests so far, and believes the next.
 - A new limit, reaction or mixing time binds the doses after it, counting those already given.
 - Consumption is measured from the latest test that's a week old, or else from the first, and is
   never negative. A test replaces the previous one until an hour after the first of such a run.

@@ -40,6 +40,14 @@ pub fn run(edit reef: Reef, command: Command) -> Text {
   // No other command clears an alarm.
   claim command is :reset_alarm or old reef.alarm is none or reef.alarm == old reef.alarm
 
+  // A failed salinity test keeps the fresh water out, until a reset forgives it.
+  claim if old reef.salt_books.is_disputed {
+    reef.aquarium.flows.topped_off == old reef.aquarium.flows.topped_off
+      and (reef.salt_books.is_disputed
+        or (command is :reset_alarm
+          and ((old reef).blames_sensor() or (old reef.alarm)?.cause == :salinity)))
+  }
+
   match command {
     :run(minutes) => {
       for done in 0..minutes {
@@ -47,6 +55,10 @@ pub fn run(edit reef: Reef, command: Command) -> Text {
         invariant reef.has_kept_watch_since(old reef)
         invariant reef.doser.has_limits_of(old reef.doser)
         invariant old reef.alarm is none or reef.alarm == old reef.alarm
+        invariant if old reef.salt_books.is_disputed {
+          reef.salt_books.is_disputed
+            and reef.aquarium.flows.topped_off == old reef.aquarium.flows.topped_off
+        }
 
         reef.pass_minute()
       }
@@ -105,6 +117,8 @@ spec fn has_done(reef: Reef, before: Reef, command: Command) -> Bool {
       and dose.at == before.now
       and dose.source is :manual
     :expect_evaporation(expected) => reef.books.expected == expected
+    :enter_salinity(level) => reef.salt_books.is_disputed
+      or not before.salt_books.is_at_odds_with(level, before.aquarium.reading())
     :change_water(drain, fill) => reef.change.to_drain == before.change.to_drain + drain
       and reef.change.to_fill == before.change.to_fill + fill
     :enter_test(mineral, level) => reef.planner.plans[Int(mineral)].estimate.level == level

@@ -32,6 +32,7 @@ pub fn a_new_tank_is_well(size: TankSize) -> ProofOnly<Bool> {
 spec fn is_well(reef: Reef) -> Bool {
   (aquarium, flow) = (reef.aquarium, reef.aquarium.size / 1_000)
   reef.alarm is none
+    and not reef.salt_books.is_disputed
     and aquarium.water.volume > aquarium.size - flow
     and reef.books_are_right()
     and reef.is_as_expected()

@@ -138,14 +138,17 @@ pub fn Reef.pass_minute(edit self) {
     not (old @change).is_open() and found.reading() + found.size / 1_000 <= found.size
   claim @change.minutes_open
     == if (old @change).is_open() { old @change.minutes_open + 1 } else { 0 }
-  claim if @change.minutes_open > 24 * 60 or (needs_fresh and found.fresh_stock == 0) {
+  claim @salt_books.is_disputed == old @salt_books.is_disputed
+  claim if @salt_books.is_disputed
+      or @change.minutes_open > 24 * 60
+      or (needs_fresh and found.fresh_stock == 0) {
     @alarm is not none
   }
 
   claim if old @alarm is none and @alarm is some(alarm) {
     alarm.at == old @now and match alarm.cause {
       :reads_low | :reads_high => true  // The claim on honest sensors covers these.
-      :salinity => false
+      :salinity => old @salt_books.is_disputed
       :no_fresh_water => needs_fresh and found.fresh_stock == 0
       :unfinished_change => @change.minutes_open > 24 * 60
     }
@@ -177,12 +180,14 @@ fn Reef.audit(edit self) {
     :plausible => {}
   }
 
+  if @salt_books.is_disputed { @raise(:salinity) }  // Another alarm may have hidden it until now.
   if @change.is_overdue() { @raise(:unfinished_change) }
   if @top_off_state() is :pumping and @aquarium.fresh_stock == 0 { @raise(:no_fresh_water) }
 }
 
 pub fn Reef.enter_salinity(edit self, salinity: Level) {
-  if not @salt_books.audit(salinity, @aquarium.reading()) { @raise(:salinity) }
+  @salt_books.audit(salinity, @aquarium.reading())
+  if @salt_books.is_disputed { @raise(:salinity) }
 }
 
 fn Reef.raise(edit self, cause: Cause) {

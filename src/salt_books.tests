@@ -52,6 +52,14 @@ test "a reset forgives the salt only if the alarm was about the sensor or the sa
   }
 }
 
+test "a failed salinity test that was hidden is forgiven once its own alarm is reset" {
+  var tank = tank_after(["drain t 1L", "run t 2d", "test t salinity 30", "fill t 1L", "reset t"])
+  expect tank.field("run t 1h", "alarm") == "salinity"
+  tank.run(["reset t"])
+  expect tank.field("run t 1d", "alarm") == "none"
+  expect tank.field("status t", "topped_off_l") == "9.000"  // three days' evaporation
+}
+
 type Liters = Int where 0 <= it <= 100
 type Minutes = Int where 0 <= it <= 250
 type Rounds = List<(Liters, Minutes)> where it.size <= 8

@@ -75,13 +75,14 @@ pub fn heeds_a_salinity_test(
   salinity: Level,
   script: [Command],
 ) -> ProofOnly<Bool> {
-  require reef.salt_books.salt is some(salt)
-    and (salinity * F64(reef.aquarium.reading()) - salt).abs() > salt * 0.02
+  proved require reef.salt_books.is_at_odds_with(salinity, reef.aquarium.reading())
   claim result
 
   topped_off = reef.aquarium.flows.topped_off
   _ = commands.run(edit reef, :enter_salinity(salinity)) catch _ { return proof_only(false) }
   for command in script {
+    invariant reef.salt_books.is_disputed and reef.aquarium.flows.topped_off == topped_off
+
     if command is :reset_alarm and (reef.blames_sensor() or reef.alarm?.cause == :salinity) {
       return proof_only(reef.aquarium.flows.topped_off == topped_off)
     }
