@@ -18,6 +18,16 @@ test "a retest within the hour corrects a typo" {
   expect use_after([(0, 80.0), (0, 8.0), (24, 0.75), (24, 7.5)]) == 0.5
 }
 
+test "a typo can be corrected for an hour, even if another test came just before it" {
+  var tank = tank_after(["test t alkalinity 8", "run t 50m", "test t alkalinity 80", "run t 20m"])
+  for _ in 0..2 {
+    tank.test_water()
+    tank.run(["run t 1d"])
+  }
+
+  expect (tank.number("minerals t", "daily_use") - 0.5).abs() < 0.01
+}
+
 test "a level that rises by itself isn't negative consumption" {
   expect use_after([(0, 8.0), (24, 9.0)]) == 0.0
 }
