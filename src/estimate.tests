@@ -28,6 +28,31 @@ test "a typo can be corrected for an hour, even if another test came just before
   expect (tank.number("minerals t", "daily_use") - 0.5).abs() < 0.01
 }
 
+type Gap = Int where 0 <= it <= 130
+type Gaps = List<Gap> where it.size <= 6
+type Delay = Int where 0 <= it < hour
+
+fn true_level(now: Minute) -> Level { 8.0 - 0.5 * F64(now) / F64(day) }
+
+test "a corrected typo leaves no trace, whatever tests came before it" (gaps: Gaps, delay: Delay) {
+  var estimate = Estimate(), now = 0
+  for gap in gaps {
+    estimate.enter_test(now, true_level(now), true)
+    now += gap
+  }
+
+  estimate.enter_test(now, true_level(now) * each(0.1, 0.95, 1.05, 10.0), true)
+  now += delay
+  estimate.enter_test(now, true_level(now), true)
+
+  // An hourly test for nine days gives each earlier one its turn as the baseline.
+  for _ in 0..9 * 24 {
+    now += hour
+    estimate.enter_test(now, true_level(now), true)
+    expect estimate.daily_use is none or estimate.daily_use?.to_fixed(6) == "0.500000"
+  }
+}
+
 test "a level that rises by itself isn't negative consumption" {
   expect use_after([(0, 8.0), (24, 9.0)]) == 0.0
 }
