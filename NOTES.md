@@ -39,7 +39,8 @@
   forgives the salinity tests so far, and believes the next.
 - A new limit, reaction or mixing time binds the doses after it, counting those already given.
 - Consumption is measured from the latest test that's a week old, or else from the first, and is
-  never negative. A test replaces the previous one until an hour after the first of such a run.
+  never negative. A test within the hour replaces the previous one. Of a long run of such tests, one
+  an hour is kept, if the next is within 2% of it.
 - An estimated level assumes a full tank, less what's been drained. So one from a test of
   concentrated or diluted water stays off by that much until the next test.
 - An automatic dose shrinks to fit the limit and the bottle, and a manual one is refused whole.

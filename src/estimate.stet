@@ -1,11 +1,13 @@
 // What the controller believes about one mineral, from the keeper's tests and its own additions.
-import ./units { day, hour, later, Level, Minute }
+import ./units { day, hour, Level, Minute }
 
 // Over less time than this, a test kit's error would swamp what the corals used.
 const shortest_span = 12 * hour
 
 // Consumption is measured from the latest test that's this old, or else from the first one.
 const preferred_span = 7 * day
+
+const agreement = 0.02  // Two results that are this close confirm each other.
 
 // How many times faster than in a full tank the corals bring a level down. They take the same
 // amount from less water, and up to half of it can be drained.
@@ -26,8 +28,9 @@ pub type Estimate {
   pub readonly level: F64? = none,
   pub readonly daily_use: F64? = none,
   samples: List<Sample> = [],
-  retests_until: Minute = 0,  // Before this minute, a test replaces the previous sample,
-  earlier_use: F64? = none,   // and this is the daily use without that sample.
+  was_fair: Bool = false,    // The previous test is the last sample,
+  earlier_use: F64? = none,  // and this is the daily use without it.
+  run_started: Minute = 0,   // when a test last didn't replace the one before
 }
 
 pub fn Estimate.new() -> Estimate { Estimate {} }
@@ -35,15 +38,24 @@ pub fn Estimate.new() -> Estimate { Estimate {} }
 // Every test sets the level, but one from water that's concentrated or diluted isn't a fair sample,
 // since the return to normal would pass for consumption.
 pub fn Estimate.enter_test(edit self, now: Minute, level: Level, is_fair: Bool) {
-  if now < @retests_until {
+  if @replaces_previous(now, level) {
     _ = @samples.pop()
     @daily_use = @earlier_use
   } else {
-    @retests_until = later(now, hour)
+    @run_started = now
   }
 
   @level = level
-  if is_fair { @add_sample(now, level) } else { @retests_until = now }
+  @was_fair = is_fair
+  if is_fair { @add_sample(now, level) }
+}
+
+// A test within the hour corrects the previous one. But a probe that reports every minute would
+// then leave no samples, so once an hour one stays, if the next confirms it.
+fn Estimate.replaces_previous(self, now: Minute, level: Level) -> Bool {
+  previous = @samples.last() else return false
+  is_confirmed = (previous.unconsumed - level).abs() <= level * agreement
+  @was_fair and now - previous.at < hour and not (is_confirmed and now - @run_started >= hour)
 }
 
 fn Estimate.add_sample(edit self, now: Minute, level: Level) {
