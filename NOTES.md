@@ -11,7 +11,27 @@
   since only that keeps rule 3 when the sensor lies.
 - **Should a reset believe a sensor that it has just called a liar?** It does, since that's the only
   way to recover after unexpected evaporation. So resetting without mending a sensor that reads 16 L
-  low lets in 16 L too much fresh water, with no new alarm until it drifts further.
+  low lets in 16 L too much fresh water, with no new alarm until it drifts further. A script
+  that resets every half hour, with the sensor stuck low, spills 33 L from a 200 L tank in a day. The
+  alternative is a reset that keeps the books, and a separate command to believe the sensor.
+- **Should a drift be caught despite water changes?** Each change pulls the salinity back toward 35,
+  so the tests can stay within 2%. With 20 L changed daily, a drift of -0.3 L a day overflows a 200 L
+  tank before any alarm. With 40 L and +0.5 L, it's down to 45 L. Catching that takes a tighter
+  tolerance than a refractometer has, or a second measure of the level.
+- **How far should one estimate of consumption be trusted?** Fully, up to the limit, until the next
+  test. Magnesium results of 1,360 and 1,340 ppm, 12 hours apart, give 40 ppm a day, and a week later
+  the tank is at 1,637. Minerals lost in a spill, or in draining concentrated water, count as consumed
+  too (a 50% change after three days without top-off ends 83 ppm high). The alternatives are a longer
+  least span, or a cap on the estimate.
+- **Should a test of a tank that's off its level count toward consumption?** It doesn't, so a keeper
+  who only ever tests during an alarm, or just after a dose of over 0.5% of the tank, gets no
+  estimate. Scaling the result by the reading would count it, but let a lying sensor cause overdoses.
+- **Should a target that can't be met raise an alarm?** None does. With a mixing time of 24 hours and
+  two reacting targets, each is dosed every other day with one day's worth, and at a pace of 0.2
+  alkalinity falls to 3.3 dKH in 20 days. In a 1 L tank, a pace of 0.1 rounds down to no dose at all.
+  The alternatives are an alarm, or larger doses that carry the shortfall forward.
+- **Should the controller make way for a manual dose?** It doesn't. With a mixing time over an hour,
+  an additive that reacts with one that's dosed hourly is refused until that target is turned off.
 
 ## Rules that must always hold
 1. My doses and the controller's together never exceed an additive's daily limit, in any 24 hours.
@@ -19,7 +39,8 @@
 3. Fresh water is never added to make up for a water change, whatever the level sensor says.
 4. When the fresh water added stops making sense, the alarm goes off. An honest sensor in a tank
    that evaporates as I said it would, and doesn't overflow, is never called a liar.
-5. The alarm stays on until I reset it, and no fresh water is added meanwhile.
+5. The alarm stays on until I reset it, and no fresh water is added meanwhile. Resetting an empty
+   reservoir's alarm or an unfinished change's doesn't excuse a failed salinity test.
 6. No water appears or vanishes unaccounted for, and evaporation leaves the salt behind.
 7. A command that's refused changes nothing.
 8. Between two resets, the fresh water added is at most what the sensor first showed to be missing,
@@ -49,4 +70,5 @@
 - Reacting additives take turns, the longest wait first. A dose that had to wait makes up for a day
   at most, and one that the limit or an empty bottle cut short is made up only at the target's pace.
 - Dosing and water changes go on during an alarm, and dosing goes on during a water change.
+- Each `sensor` command starts afresh, so a drift that's sent again starts from the true level.
 - The books can't see a spill, so a large one raises `reads_low` even if the sensor is honest.

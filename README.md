@@ -103,7 +103,7 @@ is `alkalinity` (in dKH), `calcium` or `magnesium` (in ppm). Salinity is in ppt.
 
 There can be 100 tanks, of 1 to 100,000 liters. Each has up to 16 additives, takes 1,000 manual
 doses a day and remembers its last 10,000 doses. One `run` lasts up to 366 days, which holds up other
-clients for about a tenth of a second. A volume is at most a million liters, and a level or a
+clients for up to about a quarter of a second. A volume is at most a million liters, and a level or a
 strength at most 10,000.
 
 ## The alarm
@@ -111,9 +111,9 @@ strength at most 10,000.
 |-|-|
 | `reads_low` | More water has gone in than the readings and the expected evaporation explain, by over 0.5% of the tank. The sensor reads low, or the tank is losing more water than you said. |
 | `reads_high` | Less has gone in, by the same margin. The sensor reads high, or less evaporates than you said. |
-| `salinity` | A salinity test is over 2% from what the sensor and the salt put in would give. This catches a drift that's slow enough to pass for evaporation. |
+| `salinity` | A salinity test is over 2% from what the sensor and the salt put in would give. This catches a drift that's slow enough to pass for evaporation, unless water changes correct the salinity as fast as the drift moves it. |
 | `no_fresh_water` | The tank needs fresh water, and the reservoir is empty. |
-| `unfinished_change` | A water change has been open for over a day. |
+| `unfinished_change` | A water change has been open for over a day, or several have with no minute between them. |
 
 ## What's proved
 The proofs are about one tank. They start from a command that has been parsed, and end before a
@@ -159,6 +159,9 @@ Also:
 - As time passes, `no_fresh_water` and `unfinished_change` go off just when the table above says,
   unless another alarm is on. A reset may start a change's day again.
 - Only a reset clears or changes the alarm, and no fresh water goes in while it's on.
+- After a salinity test that's over 2% from the controller's account of the salt, no fresh water goes
+  in until you've reset a `salinity`, `reads_low` or `reads_high` alarm. If you reset another that
+  was hiding it, the alarm is back in the next minute.
 
 **Water and salt**
 - No fresh water goes in while any drained water hasn't been replaced by saltwater, whatever the
@@ -179,8 +182,11 @@ Also:
   cases under "What's checked at run time".
 
 ## What's only tested
-- The `salinity` alarm, which is all that catches a slow drift, and which resets forgive the salt.
+- That the controller's account of the salt is right, which is all that catches a slow drift, and
+  that a true salinity test raises no alarm.
 - The estimates, the size and pace of automatic doses, and that reacting additives all get a turn.
+- That only the pairs that you marked count as reacting, and that the quota is 1,000 manual doses.
+  The proofs that a dose does get given take the code's word for both.
 - The corals' uptake, and the salt and minerals in a spill.
 - That a line is parsed into the command that it spells, the wording of replies and of `history`'s
   lines, and that the simulation's settings and the stocks are set as you asked.
