@@ -66,3 +66,16 @@ test "resetting another alarm doesn't excuse the sensor" {
   tank.run(["reset t"])
   expect tank.field("run t 1m", "alarm") == "reads_high"
 }
+
+test "a reset doesn't believe the sensor that it has just called a liar" {
+  var tank = tank_after(["sensor t drift -16L"])
+  expect tank.send("run t 1d").contains("alarm=reads_low alarm_minute=95")
+  expect tank.send("reset t") == "err unchecked"
+  expect tank.send("reset t 198.2L") == "err sensor"
+  expect tank.send("run t 3h").contains("alarm=reads_low alarm_minute=95")
+  expect tank.field("status t", "topped_off_l") == "1.200"
+
+  tank.run(["sensor t honest", "reset t 197.824L"])
+  expect tank.send("run t 3h").contains("alarm=none sensor_l=199.849")
+  expect tank.field("status t", "topped_off_l") == "3.600"
+}
