@@ -79,3 +79,24 @@ test "a reset doesn't believe the sensor that it has just called a liar" {
   expect tank.send("run t 3h").contains("alarm=none sensor_l=199.849")
   expect tank.field("status t", "topped_off_l") == "3.600"
 }
+
+type Deciliters = Int where 1 <= it <= 200
+type Wait = Int where 1 <= it <= 180
+
+test "a keeper who tells the truth can't flood the tank by resetting" (
+  error: Deciliters,
+  wait: Wait,
+) {
+  lie = each("stuck {200_000 - 100 * error}ml", "drift -{100 * error}ml")
+  var tank = tank_after(["sensor t {lie}"])
+  tests_salinity = each(false, true)
+  for _ in 0..day / wait {
+    tank.run(["run t {wait}m"])
+    if tests_salinity { tank.run(["test t salinity 30", "test t salinity 40"]) }
+    _ = tank.send("reset t")
+    _ = tank.send("reset t {tank.field("truth t", "water_l")}L")
+
+    // A reset lets the sensor be 0.5% off, and the books another 0.5% and a day's doubt, of 1%.
+    expect tank.number("truth t", "water_l") <= 204.0
+  }
+}
