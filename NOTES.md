@@ -9,11 +9,6 @@
   in memory, and anyone who can connect may change any tank.
 - **May evaporation be replaced during a water change?** Here it waits until the change is over,
   since only that keeps rule 3 when the sensor lies.
-- **Should a reset believe a sensor that it has just called a liar?** It does, since that's the only
-  way to recover after unexpected evaporation. So resetting without mending a sensor that reads 16 L
-  low lets in 16 L too much fresh water, with no new alarm until it drifts further. A script
-  that resets every half hour, with the sensor stuck low, spills 33 L from a 200 L tank in a day. The
-  alternative is a reset that keeps the books, and a separate command to believe the sensor.
 - **Should a drift be caught despite water changes?** Each change pulls the salinity back toward 35,
   so the tests can stay within 2%. With 20 L changed daily, a drift of -0.3 L a day overflows a 200 L
   tank before any alarm. With 40 L and +0.5 L, it's down to 45 L. Catching that takes a tighter
@@ -42,13 +37,15 @@
 5. The alarm stays on until I reset it, and no fresh water is added meanwhile. Resetting an empty
    reservoir's alarm or an unfinished change's doesn't excuse a failed salinity test.
 6. No water appears or vanishes unaccounted for, and evaporation leaves the salt behind.
-7. A command that's refused changes nothing.
+7. A command that's refused changes nothing, and that includes a reset.
 8. Between two resets, the fresh water added is at most what the sensor first showed to be missing,
    plus the most evaporation that I expected, plus 0.5% of the tank, whatever the sensor says later.
 9. A fill pours saltwater, a dose pours the additive that it names, and the history shows each dose
    with the minute that it was given.
 10. When no rule forbids it, the controller tops off, finishes a water change and doses toward a
     target.
+11. After a sensor or salinity alarm, no fresh water goes in until I've reset it with a volume that
+    agrees with the sensor.
 
 ## Other rules that a user would notice
 - A tank spills above 110% of its size, and neither evaporates nor drains below 10%.
@@ -56,8 +53,7 @@
   out waits until that's restocked.
 - The alarm keeps its first cause. A reset forgives only that cause, and does nothing if there's no
   alarm. A salinity test that failed meanwhile raises its own alarm in the next minute.
-- After a sensor alarm, a reset believes the current reading. After a sensor or salinity alarm, it
-  forgives the salinity tests so far, and believes the next.
+- After a sensor or salinity alarm, a reset forgives the salinity tests so far, and believes the next.
 - A new limit, reaction or mixing time binds the doses after it, counting those already given.
 - Consumption is measured from the latest test that's a week old, or else from the first, and is
   never negative. A test within the hour replaces the previous one. Of a long run of such tests, one

@@ -78,7 +78,7 @@ is `alkalinity` (in dKH), `calcium` or `magnesium` (in ppm). Salinity is in ppt.
 | `drain TANK VOLUME`, `fill TANK VOLUME` | The two halves of a change. No fresh water goes in until all that was drained has been filled. |
 | `expect TANK LEAST MOST` | Tell the controller what volume evaporates in a day. It starts at 1% to 2% of the tank. |
 | `test TANK salinity LEVEL` | Enter a salinity test, as a check on the sensor. |
-| `reset TANK` | Clear the alarm. |
+| `reset TANK [VOLUME]` | Clear the alarm. VOLUME is how much water you see in the tank, which a script takes from `truth`. If the sensor reads over 0.5% of the tank from it, the reply is `err sensor`, with any alarm or none. Without it, `reads_low`, `reads_high` and `salinity` get `err unchecked`. |
 
 | Dosing | |
 |-|-|
@@ -115,6 +115,10 @@ strength at most 10,000.
 | `no_fresh_water` | The tank needs fresh water, and the reservoir is empty. |
 | `unfinished_change` | A water change has been open for over a day, or several have with no minute between them. |
 
+Resetting one of the first three starts the books afresh from the sensor's current reading. **The
+controller takes your word for the volume,** so look at the water line. If you only repeat what a
+lying sensor says, it's believed, and the top-off can flood the tank.
+
 ## What's proved
 The proofs are about one tank. They start from a command that has been parsed, and end before a
 reply is put into words. They assume that the standard library works as it says.
@@ -138,8 +142,8 @@ reply is put into words. They assume that the standard library works as it says.
 
 **The sensor and the alarm** (src/watch.stet)
 
-Take the reading of any minute, of a new tank, or of a reset that clears `reads_low` or
-`reads_high`. Until the next such reset, whatever commands you send and whatever the sensor says:
+Take the reading of any minute, of a new tank, or of a reset that clears `reads_low`, `reads_high`
+or `salinity`. Until the next such reset, whatever commands you send and whatever the sensor says:
 - The fresh water added is at most what that reading showed to be missing (not counting drained
   water), plus 0.5% of the tank, plus the most that you expected to evaporate since.
 - The alarm is on in the very minute that the water lost since, going by the sensor and the pumps, is
@@ -149,9 +153,13 @@ Take the reading of any minute, of a new tank, or of a reset that clears `reads_
   that you expected over that time.
 
 Each minute's expected evaporation is rounded outward to a microliter. The gap grows with time, so a
-slow drift can stay inside it. A reset believes the sensor, so each one starts a new allowance.
+slow drift can stay inside it. Each such reset starts a new allowance, from a reading that may be
+0.5% of the tank from the volume that you sent.
 
 Also:
+- After `reads_low`, `reads_high` or `salinity`, the alarm stays on and no fresh water goes in until
+  you reset it with a volume that's within 0.5% of the tank of the sensor's reading.
+- A reset is accepted just when the table of commands says, and then clears the alarm.
 - In a tank that's left to run, with no water change, no dose and an expected evaporation within 1%
   to 2%, a stuck sensor raises the alarm within a day, wherever it sticks.
 - An honest sensor never gets `reads_low` or `reads_high`, so long as it has always been honest,
@@ -184,6 +192,7 @@ Also:
 ## What's only tested
 - That the controller's account of the salt is right, which is all that catches a slow drift, and
   that a true salinity test raises no alarm.
+- That resetting with the true volume, however often, doesn't let a lying sensor flood the tank.
 - The estimates, the size and pace of automatic doses, and that reacting additives all get a turn.
 - That only the pairs that you marked count as reacting, and that the quota is 1,000 manual doses.
   The proofs that a dose does get given take the code's word for both.

@@ -58,10 +58,10 @@ test "the bound on fresh water is nearly reached, so it isn't a loose one" {
   expect tank.field("status t", "topped_off_l") == "40.800"
 }
 
-test "a reset believes a sensor that has drifted, and replaces all that it says is missing" {
+test "a reset takes the keeper's word for the volume, even if it only repeats the sensor's" {
   var tank = tank_after(["sensor t drift -2L", "run t 8d"])
   expect tank.field("status t", "alarm") == "reads_low"
-  tank.run(["reset t", "run t 4h"])
+  tank.run(["reset t {tank.field("status t", "sensor_l")}L", "run t 4h"])
   expect tank.send("status t").contains("alarm=none")
   expect 216.0 < tank.number("truth t", "water_l") < 216.5
 }

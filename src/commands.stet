@@ -26,9 +26,9 @@ pub fn run(edit reef: Reef, command: Command) -> Text {
   // library's table that holds the history panics.
   claim never panics except [units.tally, units.later, Table.put, Table.remove]
 
-  // Only `run` moves the clock, and only the reset of a sensor alarm wipes the books.
+  // Only `run` moves the clock, and only the reset of a sensor or salinity alarm wipes the books.
   claim reef.now == old reef.now + if command is :run(minutes) { minutes } else { 0 }
-  claim (command is :reset_alarm and (old reef).blames_sensor())
+  claim (command is :reset_alarm(_) and succeeds and (old reef).doubts_sensor())
     or reef.has_kept_watch_since(old reef)
 
   // The rules are judged by the keeper's settings, which only their own commands change.
@@ -37,15 +37,21 @@ pub fn run(edit reef: Reef, command: Command) -> Text {
   claim command is :set_mixing_time(_) or reef.doser.mixing_time == old reef.doser.mixing_time
   claim command is :expect_evaporation(_) or reef.books.expected == old reef.books.expected
 
-  // No other command clears an alarm.
-  claim command is :reset_alarm or old reef.alarm is none or reef.alarm == old reef.alarm
+  // No other command clears an alarm, and no fresh water goes in while there's one.
+  claim if command is :reset_alarm(seen) {
+    succeeds == (old reef).may_reset(seen)
+  } else {
+    old reef.alarm is none or reef.alarm == old reef.alarm
+  }
+
+  claim old reef.alarm is none
+    or reef.aquarium.flows.topped_off == old reef.aquarium.flows.topped_off
 
   // A failed salinity test keeps the fresh water out, until a reset forgives it.
   claim if old reef.salt_books.is_disputed {
     reef.aquarium.flows.topped_off == old reef.aquarium.flows.topped_off
       and (reef.salt_books.is_disputed
-        or (command is :reset_alarm
-          and ((old reef).blames_sensor() or (old reef.alarm)?.cause == :salinity)))
+        or (command is :reset_alarm(_) and succeeds and (old reef).doubts_sensor()))
   }
 
   match command {
@@ -54,7 +60,11 @@ pub fn run(edit reef: Reef, command: Command) -> Text {
         invariant reef.now == old reef.now + done and reef.books.expected == old reef.books.expected
         invariant reef.has_kept_watch_since(old reef)
         invariant reef.doser.has_limits_of(old reef.doser)
-        invariant old reef.alarm is none or reef.alarm == old reef.alarm
+        invariant if old reef.alarm is not none {
+          reef.alarm == old reef.alarm
+            and reef.aquarium.flows.topped_off == old reef.aquarium.flows.topped_off
+        }
+
         invariant if old reef.salt_books.is_disputed {
           reef.salt_books.is_disputed
             and reef.aquarium.flows.topped_off == old reef.aquarium.flows.topped_off
@@ -72,7 +82,7 @@ pub fn run(edit reef: Reef, command: Command) -> Text {
     :change_water(drain, fill) => reef.change_water(drain, fill)
     :set_sensor(fault) => reef.set_sensor(fault)
     :expect_evaporation(expected) => reef.expect_evaporation(expected)
-    :reset_alarm => reef.reset_alarm()
+    :reset_alarm(seen) => reef.reset_alarm(seen)
     :enter_salinity(level) => reef.enter_salinity(level)
     :add_additive(additive) => reef.add_additive(additive)
     :set_limit(name, limit) => reef.set_limit(reef.doser.find(name), limit)
@@ -117,6 +127,7 @@ spec fn has_done(reef: Reef, before: Reef, command: Command) -> Bool {
       and dose.at == before.now
       and dose.source is :manual
     :expect_evaporation(expected) => reef.books.expected == expected
+    :reset_alarm(_) => reef.alarm is none
     :enter_salinity(level) => reef.salt_books.is_disputed
       or not before.salt_books.is_at_odds_with(level, before.aquarium.reading())
     :change_water(drain, fill) => reef.change.to_drain == before.change.to_drain + drain

@@ -33,7 +33,7 @@ fn Notebook.check_new_doses(edit self, edit tank: Script) {
   }
 }
 
-fn Notebook.next_line(edit self, edit rng: random.Rng) -> Text {
+fn Notebook.next_line(edit self, edit rng: random.Rng, reading: Str) -> Text {
   (additive, mineral) = [("soda", "alkalinity"), ("lime", "calcium")][rng.below(2)]
   n = 1 + rng.below(120)
   match rng.below(20) {
@@ -55,7 +55,8 @@ fn Notebook.next_line(edit self, edit rng: random.Rng) -> Text {
     11 => "stock t {["fresh", "saltwater"][n % 2]} {n / 2}L"
     12 => if n % 2 == 0 { "sensor t stuck {140 + n}L" } else { "sensor t drift {n / 10 - 6}L" }
     13 => "sensor t honest"
-    14 | 15 => "reset t"
+    14 => "reset t"
+    15 => "reset t {if n % 2 == 0 { reading } else { "{140 + n}" }}L"
     16 | 17 => "run t {n}m"
     else => "run t {12 * n}m"
   }
@@ -68,14 +69,14 @@ test "no script can break the rules" (seed: u64) {
   tank.run(["target t alkalinity 12 soda", "target t calcium 500 lime"])
 
   for _ in 0..50 {
-    line = notebook.next_line(edit rng)
     before = tank.send("status t")
-    _ = tank.send(line)
+    line = notebook.next_line(edit rng, value_of(before, "sensor_l"))
+    reply = tank.send(line)
     after = tank.send("status t")
     notebook.check_new_doses(edit tank)
 
     had_alarm = value_of(before, "alarm") != "none"
-    if had_alarm and line != "reset t" {
+    if had_alarm and not (line.starts_with("reset t") and reply == "ok") {
       expect value_of(after, "alarm") == value_of(before, "alarm")
     }
 

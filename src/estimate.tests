@@ -163,7 +163,12 @@ test "true results give the true consumption, whatever happens to the water leve
   check_consumption(edit tank)
 
   // A mended sensor's reading jumps, which can raise one more alarm.
-  tank.run([remedy, "run t 1m", "reset t", "run t 1m", "reset t"])
+  tank.run([remedy])
+  for _ in 0..2 {
+    tank.run(["run t 1m"])
+    tank.look_and_reset()
+  }
+
   for _ in 0..3 {
     tank.run(["run t 1d"])
     check_consumption(edit tank)

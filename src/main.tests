@@ -97,6 +97,16 @@ test "of two reacting doses that are sent at once, only one is given" {
   })
 }
 
+test "a reset that's refused says what to send" {
+  with_server(() => {
+    for request in ["new t 200L", "test t salinity 30"] { expect send("a", request) == "ok" }
+    reply = send("a", "reset t")
+    expect reply.starts_with("err unchecked") and reply.contains("reset TANK VOLUME")
+    expect send("a", "reset t 200").starts_with("err bad_volume")
+    expect send("a", "reset t 200L") == "ok"
+  })
+}
+
 test "a shutdown doesn't wait for an idle client" {
   with_server(() => {
     expect send("a", "new t 200L") == "ok"

@@ -29,7 +29,7 @@ pub type Command =
   | change_water(drain: Volume, fill: Volume)
   | set_sensor(Fault)
   | expect_evaporation(Evaporation)
-  | reset_alarm
+  | reset_alarm(seen: Volume?)
   | enter_salinity(Level)
   | add_additive(Additive)
   | set_limit(additive: Name, limit: Volume)
@@ -60,7 +60,7 @@ pub const usages: List<Text> = [
   "sensor TANK stuck VOLUME",
   "sensor TANK drift VOLUME_PER_DAY",
   "expect TANK LEAST_VOLUME_PER_DAY MOST_VOLUME_PER_DAY",
-  "reset TANK",
+  "reset TANK [VOLUME]",
   "test TANK salinity LEVEL",
   "additive TANK NAME MINERAL STRENGTH VOLUME_PER_DAY BOTTLE_VOLUME",
   "limit TANK ADDITIVE VOLUME_PER_DAY",
@@ -123,7 +123,8 @@ fn parse_command(words: [Str]) -> Command {
     ["sensor", _, "drift", daily] =>
       :set_sensor(:drifting(Drift.of(parse_microliters(daily)) else fail Refusal.range))
     ["expect", _, least, most] => :expect_evaporation(parse_evaporation(least, most))
-    ["reset", _] => :reset_alarm
+    ["reset", _] => :reset_alarm(none)
+    ["reset", _, seen] => :reset_alarm(parse_volume(seen))
     ["test", _, "salinity", level] => :enter_salinity(parse_level(level))
     ["additive", _, name, mineral, strength, limit, stock] => :add_additive(Additive {
       name: parse_name(name),

@@ -35,6 +35,8 @@ test "the settings that the rules depend on are read exactly" {
     == :command("t", :expect_evaporation(Evaporation { least: 1_001_000, most: 2_002_000 }))
   expect parse("limit t a 3.003ml") == :command("t", :set_limit("a", 3_003))
   expect parse("dose t a 4.004ml") == :command("t", :dose("a", 4_004))
+  expect parse("reset t 199.000001L") == :command("t", :reset_alarm(199_000_001))
+  expect parse("reset t") == :command("t", :reset_alarm(none))
   expect parse("react t a b") == :command("t", :mark_reacting("a", "b"))
   expect parse("mixing t 47m") == :command("t", :set_mixing_time(47))
   expect parse("change t 5.005ml") == :command("t", :change_water(5_005, 5_005))

@@ -111,8 +111,9 @@ pub fn Reef.new(size: TankSize) -> Reef {
 
 pub fn Reef.visit_tables(edit self, edit visitor: Visitor) { @history.visit_tables(edit visitor) }
 
-pub fn Reef.blames_sensor(self) -> Bool {
-  @alarm is some(alarm) and alarm.cause is :reads_low | :reads_high
+// A salinity alarm may be the sensor's fault too.
+pub fn Reef.doubts_sensor(self) -> Bool {
+  @alarm is some(alarm) and alarm.cause is :reads_low | :reads_high | :salinity
 }
 
 // ## Time
@@ -194,22 +195,29 @@ fn Reef.raise(edit self, cause: Cause) {
   if @alarm is none { @alarm = Alarm { cause, at: @now } }
 }
 
-// With no alarm this does nothing, or a script that resets every minute would erase the evidence.
-pub fn Reef.reset_alarm(edit self) {
-  claim @alarm is none
-  claim if (old self).blames_sensor() {
+// `seen` is how much water the keeper sees in the tank. With no alarm this changes nothing, or a
+// script that resets every minute would erase the evidence.
+pub fn Reef.reset_alarm(edit self, seen: Volume?) {
+  claim succeeds == (old self).may_reset(seen)
+  claim if succeeds { @alarm is none } else { identical(self, old self) }
+  claim if succeeds and (old self).doubts_sensor() {
     @holds_sensor_to(old @aquarium)
   } else {
     @has_kept_watch_since(old self)
   }
 
+  if seen is some(volume) {
+    if (@aquarium.reading() - volume).abs() > @books.margin { fail Refusal.sensor }
+  } else if @doubts_sensor() {
+    fail Refusal.unchecked
+  }
+
   alarm = @alarm.take() else return
   match alarm.cause {
-    :reads_low | :reads_high => {
+    :reads_low | :reads_high | :salinity => {
       @books.reopen(@aquarium.reading())
       @salt_books.forget()  // They relied on the sensor during any drain.
     }
-    :salinity => @salt_books.forget()
     :unfinished_change => @change.allow_another_day()
     :no_fresh_water => {}
   }

@@ -17,7 +17,7 @@ test "the alarm outlasts its cause, and holds the pump until it's reset" {
   expect tank.send("run t 2879m")
     .contains("alarm=reads_low alarm_minute=0 sensor_l=194.000 top_off=locked topped_off_l=0.000")
 
-  tank.run(["reset t"])
+  tank.look_and_reset()
   expect tank.send("run t 1d")
     .contains("alarm=none sensor_l=200.000 top_off=idle topped_off_l=9.000")
 }
@@ -25,7 +25,7 @@ test "the alarm outlasts its cause, and holds the pump until it's reset" {
 test "a script that keeps resetting doesn't hide a stuck sensor" {
   var tank = tank_after(["sensor t stuck 200L"])
   for _ in 0..2 {
-    for _ in 0..12 { tank.run(["reset t", "run t 1h"]) }
+    for _ in 0..12 { tank.run(["reset t 200L", "run t 1h"]) }
     expect tank.field("status t", "alarm") == "none"
     expect tank.field("run t 1h", "alarm") == "reads_high"
   }
@@ -34,7 +34,7 @@ test "a script that keeps resetting doesn't hide a stuck sensor" {
 test "a sensor that lies during a water change gets no fresh water for it" {
   var tank = tank_after(["drain t 20L", "run t 1h"])
   tank.run([each("sensor t stuck 179L", "sensor t stuck 0L", "sensor t drift -1L")])
-  for _ in 0..48 { tank.run(["run t 1h", "reset t"]) }
+  for _ in 0..48 { tank.run(["reset t {tank.field("run t 1h", "sensor_l")}L"]) }
   expect tank.field("status t", "topped_off_l") == "0.000"
 }
 
@@ -78,6 +78,28 @@ test "a reset doesn't believe the sensor that it has just called a liar" {
   tank.run(["sensor t honest", "reset t 197.824L"])
   expect tank.send("run t 3h").contains("alarm=none sensor_l=199.849")
   expect tank.field("status t", "topped_off_l") == "3.600"
+}
+
+test "a reset's volume may be 0.5% of the tank from the reading, and no more" {
+  var tank = tank_after(["sensor t stuck 184L", "run t 1m"])
+  for volume in ["185.001L", "182.999L", "185.000001L", "182.999999L"] {
+    expect tank.send("reset t {volume}") == "err sensor"
+  }
+
+  expect tank.send("reset t {each("185L", "183L")}") == "ok"
+  expect tank.field("status t", "alarm") == "none"
+}
+
+test "other alarms need no volume, but one that's sent is checked, even with no alarm" {
+  var tank = tank_after(["stock t fresh 0L"])
+  expect tank.field("run t 3h", "alarm") == "no_fresh_water"
+  tank.run(["stock t fresh 50L"])
+  expect tank.send("reset t 190L") == "err sensor"
+  expect tank.field("status t", "alarm") == "no_fresh_water"
+  expect tank.send(each("reset t", "reset t 199.6L")) == "ok"
+  expect tank.field("run t 1h", "alarm") == "none"
+  expect tank.send("reset t") == "ok"
+  expect tank.send("reset t 190L") == "err sensor"
 }
 
 type Deciliters = Int where 1 <= it <= 200

@@ -54,6 +54,22 @@ pub spec fn room_for_fresh(aquarium: Aquarium, level: Int) -> Int {
   max(aquarium.size + aquarium.size / 200 - level - owed, 0)
 }
 
+// ## The alarm
+
+pub spec fn Reef.blames_sensor(self) -> Bool {
+  @alarm is some(alarm) and alarm.cause is :reads_low | :reads_high
+}
+
+// The sensor is within 0.5% of the tank of what the keeper saw. Only if no alarm is about the
+// sensor or the salinity may the keeper skip looking.
+pub spec fn Reef.may_reset(self, seen: Volume?) -> Bool {
+  if seen is some(volume) {
+    (@aquarium.reading() - volume).abs() * 200 <= @aquarium.size
+  } else {
+    not @blames_sensor() and @alarm?.cause != :salinity
+  }
+}
+
 // ## The pumps
 
 // The pumps have done a minute's work on that change, which is 0.5% of the tank: first the drain,

@@ -19,4 +19,6 @@ pub table Refusal | message: Str {
   mixing          | "an additive that it reacts with is still mixing"
   same            | "an additive can't react with itself"
   wrong_mineral   | "that additive doesn't supply that mineral"
+  unchecked       | "look at the water line, and send reset TANK VOLUME with the volume that you see"
+  sensor          | "the sensor's reading is over 0.5% of the tank from that volume"
 }

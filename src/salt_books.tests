@@ -26,10 +26,21 @@ test "a salty tank raises no alarm if its honest sensor explains it" {
 }
 
 test "after a reset, the next salinity test is believed and the rest are held to it" {
-  var tank = tank_after(["test t salinity 33", "reset t", "test t salinity 33"])
+  var tank = tank_after(["test t salinity 33", "reset t 200L", "test t salinity 33"])
   expect tank.field("status t", "alarm") == "none"
   tank.run(["test t salinity 32"])
   expect tank.field("status t", "alarm") == "salinity"
+}
+
+test "a salinity alarm's reset needs a volume, and doesn't call a mended sensor a liar" {
+  var tank = tank_after(["sensor t drift -0.9L", "run t 7d", "test t salinity 33.9"])
+  expect tank.field("status t", "alarm") == "salinity"
+  expect tank.send("reset t") == "err unchecked"
+  expect tank.send("reset t 206.2L") == "err sensor"
+
+  tank.run(["sensor t honest", "reset t 206.2L"])
+  expect tank.send("run t 1d").contains("alarm=none sensor_l=203.200")
+  expect tank.field("status t", "topped_off_l") == "27.200"
 }
 
 test "a salinity test may be off by 2% either way, and no more" {
@@ -47,7 +58,8 @@ test "a reset forgives the salt only if the alarm was about the sensor or the sa
   ] {
     var tank = tank_after([line])
     expect tank.field("run t 2d", "alarm") == cause
-    tank.run(["reset t", "test t salinity 30"])
+    tank.look_and_reset()
+    tank.run(["test t salinity 30"])
     expect tank.field("status t", "alarm") == after_test
   }
 }
@@ -55,7 +67,7 @@ test "a reset forgives the salt only if the alarm was about the sensor or the sa
 test "a failed salinity test that was hidden is forgiven once its own alarm is reset" {
   var tank = tank_after(["drain t 1L", "run t 2d", "test t salinity 30", "fill t 1L", "reset t"])
   expect tank.field("run t 1h", "alarm") == "salinity"
-  tank.run(["reset t"])
+  tank.look_and_reset()
   expect tank.field("run t 1d", "alarm") == "none"
   expect tank.field("status t", "topped_off_l") == "9.000"  // three days' evaporation
 }

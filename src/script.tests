@@ -48,6 +48,9 @@ pub fn Script.number(edit self, line: Str, key: Str) -> F64 {
   @field(line, key).to_float() else panic("{key} isn't a number")
 }
 
+// Resets the alarm with the tank's true volume, as a keeper would after looking at the water line.
+pub fn Script.look_and_reset(edit self) { @run(["reset t {@field("truth t", "water_l")}L"]) }
+
 // Enters the true level of each mineral, as a perfect test kit would find it.
 pub fn Script.test_water(edit self) {
   for mineral in Mineral.all {

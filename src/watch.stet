@@ -2,12 +2,12 @@
 // fresh water is bounded. The server doesn't run this module.
 //
 // Each proof starts from one reading, and then sends any commands, up to the first reset that
-// clears a sensor alarm. `keeps_watch` says what's true after them.
+// clears a sensor or salinity alarm. `keeps_watch` says what's true after them.
 import ./aquarium { Aquarium }
 import ./commands
 import ./protocol { Command }
 import ./reef { Reef, room_for_fresh }
-import ./units { day, Level, TankSize }
+import ./units { day, Level, TankSize, Volume }
 
 // From when a tank is made, which is full.
 pub fn from_a_new_tank(size: TankSize, script: [Command]) -> ProofOnly<Bool> {
@@ -18,12 +18,12 @@ pub fn from_a_new_tank(size: TankSize, script: [Command]) -> ProofOnly<Bool> {
 }
 
 // From the reading that a reset believes.
-pub fn from_a_reset(take reef: Reef, script: [Command]) -> ProofOnly<Bool> {
-  require reef.blames_sensor()
+pub fn from_a_reset(take reef: Reef, seen: Volume, script: [Command]) -> ProofOnly<Bool> {
+  proved require vouches_for_sensor(reef, :reset_alarm(seen))
   claim result
 
   start = reef.aquarium
-  _ = commands.run(edit reef, :reset_alarm) catch _ { panic("a reset is never refused") }
+  _ = commands.run(edit reef, :reset_alarm(seen)) catch _ { return proof_only(false) }
   keeps_watch(start, reef, script)
 }
 
@@ -68,6 +68,23 @@ pub fn catches_a_stuck_sensor(take reef: Reef) -> ProofOnly<Bool> {
   proof_only(false)
 }
 
+// A sensor or salinity alarm stays on and keeps the fresh water out, until the keeper resets it
+// with a volume that agrees with the sensor.
+pub fn waits_for_the_keeper_to_look(take reef: Reef, script: [Command]) -> ProofOnly<Bool> {
+  proved require reef.blames_sensor() or reef.alarm?.cause == :salinity
+  claim result
+
+  (alarm, topped_off) = (reef.alarm, reef.aquarium.flows.topped_off)
+  for command in script {
+    invariant reef.alarm == alarm and reef.aquarium.flows.topped_off == topped_off
+
+    if vouches_for_sensor(reef, command) { break }
+    _ = commands.run(edit reef, command) catch _ { "refused" }
+  }
+
+  proof_only(reef.alarm == alarm and reef.aquarium.flows.topped_off == topped_off)
+}
+
 // A salinity test that's over 2% from the books keeps the fresh water out and the alarm on, until
 // the keeper has reset an alarm about the salinity or the sensor. Resetting any other won't do.
 pub fn heeds_a_salinity_test(
@@ -83,7 +100,7 @@ pub fn heeds_a_salinity_test(
   for command in script {
     invariant reef.salt_books.is_disputed and reef.aquarium.flows.topped_off == topped_off
 
-    if command is :reset_alarm and (reef.blames_sensor() or reef.alarm?.cause == :salinity) {
+    if vouches_for_sensor(reef, command) {
       return proof_only(reef.aquarium.flows.topped_off == topped_off)
     }
 
@@ -92,6 +109,15 @@ pub fn heeds_a_salinity_test(
 
   reef.pass_minute()
   proof_only(reef.alarm is not none and reef.aquarium.flows.topped_off == topped_off)
+}
+
+// The command resets a sensor or salinity alarm, with a volume that's within 0.5% of the tank of
+// the sensor's reading.
+fn vouches_for_sensor(reef: Reef, command: Command) -> Bool {
+  reef.alarm is some(alarm)
+    and alarm.cause is :reads_low | :reads_high | :salinity
+    and command is :reset_alarm(some(seen))
+    and (reef.aquarium.reading() - seen).abs() * 200 <= reef.aquarium.size
 }
 
 fn keeps_watch(start: Aquarium, take reef: Reef, script: [Command]) -> ProofOnly<Bool> {
@@ -107,7 +133,7 @@ fn keeps_watch(start: Aquarium, take reef: Reef, script: [Command]) -> ProofOnly
     invariant reef.fresh_cap()
       <= start.flows.topped_off + room_for_fresh(start, start.reading()) + most
 
-    if command is :reset_alarm and reef.blames_sensor() { break }
+    if vouches_for_sensor(reef, command) { break }
     if command is :run(minutes) {
       least += minutes * (reef.books.expected.least / day)
       most += minutes * reef.books.expected.most.ceil_div(day)
