@@ -1,4 +1,4 @@
-import ./script { lime, Script, soda, tank_after, value_of }
+import ./script { lime, mag, Script, soda, tank_after, value_of }
 import ./water { Mineral }
 
 // Each test is an hour and a level.
@@ -12,6 +12,14 @@ test "consumption takes two tests, half a day apart" {
   expect use_after([(0, 8.0)]) is none
   expect use_after([(0, 8.0), (0, 7.0), (11, 6.0)]) is none
   expect use_after([(0, 8.0), (12, 7.5)]) == 1.0
+}
+
+test "a kit's ordinary error over half a day doesn't overdose" {
+  var tank = tank_after([mag, "target t magnesium 1350 mag", "test t magnesium 1360", "run t 12h"])
+  expect tank.send("test t magnesium 1340") == "ok"
+  expect tank.send("minerals t").contains("mineral=magnesium level=1340.000 daily_use=unknown")
+  tank.run(["run t 7d"])
+  expect tank.number("truth t", "magnesium").to_fixed(1) == "1358.2"
 }
 
 test "a retest within the hour corrects a typo" {

@@ -7,6 +7,7 @@ import ./water { Mineral }
 
 pub const soda = "additive t soda alkalinity 0.05 100ml 5L"
 pub const lime = "additive t lime calcium 0.4 100ml 5L"
+pub const mag = "additive t mag magnesium 0.5 500ml 10L"
 
 pub data Script { reef: Reef }
 
