@@ -8,6 +8,10 @@ fn use_after(tests: [(Int, Level)]) -> F64? {
   estimate.daily_use
 }
 
+fn daily_use(edit tank: Script, mineral: Mineral) -> Text {
+  value_of(tank.send("minerals t").lines()[Int(mineral) + 1], "daily_use")
+}
+
 test "consumption takes two tests, half a day apart" {
   expect use_after([(0, 8.0)]) is none
   expect use_after([(0, 8.0), (0, 7.0), (11, 6.0)]) is none
@@ -146,8 +150,8 @@ type Percent = Int where 1 <= it <= 100
 // Enters true results, and expects the true consumption, to within 1% of seawater's level a day.
 fn check_consumption(edit tank: Script) {
   tank.test_water()
-  for i, mineral in Mineral.all {
-    if value_of(tank.send("minerals t").lines()[i + 1], "daily_use").to_float() is some(daily) {
+  for mineral in Mineral.all {
+    if daily_use(edit tank, mineral).to_float() is some(daily) {
       expect (daily - mineral.usual_uptake).abs() <= mineral.in_saltwater / 100.0
     }
   }
@@ -183,4 +187,23 @@ test "true results give the true consumption, whatever happens to the water leve
   }
 
   expect not tank.send("minerals t").contains("unknown")
+}
+
+type Pause = Int where 0 <= it <= 3 * day
+type KitError = Int where -10 <= it <= 10  // in thousandths of seawater's level
+type Results = List<(Pause, KitError)> where it.size <= 5
+
+test "a kit's error is spread over days, however the tests are timed" (results: Results) {
+  (mineral, days): (Mineral, F64) = each((:alkalinity, 2.0), (:calcium, 5.0), (:magnesium, 5.0))
+  var tank = tank_after(["evaporation t 0L", "expect t 0L 0L"])
+  for (pause, error) in results {
+    tank.run(["run t {pause}m"])
+    level = tank.number("truth t", mineral.name) + mineral.in_saltwater * F64(error) / 1_000.0
+    tank.run(["test t {mineral.name} {level.to_fixed(3)}"])
+
+    // At worst the two results are 1% off in opposite ways, and each is rounded.
+    if daily_use(edit tank, mineral).to_float() is some(daily) {
+      expect (daily - mineral.usual_uptake).abs() <= mineral.in_saltwater * 0.02 / days + 0.002
+    }
+  }
 }
