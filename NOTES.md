@@ -13,11 +13,6 @@
   so the tests can stay within 2%. With 20 L changed daily, a drift of -0.3 L a day overflows a 200 L
   tank before any alarm. With 40 L and +0.5 L, it's down to 45 L. Catching that takes a tighter
   tolerance than a refractometer has, or a second measure of the level.
-- **How far should one estimate of consumption be trusted?** Fully, up to the limit, until the next
-  test. Magnesium results of 1,360 and 1,340 ppm, 12 hours apart, give 40 ppm a day, and a week later
-  the tank is at 1,637. Minerals lost in a spill, or in draining concentrated water, count as consumed
-  too (a 50% change after three days without top-off ends 83 ppm high). The alternatives are a longer
-  least span, or a cap on the estimate.
 - **Should a test of a tank that's off its level count toward consumption?** It doesn't, so a keeper
   who only ever tests during an alarm, or just after a dose of over 0.5% of the tank, gets no
   estimate. Scaling the result by the reading would count it, but let a lying sensor cause overdoses.
@@ -46,6 +41,8 @@
     target.
 11. After a sensor or salinity alarm, no fresh water goes in until I've reset it with a volume that
     agrees with the sensor.
+12. No consumption is ever worked out from two tests that are closer together than the least span: 2
+    days for alkalinity, and 5 for calcium and magnesium.
 
 ## Other rules that a user would notice
 - A tank spills above 110% of its size, and neither evaporates nor drains below 10%.
@@ -58,6 +55,8 @@
 - Consumption is measured from the latest test that's a week old, or else from the first, and is
   never negative. A test within the hour replaces the previous one. Of a long run of such tests, one
   an hour is kept, if the next is within 2% of it.
+- An estimate of consumption has no cap. Minerals lost in a spill, or in draining concentrated water,
+  count as consumed.
 - An estimated level assumes a full tank, less what's been drained. So one from a test of
   concentrated or diluted water stays off by that much until the next test.
 - An automatic dose shrinks to fit the limit and the bottle, and a manual one is refused whole.

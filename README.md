@@ -87,7 +87,7 @@ is `alkalinity` (in dKH), `calcium` or `magnesium` (in ppm). Salinity is in ppt.
 | `react TANK ADDITIVE ADDITIVE` | Mark two additives as reacting, for good. |
 | `mixing TANK TIME` | Set the mixing time, from a minute to a day. It starts at 30 minutes. |
 | `dose TANK ADDITIVE VOLUME` | Dose by hand, at once. |
-| `test TANK MINERAL LEVEL` | Enter a test result. Two that are 12 hours apart or more give a daily consumption. During an alarm, or when the sensor reads over 0.5% from full (less any drained water), a test only sets the level, and the reply is `ok consumption=skipped`. To correct a typo, send it again within the hour. |
+| `test TANK MINERAL LEVEL` | Enter a test result. Two give a daily consumption once they're 2 days apart for alkalinity, or 5 for calcium and magnesium. During an alarm, or when the sensor reads over 0.5% from full (less any drained water), a test only sets the level, and the reply is `ok consumption=skipped`. To correct a typo, send it again within the hour. |
 | `target TANK MINERAL LEVEL ADDITIVE [PACE]` | Once there's a test, dose hourly to replace consumption and climb to LEVEL by PACE a day. The usual pace is 0.5 dKH, 10 ppm calcium or 25 ppm magnesium. |
 | `target TANK MINERAL off` | Stop that dosing. |
 | `minerals TANK` | Each mineral's estimated level, consumption and target. |
@@ -100,6 +100,10 @@ is `alkalinity` (in dKH), `calcium` or `magnesium` (in ppm). Salinity is in ppt.
 | `evaporation TANK VOLUME` | Set a day's evaporation. It starts at 1.5% of the tank. |
 | `uptake TANK MINERAL LEVEL` | Set what the corals consume in a day. It starts at 0.5 dKH, 3.5 ppm calcium and 0.3 ppm magnesium. |
 | `sensor TANK stuck VOLUME`, `sensor TANK drift VOLUME`, `sensor TANK honest` | Make the sensor stick at a reading, drift by that much a day (`-1L` reads ever lower), or tell the truth. |
+
+A kit's error still passes into the estimate of consumption, and the controller doses by that until
+a later test gives another. Magnesium results that are 20 ppm too far apart after 5 days add 4 ppm a
+day.
 
 There can be 100 tanks, of 1 to 100,000 liters. Each has up to 16 additives, takes 1,000 manual
 doses a day and remembers its last 10,000 doses. One `run` lasts up to 366 days, which holds up other

@@ -92,7 +92,7 @@ test "extreme settings still give numbers" {
     "additive t a calcium {each("0.000001", "10000")} 1000000L 1000000L",
     "uptake t calcium 10000",
     "test t calcium 10000",
-    "run t 12h",
+    "run t 5d",
     "test t calcium 0",
     "evaporation t {each("0L", "1000000L")}",
     "run t 12h",

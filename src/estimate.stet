@@ -1,9 +1,6 @@
 // What the controller believes about one mineral, from the keeper's tests and its own additions.
 import ./units { day, hour, Level, Minute }
 
-// Over less time than this, a test kit's error would swamp what the corals used.
-const shortest_span = 12 * hour
-
 // Consumption is measured from the latest test that's this old, or else from the first one.
 const preferred_span = 7 * day
 
@@ -37,7 +34,7 @@ pub fn Estimate.new() -> Estimate { Estimate {} }
 
 // Every test sets the level, but one from water that's concentrated or diluted isn't a fair sample,
 // since the return to normal would pass for consumption.
-pub fn Estimate.enter_test(edit self, now: Minute, level: Level, is_fair: Bool) {
+pub fn Estimate.enter_test(edit self, now: Minute, level: Level, is_fair: Bool, least_span: Int) {
   if @replaces_previous(now, level) {
     _ = @samples.pop()
     @daily_use = @earlier_use
@@ -47,7 +44,7 @@ pub fn Estimate.enter_test(edit self, now: Minute, level: Level, is_fair: Bool) 
 
   @level = level
   @was_fair = is_fair
-  if is_fair { @add_sample(now, level) }
+  if is_fair { @add_sample(now, level, least_span) }
 }
 
 // A test within the hour corrects the previous one. But a probe that reports every minute would
@@ -58,7 +55,7 @@ fn Estimate.replaces_previous(self, now: Minute, level: Level) -> Bool {
   @was_fair and now - previous.at < hour and not (is_confirmed and now - @run_started >= hour)
 }
 
-fn Estimate.add_sample(edit self, now: Minute, level: Level) {
+fn Estimate.add_sample(edit self, now: Minute, level: Level, least_span: Int) {
   @earlier_use = @daily_use
   @samples.push(Sample { at: now, unconsumed: level })
   if @samples.find_last_where(sample => now - sample.at >= preferred_span) is some(first) {
@@ -66,7 +63,7 @@ fn Estimate.add_sample(edit self, now: Minute, level: Level) {
   }
 
   baseline = @samples[0]
-  if now - baseline.at >= shortest_span {
+  if now - baseline.at >= least_span {
     // A level that rose unexplained is a test's error, since corals give nothing back.
     consumed = max(baseline.unconsumed - level, 0.0)
     @daily_use = consumed * F64(day) / baseline.minutes_showing(now)

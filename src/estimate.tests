@@ -1,10 +1,12 @@
 import ./script { lime, mag, Script, soda, tank_after, value_of }
 import ./water { Mineral }
 
+const span = Mineral.alkalinity.least_span
+
 // Each test is an hour and a level.
 fn use_after(tests: [(Int, Level)]) -> F64? {
   var estimate = Estimate()
-  for (hours, level) in tests { estimate.enter_test(hours * hour, level, true) }
+  for (hours, level) in tests { estimate.enter_test(hours * hour, level, true, span) }
   estimate.daily_use
 }
 
@@ -12,10 +14,24 @@ fn daily_use(edit tank: Script, mineral: Mineral) -> Text {
   value_of(tank.send("minerals t").lines()[Int(mineral) + 1], "daily_use")
 }
 
-test "consumption takes two tests, half a day apart" {
+test "consumption takes two tests, the least span apart" {
   expect use_after([(0, 8.0)]) is none
-  expect use_after([(0, 8.0), (0, 7.0), (11, 6.0)]) is none
-  expect use_after([(0, 8.0), (12, 7.5)]) == 1.0
+  expect use_after([(0, 8.0), (0, 7.0), (47, 6.0)]) is none
+  expect use_after([(0, 8.0), (48, 6.0)]) == 1.0
+}
+
+test "the least span is 2 days for alkalinity, and 5 for calcium and magnesium" {
+  (mineral, first, minutes, second, daily): (Mineral, Int, Int, Int, Text) = each(
+    (:alkalinity, 8, 2_880, 7, "0.500"),
+    (:calcium, 420, 7_200, 400, "4.000"),
+    (:magnesium, 1_350, 7_200, 1_340, "2.000"),
+  )
+
+  for (wait, expected) in [(minutes - 1, "unknown"), (minutes, daily[..])] {
+    var tank = tank_after(["test t {mineral.name} {first}", "run t {wait}m"])
+    expect tank.send("test t {mineral.name} {second}") == "ok"
+    expect daily_use(edit tank, mineral) == expected
+  }
 }
 
 test "a kit's ordinary error over half a day doesn't overdose" {
@@ -27,14 +43,14 @@ test "a kit's ordinary error over half a day doesn't overdose" {
 }
 
 test "a retest within the hour corrects a typo" {
-  expect use_after([(0, 80.0), (0, 8.0), (24, 0.75), (24, 7.5)]) == 0.5
+  expect use_after([(0, 80.0), (0, 8.0), (48, 0.7), (48, 7.0)]) == 0.5
 }
 
 test "a typo can be corrected for an hour, even if another test came just before it" {
   var tank = tank_after(["test t alkalinity 8", "run t 50m", "test t alkalinity 80", "run t 20m"])
   for _ in 0..2 {
     tank.test_water()
-    tank.run(["run t 1d"])
+    tank.run(["run t 2d"])
   }
 
   expect (tank.number("minerals t", "daily_use") - 0.5).abs() < 0.01
@@ -49,24 +65,24 @@ fn true_level(now: Minute) -> Level { 8.0 - 0.5 * F64(now) / F64(day) }
 test "a corrected typo leaves no trace, whatever tests came before it" (gaps: Gaps, delay: Delay) {
   var estimate = Estimate(), now = 0
   for gap in gaps {
-    estimate.enter_test(now, true_level(now), true)
+    estimate.enter_test(now, true_level(now), true, span)
     now += gap
   }
 
-  estimate.enter_test(now, true_level(now) * each(0.1, 0.95, 1.05, 10.0), true)
+  estimate.enter_test(now, true_level(now) * each(0.1, 0.95, 1.05, 10.0), true, span)
   now += delay
-  estimate.enter_test(now, true_level(now), true)
+  estimate.enter_test(now, true_level(now), true, span)
 
   // An hourly test for nine days gives each earlier one its turn as the baseline.
   for _ in 0..9 * 24 {
     now += hour
-    estimate.enter_test(now, true_level(now), true)
+    estimate.enter_test(now, true_level(now), true, span)
     expect estimate.daily_use is none or estimate.daily_use?.to_fixed(6) == "0.500000"
   }
 }
 
 test "a level that rises by itself isn't negative consumption" {
-  expect use_after([(0, 8.0), (24, 9.0)]) == 0.0
+  expect use_after([(0, 8.0), (48, 9.0)]) == 0.0
 }
 
 test "consumption is averaged over the last week" {
@@ -75,7 +91,10 @@ test "consumption is averaged over the last week" {
 
 test "a probe that reports every minute still gets an estimate, from few samples" {
   var estimate = Estimate()
-  for now in 0..10 * day { estimate.enter_test(now, 20.0 - F64(now) / F64(day), true) }
+  for now in 0..10 * day {
+    estimate.enter_test(now, 20.0 - F64(now) / F64(day), true, span)
+  }
+
   expect estimate.daily_use?.to_fixed(6) == "1.000000"
   expect estimate.samples.size <= 7 * 24 + 2
 }
@@ -97,14 +116,14 @@ test "doses and water changes aren't mistaken for less consumption" {
 test "the top-off that ends an outage isn't mistaken for consumption" {
   var tank = tank_after([lime, "stock t fresh 0L", "run t 3d"])
   tank.test_water()
-  tank.run(["stock t fresh 200L", "reset t", "run t 1d"])
+  tank.run(["stock t fresh 200L", "reset t", "run t 5d"])
   tank.test_water()
   tank.run(["target t calcium 420 lime", "run t 7d"])
   expect tank.number("truth t", "calcium") <= 421.0
 }
 
 test "a test during an alarm, or over 0.5% from full, sets only the level" {
-  var tank = tank_after(["additive t kalk calcium 0.008 6L 6L", "test t alkalinity 8", "run t 1d"])
+  var tank = tank_after(["additive t kalk calcium 0.008 6L 6L", "test t alkalinity 8", "run t 2d"])
   tank.run([each("dose t kalk 1000.001ml", "sensor t stuck 198.999L", "test t salinity 30")])
   expect tank.send("test t alkalinity 7") == "ok consumption=skipped"
   expect tank.send("minerals t").contains("level=7.000 daily_use=unknown")
@@ -120,39 +139,41 @@ test "a test at any minute of the largest change still measures consumption" {
 
 test "a skipped test still takes back a typo, and only that" {
   var estimate = Estimate()
-  for (days, level) in [(0, 8.0), (1, 7.5), (2, 0.7)] {
-    estimate.enter_test(days * day, level, true)
+  for (days, level) in [(0, 8.0), (2, 7.0), (4, 0.6)] {
+    estimate.enter_test(days * day, level, true, span)
   }
 
-  for _ in 0..3 { estimate.enter_test(2 * day, 7.0, false) }
+  for _ in 0..3 { estimate.enter_test(4 * day, 6.0, false, span) }
   expect estimate.daily_use == 0.5
 
-  estimate.enter_test(8 * day, 0.5, true)
+  estimate.enter_test(9 * day, 0.0, true, span)
   expect estimate.daily_use == 1.0
 }
 
 test "a drain that's left for hours doesn't inflate the consumption" {
   var tank = tank_after(["test t alkalinity 8", "drain t 100L", "run t 22h"])
-  tank.run(["fill t 100L", "run t 2h"])
+  tank.run(["fill t 100L", "run t 26h"])
   tank.test_water()
-  expect (tank.number("minerals t", "daily_use") - 0.5).abs() < 0.01
+  expect (tank.number("minerals t", "daily_use") - 0.5).abs() < 0.005
 }
 
 test "the estimate follows a drained tank, whose level falls faster" {
-  var tank = tank_after(["evaporation t 0L", "expect t 0L 0L", "test t alkalinity 8", "run t 1d"])
-  tank.run(["test t alkalinity 7.5", "drain t 100L", "run t 1d"])
+  var tank = tank_after(["evaporation t 0L", "expect t 0L 0L", "test t alkalinity 8", "run t 2d"])
+  tank.run(["test t alkalinity 7", "drain t 100L", "run t 1d"])
   expect (tank.number("minerals t", "level") - tank.number("truth t", "alkalinity")).abs() < 0.002
 }
 
 type Hours = Int where 1 <= it <= 48
 type Percent = Int where 1 <= it <= 100
 
-// Enters true results, and expects the true consumption, to within 1% of seawater's level a day.
+// Enters true results, and expects the true consumption, to within 1% of seawater's level over the
+// least span.
 fn check_consumption(edit tank: Script) {
   tank.test_water()
   for mineral in Mineral.all {
     if daily_use(edit tank, mineral).to_float() is some(daily) {
-      expect (daily - mineral.usual_uptake).abs() <= mineral.in_saltwater / 100.0
+      days = F64(mineral.least_span / day)
+      expect (daily - mineral.usual_uptake).abs() * days <= mineral.in_saltwater / 100.0
     }
   }
 }
@@ -181,7 +202,8 @@ test "true results give the true consumption, whatever happens to the water leve
     tank.look_and_reset()
   }
 
-  for _ in 0..3 {
+  // The largest dose takes two days to evaporate, and the longest span is five more.
+  for _ in 0..7 {
     tank.run(["run t 1d"])
     check_consumption(edit tank)
   }

@@ -59,7 +59,7 @@ pub fn Planner.new() -> Planner {
 // ## Keeping the estimates
 
 pub fn Planner.enter_test(edit self, mineral: Mineral, now: Minute, level: Level, is_fair: Bool) {
-  @plans[Int(mineral)].estimate.enter_test(now, level, is_fair)
+  @plans[Int(mineral)].estimate.enter_test(now, level, is_fair, mineral.least_span)
 }
 
 // The targets and the turns are as they were, and no mineral needs any less.

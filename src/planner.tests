@@ -1,6 +1,6 @@
 import ./script { lime, Script, soda, tank_after }
 
-// A tank at 7 dKH and 413 ppm of calcium, whose consumption is known.
+// A tank at 7 dKH and 413 ppm of calcium. Only alkalinity's consumption is known yet.
 fn tested_tank() -> Script {
   var tank = tank_after([soda, lime, "react t soda lime"])
   tank.test_water()
@@ -61,6 +61,8 @@ test "an automatic dose waits for a manual one to mix, and the other way round" 
 
 test "additives that react take turns, however long they take to mix" {
   var tank = tested_tank()
+  tank.run(["run t 3d"])
+  tank.test_water()
   tank.run(["mixing t {each(1, 30, 31, 60, 90, 720)}m"])
   tank.run(["target t alkalinity 8 soda", "target t calcium 440 lime", "run t 10d"])
 

@@ -1,11 +1,13 @@
 // Seawater, and what's dissolved in it.
+import ./units { day }
 
 // Alkalinity is measured in dKH, and the others in ppm. The uptake, and the pace at which a low
-// level is corrected, are per day.
-pub table Mineral | in_saltwater: F64 | usual_uptake: F64 | usual_pace: F64 {
-  alkalinity      | 8.0               | 0.5               | 0.5
-  calcium         | 420.0             | 3.5               | 10.0
-  magnesium       | 1350.0            | 0.3               | 25.0
+// level is corrected, are per day. Over fewer minutes than the least span, a test kit's error would
+// swamp what the corals used.
+pub table Mineral | in_saltwater: F64 | usual_uptake: F64 | usual_pace: F64 | least_span: Int {
+  alkalinity      | 8.0               | 0.5               | 0.5             | 2 * day
+  calcium         | 420.0             | 3.5               | 10.0            | 5 * day
+  magnesium       | 1350.0            | 0.3               | 25.0            | 5 * day
 }
 
 pub const saltwater_salinity = 35.0  // in parts per thousand
