@@ -122,6 +122,16 @@ test "the top-off that ends an outage isn't mistaken for consumption" {
   expect tank.number("truth t", "calcium") <= 421.0
 }
 
+test "a water change during an alarm isn't mistaken for consumption" {
+  var tank = tank_after([mag, "target t magnesium 1350 mag", "test t magnesium 1350"])
+  tank.run(["stock t fresh 0L", "run t 3d", "change t 100L", "run t 4h"])
+  tank.run(["stock t fresh 200L", "reset t", "run t 2d"])
+  expect tank.send("test t magnesium 1317") == "ok"
+  expect tank.send("minerals t").contains("mineral=magnesium level=1317.000 daily_use=unknown")
+  tank.run(["run t 7d"])
+  expect 1_348.0 <= tank.number("truth t", "magnesium") <= 1_350.0
+}
+
 test "a test during an alarm, or over 0.5% from full, sets only the level" {
   var tank = tank_after(["additive t kalk calcium 0.008 6L 6L", "test t alkalinity 8", "run t 2d"])
   tank.run([each("dose t kalk 1000.001ml", "sensor t stuck 198.999L", "test t salinity 30")])
