@@ -239,3 +239,49 @@ test "a kit's error is spread over days, however the tests are timed" (results: 
     }
   }
 }
+
+type Tenths = Int where 50 <= it <= 90
+type Series = List<(Pause, Tenths)> where it.size <= 4
+
+fn enter_after(edit tank: Script, pause: Pause, tenths: Tenths) {
+  tank.run(["run t {pause}m", "test t alkalinity {F64(tenths) / 10.0}"])
+}
+
+fn live_through(edit tank: Script, cause: Str, upset: Str, remedy: Str) {
+  tank.run([upset])
+  expect tank.field("run t 25h", "alarm") == cause
+  tank.run([remedy])
+  tank.look_and_reset()
+  expect tank.field("run t 1h", "alarm") == "none"
+}
+
+test "no test before an alarm has a say in a consumption measured after it" (
+  before: Series,
+  after: Series,
+) {
+  (cause, upset, remedy): (Text, Text, Text) = each(
+    ("reads_low", "sensor t stuck 150L", "sensor t honest"),
+    ("reads_high", "sensor t stuck 220L", "sensor t honest"),
+    ("salinity", "test t salinity 30", "sensor t honest"),
+    ("no_fresh_water", "stock t fresh 0L", "stock t fresh 200L"),
+    ("unfinished_change", "drain t 1L", "fill t 1L"),
+  )
+
+  // The twin lives through the same days, but isn't tested until after the alarm.
+  var tank = tank_after([]), twin = tank_after([])
+  for (pause, tenths) in before {
+    enter_after(edit tank, pause, tenths)
+    twin.run(["run t {pause}m"])
+  }
+
+  learned = daily_use(edit tank, :alkalinity)
+  live_through(edit tank, cause, upset, remedy)
+  live_through(edit twin, cause, upset, remedy)
+  for (pause, tenths) in after {
+    enter_after(edit tank, pause, tenths)
+    enter_after(edit twin, pause, tenths)
+    measured = daily_use(edit twin, :alkalinity)
+    expect daily_use(edit tank, :alkalinity)
+      == if measured == "unknown" { learned } else { measured }
+  }
+}
