@@ -1,6 +1,10 @@
 # Notes
 
 ## Open questions
+- **Should a typo that's corrected across an alarm give a consumption?** It doesn't, since a correction
+  can't be told from a new test, and rule 12 forbids measuring that one. So any test within the hour
+  takes the consumption back to what it was before the previous test, which may be unknown, even if
+  that was no typo. The alternative is a command that only corrects a result.
 - **Is "a day's limit" per calendar day?** It's taken as any 24 hours, which is stricter: a calendar
   day would allow twice the limit across midnight.
 - **Should time pass by itself?** Here a tank's clock moves only on `run`, so that a script can try
@@ -41,8 +45,8 @@
     target.
 11. After a sensor or salinity alarm, no fresh water goes in until I've reset it with a volume that
     agrees with the sensor.
-12. No consumption is ever worked out from two tests that are closer together than the least span: 2
-    days for alkalinity, and 5 for calcium and magnesium.
+12. No consumption is ever worked out from two tests with an alarm between them, or closer together
+    than the least span: 2 days for alkalinity, and 5 for calcium and magnesium.
 
 ## Other rules that a user would notice
 - A tank spills above 110% of its size, and neither evaporates nor drains below 10%.
@@ -52,11 +56,12 @@
   alarm. A salinity test that failed meanwhile raises its own alarm in the next minute.
 - After a sensor or salinity alarm, a reset forgives the salinity tests so far, and believes the next.
 - A new limit, reaction or mixing time binds the doses after it, counting those already given.
-- Consumption is measured from the latest test that's a week old, or else from the first, and is
-  never negative. A test within the hour replaces the previous one. Of a long run of such tests, one
-  an hour is kept, if the next is within 2% of it.
+- Of the tests since the last alarm, consumption is measured from the latest that's a week old, or
+  else from the first. It's never negative.
+- A test within the hour replaces the previous one, and takes back the consumption that it gave. Of a
+  long run of such tests, one an hour is kept, if the next is within 2% of it.
 - An estimate of consumption has no cap. Minerals lost in a spill, or in draining concentrated water,
-  count as consumed.
+  count as consumed if no alarm went off.
 - An estimated level assumes a full tank, less what's been drained. So one from a test of
   concentrated or diluted water stays off by that much until the next test.
 - An automatic dose shrinks to fit the limit and the bottle, and a manual one is refused whole.

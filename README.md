@@ -87,7 +87,7 @@ is `alkalinity` (in dKH), `calcium` or `magnesium` (in ppm). Salinity is in ppt.
 | `react TANK ADDITIVE ADDITIVE` | Mark two additives as reacting, for good. |
 | `mixing TANK TIME` | Set the mixing time, from a minute to a day. It starts at 30 minutes. |
 | `dose TANK ADDITIVE VOLUME` | Dose by hand, at once. |
-| `test TANK MINERAL LEVEL` | Enter a test result. Two give a daily consumption once they're 2 days apart for alkalinity, or 5 for calcium and magnesium. During an alarm, or when the sensor reads over 0.5% from full (less any drained water), a test only sets the level, and the reply is `ok consumption=skipped`. To correct a typo, send it again within the hour. |
+| `test TANK MINERAL LEVEL` | Enter a test result. Two give a daily consumption once they're 2 days apart for alkalinity, or 5 for calcium and magnesium, with no alarm between them. During an alarm, or when the sensor reads over 0.5% from full (less any drained water), a test only sets the level, and the reply is `ok consumption=skipped`. To correct a typo, send it again within the hour, even if an alarm came between. |
 | `target TANK MINERAL LEVEL ADDITIVE [PACE]` | Once there's a test, dose hourly to replace consumption and climb to LEVEL by PACE a day. The usual pace is 0.5 dKH, 10 ppm calcium or 25 ppm magnesium. |
 | `target TANK MINERAL off` | Stop that dosing. |
 | `minerals TANK` | Each mineral's estimated level, consumption and target. |
@@ -100,6 +100,9 @@ is `alkalinity` (in dKH), `calcium` or `magnesium` (in ppm). Salinity is in ppt.
 | `evaporation TANK VOLUME` | Set a day's evaporation. It starts at 1.5% of the tank. |
 | `uptake TANK MINERAL LEVEL` | Set what the corals consume in a day. It starts at 0.5 dKH, 3.5 ppm calcium and 0.3 ppm magnesium. |
 | `sensor TANK stuck VOLUME`, `sensor TANK drift VOLUME`, `sensor TANK honest` | Make the sensor stick at a reading, drift by that much a day (`-1L` reads ever lower), or tell the truth. |
+
+When any alarm goes off, the tests so far stop counting toward later measurements. The estimated level
+carries on, and so does the consumption, until tests made after the reset give another.
 
 A kit's error still passes into the estimate of consumption, and the controller doses by that until
 a later test gives another. Magnesium results that are 20 ppm too far apart after 5 days add 4 ppm a

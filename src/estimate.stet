@@ -25,9 +25,10 @@ pub type Estimate {
   pub readonly level: F64? = none,
   pub readonly daily_use: F64? = none,
   samples: List<Sample> = [],
-  was_fair: Bool = false,    // The previous test is the last sample,
-  earlier_use: F64? = none,  // and this is the daily use without it.
-  run_started: Minute = 0,   // when a test last didn't replace the one before
+  was_fair: Bool = false,        // The previous test is the last sample,
+  earlier_use: F64? = none,      // and this is the daily use without it.
+  run_started: Minute = 0,       // when a test last didn't replace the one before
+  is_interrupted: Bool = false,  // An alarm has gone off since the last sample.
 }
 
 pub fn Estimate.new() -> Estimate { Estimate {} }
@@ -56,6 +57,8 @@ fn Estimate.replaces_previous(self, now: Minute, level: Level) -> Bool {
 }
 
 fn Estimate.add_sample(edit self, now: Minute, level: Level, least_span: Int) {
+  if @is_interrupted { @samples.clear() }
+  @is_interrupted = false
   @earlier_use = @daily_use
   @samples.push(Sample { at: now, unconsumed: level })
   if @samples.find_last_where(sample => now - sample.at >= preferred_span) is some(first) {
@@ -69,6 +72,10 @@ fn Estimate.add_sample(edit self, now: Minute, level: Level, least_span: Int) {
     @daily_use = consumed * F64(day) / baseline.minutes_showing(now)
   }
 }
+
+// Anything may happen to the water during an alarm, so no later test is measured from the samples
+// so far. They stay until the next one, since the last may yet be corrected.
+pub fn Estimate.record_alarm(edit self) { @is_interrupted = true }
 
 pub spec fn Estimate.has_only_fallen_from(self, before: Estimate) -> Bool {
   identical(@daily_use, before.daily_use)

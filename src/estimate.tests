@@ -132,6 +132,38 @@ test "a water change during an alarm isn't mistaken for consumption" {
   expect 1_348.0 <= tank.number("truth t", "magnesium") <= 1_350.0
 }
 
+test "the consumption outlasts an alarm, until two tests after the reset give another" {
+  var tank = tank_after(["test t alkalinity 8", "run t 2d", "test t alkalinity 7"])
+  tank.run(["stock t fresh 0L", "run t 1d", "stock t fresh 50L", "reset t", "run t 1d"])
+  expect tank.send("minerals t").contains("mineral=alkalinity level=6.000 daily_use=0.500")
+  tank.run(["test t alkalinity 6.5"])
+  expect daily_use(edit tank, :alkalinity) == "0.500"
+  tank.run(["run t 2d", "test t alkalinity 5.1"])
+  expect daily_use(edit tank, :alkalinity) == "0.700"
+}
+
+test "an alarm parts two tests even if it's reset in the same minute" {
+  var tank = tank_after(["test t alkalinity 8", "test t salinity 30", "reset t 200L"])
+  tank.run(["run t 2d", "test t alkalinity 7"])
+  expect daily_use(edit tank, :alkalinity) == "unknown"
+}
+
+test "a typo can be corrected across an alarm, and the correction isn't measured across it" {
+  var tank = tank_after(["test t alkalinity 8", "run t 2d", "test t alkalinity 7", "run t 2d"])
+  tank.run(["test t alkalinity 0.5", "run t 10m", "test t salinity 30", "run t 49m"])
+  expect daily_use(edit tank, :alkalinity) == "1.875"
+
+  is_reset = each(false, true)
+  if is_reset { tank.look_and_reset() }
+  expect tank.send("test t alkalinity 5") == if is_reset { "ok" } else { "ok consumption=skipped" }
+  expect tank.send("minerals t").contains("mineral=alkalinity level=5.000 daily_use=0.500")
+
+  // The next test is measured from the correction only if that came after the reset.
+  tank.look_and_reset()
+  tank.run(["run t 2d", "test t alkalinity 3.6"])
+  expect daily_use(edit tank, :alkalinity) == if is_reset { "0.700" } else { "0.500" }
+}
+
 test "a test during an alarm, or over 0.5% from full, sets only the level" {
   var tank = tank_after(["additive t kalk calcium 0.008 6L 6L", "test t alkalinity 8", "run t 2d"])
   tank.run([each("dose t kalk 1000.001ml", "sensor t stuck 198.999L", "test t salinity 30")])

@@ -88,6 +88,10 @@ pub fn Planner.record_saltwater(edit self, now: Minute, share: F64) {
   }
 }
 
+pub fn Planner.record_alarm(edit self) {
+  for edit plan in @plans { plan.estimate.record_alarm() }
+}
+
 // ## Dosing
 
 pub fn Planner.set_target(edit self, mineral: Mineral, now: Minute, target: Target?) {

@@ -192,7 +192,9 @@ pub fn Reef.enter_salinity(edit self, salinity: Level) {
 }
 
 fn Reef.raise(edit self, cause: Cause) {
-  if @alarm is none { @alarm = Alarm { cause, at: @now } }
+  if @alarm is not none { return }
+  @alarm = Alarm { cause, at: @now }
+  @planner.record_alarm()
 }
 
 // `seen` is how much water the keeper sees in the tank. With no alarm this changes nothing, or a
