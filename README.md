@@ -147,6 +147,11 @@ reply is put into words. They assume that the standard library works as it says.
   microliters, and a millionth of a unit. How much it gets is only tested, and so is that the
   estimates are numbers in range, which this assumes.
 
+**Consumption**
+- It's never worked out from two tests with an alarm between them, or closer together than 2 days for
+  alkalinity and 5 for the others.
+- Only a mineral test changes it. That a test does give one, and the right one, is only tested.
+
 **The sensor and the alarm** (src/watch.stet)
 
 Take the reading of any minute, of a new tank, or of a reset that clears `reads_low`, `reads_high`
@@ -200,7 +205,8 @@ Also:
 - That the controller's account of the salt is right, which is all that catches a slow drift, and
   that a true salinity test raises no alarm.
 - That resetting with the true volume, however often, doesn't let a lying sensor flood the tank.
-- The estimates, the size and pace of automatic doses, and that reacting additives all get a turn.
+- The estimates, the correction of typos, the size and pace of automatic doses, and that reacting
+  additives all get a turn.
 - That only the pairs that you marked count as reacting, and that the quota is 1,000 manual doses.
   The proofs that a dose does get given take the code's word for both.
 - The corals' uptake, and the salt and minerals in a spill.

@@ -37,6 +37,9 @@ pub fn run(edit reef: Reef, command: Command) -> Text {
   claim command is :set_mixing_time(_) or reef.doser.mixing_time == old reef.doser.mixing_time
   claim command is :expect_evaporation(_) or reef.books.expected == old reef.books.expected
 
+  // Consumption is learned only from the keeper's tests.
+  claim command is :enter_test(_, _) or reef.planner.has_learned_nothing_since(old reef.planner)
+
   // No other command clears an alarm, and no fresh water goes in while there's one.
   claim if command is :reset_alarm(seen) {
     succeeds == (old reef).may_reset(seen)
@@ -60,6 +63,7 @@ pub fn run(edit reef: Reef, command: Command) -> Text {
         invariant reef.now == old reef.now + done and reef.books.expected == old reef.books.expected
         invariant reef.has_kept_watch_since(old reef)
         invariant reef.doser.has_limits_of(old reef.doser)
+        invariant reef.planner.has_learned_nothing_since(old reef.planner)
         invariant if old reef.alarm is not none {
           reef.alarm == old reef.alarm
             and reef.aquarium.flows.topped_off == old reef.aquarium.flows.topped_off

@@ -21,14 +21,19 @@ data Sample {
 // How many minutes' consumption since this test still shows in the water.
 fn Sample.minutes_showing(self, now: Minute) -> F64 { F64(now - @at) - @minutes_erased }
 
+// A level that rose unexplained is a test's error, since corals give nothing back.
+fn Sample.daily_use_to(self, now: Minute, level: Level) -> F64 {
+  max(@unconsumed - level, 0.0) * F64(day) / @minutes_showing(now)
+}
+
 pub type Estimate {
   pub readonly level: F64? = none,
   pub readonly daily_use: F64? = none,
   samples: List<Sample> = [],
-  was_fair: Bool = false,        // The previous test is the last sample,
-  earlier_use: F64? = none,      // and this is the daily use without it.
-  run_started: Minute = 0,       // when a test last didn't replace the one before
-  is_interrupted: Bool = false,  // An alarm has gone off since the last sample.
+  was_fair: Bool = false,                     // The previous test is the last sample,
+  earlier_use: F64? = none,                   // and this is the daily use without it.
+  run_started: Minute = 0,                    // when a test last didn't replace the one before
+  pub readonly is_interrupted: Bool = false,  // An alarm has gone off since the last sample.
 }
 
 pub fn Estimate.new() -> Estimate { Estimate {} }
@@ -36,6 +41,10 @@ pub fn Estimate.new() -> Estimate { Estimate {} }
 // Every test sets the level, but one from water that's concentrated or diluted isn't a fair sample,
 // since the return to normal would pass for consumption.
 pub fn Estimate.enter_test(edit self, now: Minute, level: Level, is_fair: Bool, least_span: Int) {
+  proved require least_span > 0
+  claim @has_learned_fairly(old self, now, level, least_span)
+  claim is_fair or @is_interrupted == old @is_interrupted
+
   if @replaces_previous(now, level) {
     _ = @samples.pop()
     @daily_use = @earlier_use
@@ -66,11 +75,7 @@ fn Estimate.add_sample(edit self, now: Minute, level: Level, least_span: Int) {
   }
 
   baseline = @samples[0]
-  if now - baseline.at >= least_span {
-    // A level that rose unexplained is a test's error, since corals give nothing back.
-    consumed = max(baseline.unconsumed - level, 0.0)
-    @daily_use = consumed * F64(day) / baseline.minutes_showing(now)
-  }
+  if now - baseline.at >= least_span { @daily_use = baseline.daily_use_to(now, level) }
 }
 
 // Anything may happen to the water during an alarm, so no later test is measured from the samples
@@ -88,6 +93,7 @@ pub spec fn Estimate.has_only_fallen_from(self, before: Estimate) -> Bool {
 
 pub fn Estimate.pass_minute(edit self, crowding: Crowding) {
   claim @has_only_fallen_from(old self)
+  claim @has_learned_nothing_since(old self)
 
   if @daily_use is some(daily) {
     @level = @level.map(level => max(level - daily / F64(day) * crowding, 0.0))
@@ -99,15 +105,58 @@ pub fn Estimate.pass_minute(edit self, crowding: Crowding) {
 }
 
 pub fn Estimate.record_rise(edit self, rise: F64) {
+  claim @has_learned_nothing_since(old self)
+
   @level = @level.map(level => level + rise)
   for edit sample in @samples { sample.unconsumed += rise }
 }
 
 // Records that `share` of the tank is now new water, which has `new_level`.
 pub fn Estimate.record_new_water(edit self, now: Minute, share: F64, new_level: F64) {
+  claim @has_learned_nothing_since(old self)
+
   @level = @level.map(level => level + (new_level - level) * share)
   for edit sample in @samples {
     sample.unconsumed += (new_level - sample.unconsumed) * share
     sample.minutes_erased += sample.minutes_showing(now) * share
   }
+}
+
+// ## Terms for the claims on how consumption is learned
+
+// The consumption is the same, and no test has begun to count toward a later one.
+pub spec fn Estimate.has_learned_nothing_since(self, before: Estimate) -> Bool {
+  identical(@daily_use, before.daily_use)
+    and identical(@earlier_use, before.earlier_use)
+    and (@is_interrupted or not before.is_interrupted)
+    and @samples.size == before.samples.size
+    and every i, sample in @samples { sample.at == before.samples[i].at }
+}
+
+// Only the new test has begun to count. The consumption is one that was known already, or else was
+// worked out from a test that still counted, and was at least that span earlier.
+pub spec fn Estimate.has_learned_fairly(
+  self,
+  before: Estimate,
+  now: Minute,
+  level: Level,
+  span: Int,
+) -> Bool {
+  is_measured = @daily_use is some(daily) and any sample in before.samples {
+    now - sample.at >= span and identical(daily, sample.daily_use_to(now, level))
+  }
+
+  (before.knows(@daily_use) or (is_measured and not before.is_interrupted))
+    and before.knows(@earlier_use)
+    and every sample in @samples {
+      @is_interrupted or sample.at == now or before.counts_test_at(sample.at)
+    }
+}
+
+spec fn Estimate.knows(self, daily: F64?) -> Bool {
+  identical(daily, @daily_use) or identical(daily, @earlier_use)
+}
+
+spec fn Estimate.counts_test_at(self, minute: Minute) -> Bool {
+  not @is_interrupted and any sample in @samples { sample.at == minute }
 }

@@ -51,6 +51,7 @@ pub spec fn Turn.is_for(self, plan: Plan, now: Minute) -> Bool {
 pub type Planner { pub readonly plans: List<Plan> }
   claim @plans.size == Mineral.all.size
   claim every i, plan in @plans { Int(plan.mineral) == i }
+  claim every method except [enter_test] { @has_learned_nothing_since(old self) }
 
 pub fn Planner.new() -> Planner {
   Planner { plans: Mineral.all.map(mineral => Plan { mineral }) }
@@ -60,6 +61,14 @@ pub fn Planner.new() -> Planner {
 
 pub fn Planner.enter_test(edit self, mineral: Mineral, now: Minute, level: Level, is_fair: Bool) {
   @plans[Int(mineral)].estimate.enter_test(now, level, is_fair, mineral.least_span)
+}
+
+pub spec fn Planner.has_learned_nothing_since(self, before: Planner) -> Bool {
+  every i, was in before.plans { @plans[i].estimate.has_learned_nothing_since(was.estimate) }
+}
+
+pub spec fn Planner.counts_no_test(self) -> Bool {
+  every plan in @plans { plan.estimate.is_interrupted }
 }
 
 // The targets and the turns are as they were, and no mineral needs any less.
@@ -89,6 +98,8 @@ pub fn Planner.record_saltwater(edit self, now: Minute, share: F64) {
 }
 
 pub fn Planner.record_alarm(edit self) {
+  claim @is_as_needy_as(old self) and @counts_no_test()
+
   for edit plan in @plans { plan.estimate.record_alarm() }
 }
 

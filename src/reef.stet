@@ -88,6 +88,10 @@ pub type Reef {
     }
   }
 
+  // Consumption is learned only from a test, and during an alarm no test counts toward a later one.
+  claim every method except [enter_test] { @planner.has_learned_nothing_since(old @planner) }
+  claim @alarm is none or @planner.counts_no_test()
+
   // The books forget nothing but by a reset. src/watch.stet builds on this to prove that a lying
   // sensor is caught, and that the fresh water is bounded.
   claim @books.margin == @aquarium.size / 200
@@ -166,8 +170,11 @@ pub fn Reef.pass_minute(edit self) {
   @change.pass_minute()
   @planner.pass_minute(@crowding())
   @audit()  // This comes before the pumps, so that they don't act on a reading that it rejects.
+  prove @holds_sensor_to(found)
   @top_off()
+  prove @holds_sensor_to(found)
   @pump_water_change()
+  prove @holds_sensor_to(found)
   @dose_automatically()
   @now = later(@now, 1)
 }
@@ -175,6 +182,8 @@ pub fn Reef.pass_minute(edit self) {
 // ## The alarm
 
 fn Reef.audit(edit self) {
+  claim @planner.is_as_needy_as(old @planner)
+
   match @books.audit_minute(@aquarium.reading()) {
     :reads_low => @raise(:reads_low)
     :reads_high => @raise(:reads_high)
@@ -192,6 +201,8 @@ pub fn Reef.enter_salinity(edit self, salinity: Level) {
 }
 
 fn Reef.raise(edit self, cause: Cause) {
+  claim @planner.is_as_needy_as(old @planner)
+
   if @alarm is not none { return }
   @alarm = Alarm { cause, at: @now }
   @planner.record_alarm()
@@ -345,6 +356,15 @@ pub fn Reef.doses_after(self, number: Int) -> List<Entry> {
 // ## Minerals
 
 pub fn Reef.enter_test(edit self, mineral: Mineral, level: Level) {
+  spec span = if mineral is :alkalinity { 2 * 24 * 60 } else { 5 * 24 * 60 }
+  claim every i, was in old @planner.plans {
+    if i == Int(mineral) {
+      @planner.plans[i].estimate.has_learned_fairly(was.estimate, @now, level, span)
+    } else {
+      identical(@planner.plans[i], was)
+    }
+  }
+
   @planner.enter_test(mineral, @now, level, @is_fair_to_test())
 }
 
