@@ -5,27 +5,6 @@
   can't be told from a new test, and rule 12 forbids measuring that one. So any test within the hour
   takes the consumption back to what it was before the previous test, which may be unknown, even if
   that was no typo. The alternative is a command that only corrects a result.
-- **Is "a day's limit" per calendar day?** It's taken as any 24 hours, which is stricter: a calendar
-  day would allow twice the limit across midnight.
-- **Should time pass by itself?** Here a tank's clock moves only on `run`, so that a script can try
-  a month in a moment and get the same answer each time.
-- **Should tanks survive a restart, or belong to anyone?** The spec asks for neither. They're kept
-  in memory, and anyone who can connect may change any tank.
-- **May evaporation be replaced during a water change?** Here it waits until the change is over,
-  since only that keeps rule 3 when the sensor lies.
-- **Should a drift be caught despite water changes?** Each change pulls the salinity back toward 35,
-  so the tests can stay within 2%. With 20 L changed daily, a drift of -0.3 L a day overflows a 200 L
-  tank before any alarm. With 40 L and +0.5 L, it's down to 45 L. Catching that takes a tighter
-  tolerance than a refractometer has, or a second measure of the level.
-- **Should a test of a tank that's off its level count toward consumption?** It doesn't, so a keeper
-  who only ever tests during an alarm, or just after a dose of over 0.5% of the tank, gets no
-  estimate. Scaling the result by the reading would count it, but let a lying sensor cause overdoses.
-- **Should a target that can't be met raise an alarm?** None does. With a mixing time of 24 hours and
-  two reacting targets, each is dosed every other day with one day's worth, and at a pace of 0.2
-  alkalinity falls to 3.3 dKH in 20 days. In a 1 L tank, a pace of 0.1 rounds down to no dose at all.
-  The alternatives are an alarm, or larger doses that carry the shortfall forward.
-- **Should the controller make way for a manual dose?** It doesn't. With a mixing time over an hour,
-  an additive that reacts with one that's dosed hourly is refused until that target is turned off.
 
 ## Rules that must always hold
 1. My doses and the controller's together never exceed an additive's daily limit, in any 24 hours.
@@ -69,6 +48,9 @@
   dose to reach one is never given.
 - Reacting additives take turns, the longest wait first. A dose that had to wait makes up for a day
   at most, and one that the limit or an empty bottle cut short is made up only at the target's pace.
+- A target that can't be met raises no alarm, since an alarm stops the top-off.
+- The controller doesn't make way for a manual dose. With a mixing time over an hour, an additive that
+  reacts with one that's dosed hourly is refused until that target is turned off.
 - Dosing and water changes go on during an alarm, and dosing goes on during a water change.
 - Each `sensor` command starts afresh, so a drift that's sent again starts from the true level.
 - The books can't see a spill, so a large one raises `reads_low` even if the sensor is honest.

@@ -204,7 +204,7 @@ Also:
 ## What's only tested
 - That the controller's account of the salt is right, which is all that catches a slow drift, and
   that a true salinity test raises no alarm.
-- That resetting with the true volume, however often, doesn't let a lying sensor flood the tank.
+- That resetting with the true volume, however often, doesn't help a lying sensor flood the tank.
 - The estimates, the correction of typos, the size and pace of automatic doses, and that reacting
   additives all get a turn.
 - That only the pairs that you marked count as reacting, and that the quota is 1,000 manual doses.
