@@ -1,10 +1,11 @@
 # Notes
 
 ## Open questions
-- **Should a typo that's corrected across an alarm give a consumption?** It doesn't, since a correction
-  can't be told from a new test, and rule 12 forbids measuring that one. So any test within the hour
-  takes the consumption back to what it was before the previous test, which may be unknown, even if
-  that was no typo. The alternative is a command that only corrects a result.
+- **Should a low held result end the pause that a high one began?** It does, since it's held in the
+  high one's place, and only the result that's held now counts. So after a true high result, a typo
+  that's far too low starts the dosing again. The alternative is to pause until a test is accepted.
+- **Should a typo's correction replace a consumption that I set in between?** It does if it gives a
+  consumption of its own, like any later test. If it gives none, mine stays.
 
 ## Rules that must always hold
 1. My doses and the controller's together never exceed an additive's daily limit, in any 24 hours.
@@ -26,6 +27,10 @@
     agrees with the sensor.
 12. No consumption is ever worked out from two tests with an alarm between them, or closer together
     than the least span: 2 days for alkalinity, and 5 for calcium and magnesium.
+13. A guarded mineral never gets an automatic dose while its last accepted test is too old, or a high
+    result is held. Otherwise it's dosed as an unguarded one is.
+14. A held result never becomes the estimated level, and no consumption is ever worked out from it.
+15. No guard or warning raises an alarm or stops the top-off.
 
 ## Other rules that a user would notice
 - A tank spills above 110% of its size, and neither evaporates nor drains below 10%.
@@ -37,8 +42,15 @@
 - A new limit, reaction or mixing time binds the doses after it, counting those already given.
 - Of the tests since the last alarm, consumption is measured from the latest that's a week old, or
   else from the first. It's never negative.
-- A test within the hour replaces the previous one, and takes back the consumption that it gave. Of a
-  long run of such tests, one an hour is kept, if the next is within 2% of it.
+- An accepted test within the hour replaces the previous one, and takes back the consumption that it
+  gave, but not one that I set. Of a long run of such tests, one an hour is kept, if the next is
+  within 2% of it.
+- A typo that's corrected across an alarm gives no consumption.
+- Setting a consumption doesn't stop the earlier tests from counting toward the next one.
+- A guard's JUMP has to be 0.001 or more as it's sent, and is then rounded as it's printed.
+- A held result stays high or low as it was when entered, wherever the estimate goes. A wider JUMP
+  doesn't accept it, and it's compared with the next test by the JUMP of that time.
+- A day's need comes from the consumption before that's rounded for printing.
 - An estimate of consumption has no cap. Minerals lost in a spill, or in draining concentrated water,
   count as consumed if no alarm went off.
 - An estimated level assumes a full tank, less what's been drained. So one from a test of
@@ -48,7 +60,7 @@
   dose to reach one is never given.
 - Reacting additives take turns, the longest wait first. A dose that had to wait makes up for a day
   at most, and one that the limit or an empty bottle cut short is made up only at the target's pace.
-- A target that can't be met raises no alarm, since an alarm stops the top-off.
+- A target that can't be met gets warnings and no alarm, since an alarm stops the top-off.
 - The controller doesn't make way for a manual dose. With a mixing time over an hour, an additive that
   reacts with one that's dosed hourly is refused until that target is turned off.
 - Dosing and water changes go on during an alarm, and dosing goes on during a water change.
