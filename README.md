@@ -88,6 +88,7 @@ is `alkalinity` (in dKH), `calcium` or `magnesium` (in ppm). Salinity is in ppt.
 | `mixing TANK TIME` | Set the mixing time, from a minute to a day. It starts at 30 minutes. |
 | `dose TANK ADDITIVE VOLUME` | Dose by hand, at once. |
 | `test TANK MINERAL LEVEL` | Enter a test result. Two give a daily consumption once they're 2 days apart for alkalinity, or 5 for calcium and magnesium, with no alarm between them. During an alarm, or when the sensor reads over 0.5% from full (less any drained water), a test only sets the level, and the reply is `ok consumption=skipped`. To correct a typo, send it again within the hour, even if an alarm came between. |
+| `consumption TANK MINERAL LEVEL` | Set the daily consumption, even before any test. It stays until a later test gives another, and correcting a typo doesn't take it back. |
 | `target TANK MINERAL LEVEL ADDITIVE [PACE]` | Once there's a test, dose hourly to replace consumption and climb to LEVEL by PACE a day. The usual pace is 0.5 dKH, 10 ppm calcium or 25 ppm magnesium. |
 | `target TANK MINERAL off` | Stop that dosing. |
 | `minerals TANK` | Each mineral's estimated level, consumption and target. |

@@ -37,8 +37,9 @@ pub fn run(edit reef: Reef, command: Command) -> Text {
   claim command is :set_mixing_time(_) or reef.doser.mixing_time == old reef.doser.mixing_time
   claim command is :expect_evaporation(_) or reef.books.expected == old reef.books.expected
 
-  // Consumption is learned only from the keeper's tests.
-  claim command is :enter_test(_, _) or reef.planner.has_learned_nothing_since(old reef.planner)
+  // Consumption comes only from the keeper's tests, or the keeper's word.
+  claim command is :enter_test(_, _) | :set_consumption(_, _)
+    or reef.planner.has_learned_nothing_since(old reef.planner)
 
   // No other command clears an alarm, and no fresh water goes in while there's one.
   claim if command is :reset_alarm(seen) {
@@ -98,6 +99,7 @@ pub fn run(edit reef: Reef, command: Command) -> Text {
       reef.enter_test(mineral, level)
       if not reef.is_fair_to_test() { return "ok consumption=skipped" }
     }
+    :set_consumption(mineral, daily) => reef.set_consumption(mineral, daily)
     :set_target(mineral, level, name, pace) => {
       target = Target { level, additive: reef.doser.find(name), pace: pace else mineral.usual_pace }
       reef.set_target(mineral, target)
@@ -137,6 +139,7 @@ spec fn has_done(reef: Reef, before: Reef, command: Command) -> Bool {
     :change_water(drain, fill) => reef.change.to_drain == before.change.to_drain + drain
       and reef.change.to_fill == before.change.to_fill + fill
     :enter_test(mineral, level) => reef.planner.plans[Int(mineral)].estimate.level == level
+    :set_consumption(mineral, daily) => reef.planner.plans[Int(mineral)].estimate.daily_use == daily
     :set_target(mineral, level, name, _) => reef.planner.plans[Int(mineral)].target is some(target)
       and target.level == level
       and additives.get(target.additive) is some(additive)

@@ -78,6 +78,12 @@ fn Estimate.add_sample(edit self, now: Minute, level: Level, least_span: Int) {
   if now - baseline.at >= least_span { @daily_use = baseline.daily_use_to(now, level) }
 }
 
+// This didn't come from the previous test, so correcting that one doesn't take it back.
+pub fn Estimate.set_daily_use(edit self, daily: Level) {
+  @daily_use = daily
+  @earlier_use = daily
+}
+
 // Anything may happen to the water during an alarm, so no later test is measured from the samples
 // so far. They stay until the next one, since the last may yet be corrected.
 pub fn Estimate.record_alarm(edit self) { @is_interrupted = true }
@@ -131,6 +137,12 @@ pub spec fn Estimate.has_learned_nothing_since(self, before: Estimate) -> Bool {
     and (@is_interrupted or not before.is_interrupted)
     and @samples.size == before.samples.size
     and every i, sample in @samples { sample.at == before.samples[i].at }
+}
+
+// That's the consumption, with no other to go back to, and the level and the tests are as they
+// were.
+pub spec fn Estimate.has_been_told(self, before: Estimate, daily: Level) -> Bool {
+  identical(self, Estimate { ..before, daily_use: daily, earlier_use: daily })
 }
 
 // Only the new test has begun to count. The consumption is one that was known already, or else was

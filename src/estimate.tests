@@ -1,4 +1,4 @@
-import ./script { lime, mag, Script, soda, tank_after, value_of }
+import ./script { dosed_tank_after, lime, mag, Script, soda, tank_after, value_of }
 import ./water { Mineral }
 
 const span = Mineral.alkalinity.least_span
@@ -316,4 +316,30 @@ test "no test before an alarm has a say in a consumption measured after it" (
     expect daily_use(edit tank, :alkalinity)
       == if measured == "unknown" { learned } else { measured }
   }
+}
+
+test "a known consumption is dosed for from the first test on" {
+  var tank = dosed_tank_after([])
+  expect tank.send("minerals t").contains("mineral=alkalinity level=unknown daily_use=0.500")
+  expect daily_use(edit tank, :calcium) == "unknown"
+  tank.run(["test t alkalinity 8"])
+  expect tank.send("run t 7d").ends_with("owed_ml=0.000")
+  expect tank.field("truth t", "alkalinity") == "7.982"
+}
+
+test "a known consumption outlasts a corrected typo, until a test gives another" {
+  var tank = dosed_tank_after(["test t alkalinity 8", "consumption t alkalinity 0.3"])
+  tank.run(["test t alkalinity 8.1"])
+  expect tank.send("minerals t").contains("level=8.100 daily_use=0.300")
+  tank.run(["run t 2d", "test t alkalinity 7.6"])
+  expect daily_use(edit tank, :alkalinity) == "0.494"
+}
+
+test "a correction replaces a known consumption only with one that it measures" {
+  var tank = tank_after(["test t alkalinity 8", "run t 2d", "test t alkalinity 0.7"])
+  tank.run(["consumption t alkalinity 0.3", "test t alkalinity 7"])
+  expect daily_use(edit tank, :alkalinity) == "0.500"
+
+  tank.run(["test t salinity 30", "test t alkalinity 7.1"])
+  expect daily_use(edit tank, :alkalinity) == "0.300"
 }

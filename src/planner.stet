@@ -51,7 +51,7 @@ pub spec fn Turn.is_for(self, plan: Plan, now: Minute) -> Bool {
 pub type Planner { pub readonly plans: List<Plan> }
   claim @plans.size == Mineral.all.size
   claim every i, plan in @plans { Int(plan.mineral) == i }
-  claim every method except [enter_test] { @has_learned_nothing_since(old self) }
+  claim every method except [enter_test, set_consumption] { @has_learned_nothing_since(old self) }
 
 pub fn Planner.new() -> Planner {
   Planner { plans: Mineral.all.map(mineral => Plan { mineral }) }
@@ -61,6 +61,10 @@ pub fn Planner.new() -> Planner {
 
 pub fn Planner.enter_test(edit self, mineral: Mineral, now: Minute, level: Level, is_fair: Bool) {
   @plans[Int(mineral)].estimate.enter_test(now, level, is_fair, mineral.least_span)
+}
+
+pub fn Planner.set_consumption(edit self, mineral: Mineral, daily: Level) {
+  @plans[Int(mineral)].estimate.set_daily_use(daily)
 }
 
 pub spec fn Planner.has_learned_nothing_since(self, before: Planner) -> Bool {

@@ -38,6 +38,7 @@ pub type Command =
   | mark_reacting(a: Name, b: Name)
   | set_mixing_time(MixingTime)
   | enter_test(mineral: Mineral, level: Level)
+  | set_consumption(mineral: Mineral, daily: Level)
   | set_target(mineral: Mineral, level: Level, additive: Name, pace: Level?)
   | clear_target(Mineral)
 
@@ -71,6 +72,7 @@ pub const usages: List<Text> = [
   "mixing TANK TIME",
   "history TANK [AFTER_NUMBER]",
   "test TANK MINERAL LEVEL",
+  "consumption TANK MINERAL LEVEL_PER_DAY",
   "minerals TANK",
   "target TANK MINERAL LEVEL ADDITIVE [LEVEL_PER_DAY]",
   "target TANK MINERAL off",
@@ -140,6 +142,8 @@ fn parse_command(words: [Str]) -> Command {
     ["mixing", _, time] =>
       :set_mixing_time(MixingTime.of(parse_minutes(time)) else fail Refusal.range)
     ["test", _, mineral, level] => :enter_test(parse_mineral(mineral), parse_level(level))
+    ["consumption", _, mineral, daily] =>
+      :set_consumption(parse_mineral(mineral), parse_level(daily))
     ["target", _, mineral, "off"] => :clear_target(parse_mineral(mineral))
     ["target", _, mineral, level, additive] =>
       :set_target(parse_mineral(mineral), parse_level(level), parse_name(additive), none)

@@ -88,8 +88,11 @@ pub type Reef {
     }
   }
 
-  // Consumption is learned only from a test, and during an alarm no test counts toward a later one.
-  claim every method except [enter_test] { @planner.has_learned_nothing_since(old @planner) }
+  // Consumption comes only from a test or the keeper's word, and during an alarm no test counts
+  // toward a later one.
+  claim every method except [enter_test, set_consumption] {
+    @planner.has_learned_nothing_since(old @planner)
+  }
   claim @alarm is none or @planner.counts_no_test()
 
   // The books forget nothing but by a reset. src/watch.stet builds on this to prove that a lying
@@ -366,6 +369,18 @@ pub fn Reef.enter_test(edit self, mineral: Mineral, level: Level) {
   }
 
   @planner.enter_test(mineral, @now, level, @is_fair_to_test())
+}
+
+pub fn Reef.set_consumption(edit self, mineral: Mineral, daily: Level) {
+  claim every i, was in old @planner.plans {
+    if i == Int(mineral) {
+      @planner.plans[i].estimate.has_been_told(was.estimate, daily)
+    } else {
+      identical(@planner.plans[i], was)
+    }
+  }
+
+  @planner.set_consumption(mineral, daily)
 }
 
 // As far as the controller can tell, the tank is within 0.5% of what it should hold. The sensor can

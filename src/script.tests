@@ -18,6 +18,14 @@ pub fn tank_after(lines: [Str]) -> Script {
   tank
 }
 
+// As `tank_after`, for a tank that's to be held at 8 dKH, and is known to use 0.5 a day.
+pub fn dosed_tank_after(lines: [Str]) -> Script {
+  var tank = tank_after(["additive t soda alkalinity 0.05 100ml 2L", "target t alkalinity 8 soda"])
+  tank.run(["consumption t alkalinity 0.5"])
+  tank.run(lines)
+  tank
+}
+
 // Sends lines that all have to be accepted.
 pub fn Script.run(edit self, lines: [Str]) {
   for line in lines { expect @send(line).starts_with("ok") }
