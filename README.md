@@ -91,7 +91,9 @@ is `alkalinity` (in dKH), `calcium` or `magnesium` (in ppm). Salinity is in ppt.
 | `consumption TANK MINERAL LEVEL` | Set the daily consumption, even before any test. It stays until a later test gives another, and correcting a typo doesn't take it back. |
 | `target TANK MINERAL LEVEL ADDITIVE [PACE]` | Once there's a test, dose hourly to replace consumption and climb to LEVEL by PACE a day. The usual pace is 0.5 dKH, 10 ppm calcium or 25 ppm magnesium. |
 | `target TANK MINERAL off` | Stop that dosing. |
-| `minerals TANK` | Each mineral's estimated level, consumption and target. |
+| `guard TANK MINERAL AGE JUMP` | Guard a mineral against old tests and wrong ones (see Guards). AGE is 1h to 366d, and JUMP at least 0.001. Sending it again changes only those two. |
+| `guard TANK MINERAL off` | Remove the guard. |
+| `minerals TANK` | Each mineral's estimated level, consumption and target. A guarded one's line ends with its `jump`, and the `minutes_left` until its test is AGE old, or 0 if that's past or there's none. |
 | `additives TANK` | Each additive's stock, what its limit still allows, and how long it has to wait. |
 | `history TANK [NUMBER]` | Up to 1,000 doses, from the oldest or from after that one. |
 
@@ -113,6 +115,15 @@ There can be 100 tanks, of 1 to 100,000 liters. Each has up to 16 additives, tak
 doses a day and remembers its last 10,000 doses. One `run` lasts up to 366 days, which holds up other
 clients for up to about a quarter of a second. A volume is at most a million liters, and a level or a
 strength at most 10,000.
+
+## Guards
+Minerals start unguarded, and then the controller believes any test, forever.
+
+A guarded mineral's automatic dosing pauses while its last accepted test is AGE old or more. Tests
+from before the guard count, and so do those that skipped consumption.
+
+A paused mineral's hourly turns pass with no dose, and hold up no other additive. Afterward it catches
+up only at the target's pace. You can still dose it by hand.
 
 ## The alarm
 | `alarm=` | |

@@ -105,6 +105,8 @@ pub fn run(edit reef: Reef, command: Command) -> Text {
       reef.set_target(mineral, target)
     }
     :clear_target(mineral) => reef.set_target(mineral, none)
+    :set_guard(mineral, age, jump) => reef.set_guard(mineral, age, jump)
+    :clear_guard(mineral) => reef.clear_guard(mineral)
   }
 
   "ok"

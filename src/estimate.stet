@@ -29,6 +29,7 @@ fn Sample.daily_use_to(self, now: Minute, level: Level) -> F64 {
 pub type Estimate {
   pub readonly level: F64? = none,
   pub readonly daily_use: F64? = none,
+  pub readonly tested_at: Minute? = none,  // the last test, whether or not it was a fair sample
   samples: List<Sample> = [],
   was_fair: Bool = false,                     // The previous test is the last sample,
   earlier_use: F64? = none,                   // and this is the daily use without it.
@@ -53,6 +54,7 @@ pub fn Estimate.enter_test(edit self, now: Minute, level: Level, is_fair: Bool, 
   }
 
   @level = level
+  @tested_at = now
   @was_fair = is_fair
   if is_fair { @add_sample(now, level, least_span) }
 }

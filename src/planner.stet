@@ -1,6 +1,7 @@
 // Follows the three minerals, and proposes doses for them. The doser decides what's safe to give.
 import ./doser { AdditiveId }
 import ./estimate { Crowding, Estimate }
+import ./guard { Age, Guard, Jump }
 import ./units { day, hour, Level, Minute }
 import ./water { Mineral }
 
@@ -11,7 +12,12 @@ pub data Plan {
   mineral: Mineral,
   estimate: Estimate = Estimate(),
   target: Target? = none,
+  guard: Guard? = none,
   last_turn: Minute = 0,
+}
+
+fn Plan.is_paused(self, now: Minute) -> Bool {
+  @guard is some(guard) and guard.pauses_dosing(@estimate, now)
 }
 
 pub spec fn Plan.is_due(self, now: Minute) -> Bool {
@@ -107,6 +113,14 @@ pub fn Planner.record_alarm(edit self) {
   for edit plan in @plans { plan.estimate.record_alarm() }
 }
 
+// ## Guards
+
+pub fn Planner.set_guard(edit self, mineral: Mineral, age: Age, jump: Jump) {
+  @plans[Int(mineral)].guard = Guard { age, jump }
+}
+
+pub fn Planner.clear_guard(edit self, mineral: Mineral) { @plans[Int(mineral)].guard = none }
+
 // ## Dosing
 
 pub fn Planner.set_target(edit self, mineral: Mineral, now: Minute, target: Target?) {
@@ -150,7 +164,9 @@ pub fn Planner.due_turns(self, now: Minute) -> List<Turn> {
     target = plan.target else continue
     waited = now - plan.last_turn
     if waited < hour { continue }
-    rise = wanted_rise(plan.estimate, target, waited)
+
+    // A paused mineral still takes its turns, or its next dose would make up for the wait.
+    rise = if plan.is_paused(now) { 0.0 } else { wanted_rise(plan.estimate, target, waited) }
     turns.push(Turn { mineral: plan.mineral, additive: target.additive, rise, waited })
   }
 

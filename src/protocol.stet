@@ -2,6 +2,7 @@
 import decimal
 import ./books { Evaporation }
 import ./doser { Additive, MixingTime, Strength }
+import ./guard { Age, Jump }
 import ./refusal { Refusal }
 import ./sensor { Drift, Fault }
 import ./units { day, hour, Level, Name, TankSize, Volume }
@@ -41,6 +42,8 @@ pub type Command =
   | set_consumption(mineral: Mineral, daily: Level)
   | set_target(mineral: Mineral, level: Level, additive: Name, pace: Level?)
   | clear_target(Mineral)
+  | set_guard(mineral: Mineral, age: Age, jump: Jump)
+  | clear_guard(Mineral)
 
 pub const usages: List<Text> = [
   "help",
@@ -76,6 +79,8 @@ pub const usages: List<Text> = [
   "minerals TANK",
   "target TANK MINERAL LEVEL ADDITIVE [LEVEL_PER_DAY]",
   "target TANK MINERAL off",
+  "guard TANK MINERAL AGE JUMP",
+  "guard TANK MINERAL off",
 ]
 
 pub fn parse(line: [u8]) -> Request {
@@ -152,6 +157,12 @@ fn parse_command(words: [Str]) -> Command {
       parse_level(level),
       parse_name(additive),
       parse_level(pace),
+    )
+    ["guard", _, mineral, "off"] => :clear_guard(parse_mineral(mineral))
+    ["guard", _, mineral, age, jump] => :set_guard(
+      parse_mineral(mineral),
+      Age.of(parse_minutes(age)) else fail Refusal.range,
+      Jump.of(parse_level(jump)) else fail Refusal.range,
     )
     else => fail Refusal.usage
   }

@@ -55,3 +55,12 @@ test "the settings that the rules depend on are read exactly" {
     == :command("t", :add_additive(additive))
   expect parse("additive t a calcium 0 1ml 1ml") fails :range
 }
+
+test "a guard's age is an hour to a year, and its jump is at least 0.001" {
+  expect parse("guard t calcium 1h 0.001") == :command("t", :set_guard(:calcium, 60, 0.001))
+  expect parse("guard t calcium 366d 25") == :command("t", :set_guard(:calcium, 527_040, 25.0))
+  expect parse("guard t calcium off") == :command("t", :clear_guard(:calcium))
+  expect parse("guard t calcium {each("59m 1", "527041m 1", "7d 0", "7d 0.000999")}") fails :range
+  expect parse("guard t calcium 7d") fails :usage
+  expect parse("guard t salinity 7d 1") fails :bad_mineral
+}

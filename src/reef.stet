@@ -6,6 +6,7 @@ import ./aquarium { Aquarium, Flows }
 import ./books { Books, Evaporation }
 import ./doser { Additive, AdditiveId, Dose, Doser, MixingTime, Source }
 import ./estimate { Crowding }
+import ./guard { Age, Jump }
 import ./history { Entry, History }
 import ./planner { Plan, Planner, Target, Turn }
 import ./refusal { Refusal }
@@ -389,6 +390,12 @@ pub fn Reef.is_fair_to_test(self) -> Bool {
   nominal = @aquarium.size - @change.owed
   @alarm is none and (@aquarium.reading() - nominal).abs() <= nominal / 200
 }
+
+pub fn Reef.set_guard(edit self, mineral: Mineral, age: Age, jump: Jump) {
+  @planner.set_guard(mineral, age, jump)
+}
+
+pub fn Reef.clear_guard(edit self, mineral: Mineral) { @planner.clear_guard(mineral) }
 
 pub fn Reef.set_target(edit self, mineral: Mineral, target: Target?) {
   require if target is some(wanted) { wanted.additive < @doser.additives.size }

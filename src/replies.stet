@@ -84,12 +84,17 @@ pub fn minerals(reef: Reef) -> Text {
 }
 
 fn mineral_line(reef: Reef, plan: Plan) -> Text {
-  fields: List<Text> = [
+  var fields: List<Text> = [
     "mineral={plan.mineral.name}",
     "level={estimated(plan.estimate.level)}",
     "daily_use={estimated(plan.estimate.daily_use)}",
     target_fields(reef, plan),
   ]
+  if plan.guard is some(guard) {
+    fields.push("jump={guard.jump.to_fixed(3)}")
+    fields.push("minutes_left={guard.minutes_left(plan.estimate, reef.now)}")
+  }
+
   fields.join(" ")
 }
 
