@@ -92,7 +92,7 @@ is `alkalinity` (in dKH), `calcium` or `magnesium` (in ppm). Salinity is in ppt.
 | `target TANK MINERAL LEVEL ADDITIVE [PACE]` | Once there's a test, dose hourly to replace consumption and climb to LEVEL by PACE a day. The usual pace is 0.5 dKH, 10 ppm calcium or 25 ppm magnesium. |
 | `target TANK MINERAL off` | Stop that dosing. |
 | `guard TANK MINERAL AGE JUMP` | Guard a mineral against old tests and wrong ones (see Guards). AGE is 1h to 366d, and JUMP at least 0.001. Sending it again changes only those two. |
-| `guard TANK MINERAL off` | Remove the guard. |
+| `guard TANK MINERAL off` | Remove the guard, and drop any held result. |
 | `minerals TANK` | Each mineral's estimated level, consumption and target. A guarded one's line ends with its `jump`, and the `minutes_left` until its test is AGE old, or 0 if that's past or there's none. |
 | `additives TANK` | Each additive's stock, what its limit still allows, and how long it has to wait. |
 | `history TANK [NUMBER]` | Up to 1,000 doses, from the oldest or from after that one. |
@@ -119,8 +119,18 @@ strength at most 10,000.
 ## Guards
 Minerals start unguarded, and then the controller believes any test, forever.
 
-A guarded mineral's automatic dosing pauses while its last accepted test is AGE old or more. Tests
-from before the guard count, and so do those that skipped consumption.
+With a guard, a test that's more than JUMP from the estimated level is held, and the reply is
+`ok result=held`, even during an alarm. It changes no level, consumption or age, and corrects no typo.
+If it was right, test again: a result within JUMP of the one that's held is accepted. Any other that's
+far from the estimate is held in that one's place. A mineral's first test is always accepted. An
+accepted test drops the held result, and time and resets don't. Levels are compared as they're
+printed, to three decimals.
+
+A guarded mineral's automatic dosing pauses:
+- while its last accepted test is AGE old or more. Tests from before the guard count, and so do those
+  that skipped consumption.
+- while the held result is one that was above the estimate when you entered it, since the tank may be
+  overdosed.
 
 A paused mineral's hourly turns pass with no dose, and hold up no other additive. Afterward it catches
 up only at the target's pace. You can still dose it by hand.

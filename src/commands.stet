@@ -97,6 +97,7 @@ pub fn run(edit reef: Reef, command: Command) -> Text {
     :set_mixing_time(minutes) => reef.set_mixing_time(minutes)
     :enter_test(mineral, level) => {
       reef.enter_test(mineral, level)
+      if reef.planner.plans[Int(mineral)].held() is not none { return "ok result=held" }
       if not reef.is_fair_to_test() { return "ok consumption=skipped" }
     }
     :set_consumption(mineral, daily) => reef.set_consumption(mineral, daily)
@@ -140,7 +141,8 @@ spec fn has_done(reef: Reef, before: Reef, command: Command) -> Bool {
       or not before.salt_books.is_at_odds_with(level, before.aquarium.reading())
     :change_water(drain, fill) => reef.change.to_drain == before.change.to_drain + drain
       and reef.change.to_fill == before.change.to_fill + fill
-    :enter_test(mineral, level) => reef.planner.plans[Int(mineral)].estimate.level == level
+    :enter_test(mineral, level) => reef.planner.plans[Int(mineral)].held() is not none
+      or reef.planner.plans[Int(mineral)].estimate.level == level
     :set_consumption(mineral, daily) => reef.planner.plans[Int(mineral)].estimate.daily_use == daily
     :set_target(mineral, level, name, _) => reef.planner.plans[Int(mineral)].target is some(target)
       and target.level == level

@@ -1,11 +1,26 @@
 // How far, and for how long, the controller believes one mineral's tests.
 import ./estimate { Estimate }
-import ./units { day, hour, Minute }
+import ./units { are_apart, day, hour, Level, Minute }
 
 pub type Age = Int where hour <= it <= 366 * day
 pub type Jump = F64 where 0.001 <= it <= 10_000.0
 
-pub data Guard { age: Age, jump: Jump }
+// A result that isn't believed yet. It's high if it was above the estimate when it was entered.
+pub data Held { level: Level, is_high: Bool }
+
+pub data Guard { age: Age, jump: Jump, held: Held? }
+
+// Holds a result that's far from the estimate, unless it confirms the one that's already held.
+pub fn Guard.screen(edit self, estimate: Estimate, level: Level) {
+  is_confirmed = @held is some(held) and not are_apart(held.level, level, @jump)
+  @held = if estimate.level is some(expected)
+      and are_apart(expected, level, @jump)
+      and not is_confirmed {
+    Held { level, is_high: level > expected }
+  } else {
+    none
+  }
+}
 
 // The minutes until the last accepted test is too old to dose by.
 pub fn Guard.minutes_left(self, estimate: Estimate, now: Minute) -> Int {
@@ -13,6 +28,7 @@ pub fn Guard.minutes_left(self, estimate: Estimate, now: Minute) -> Int {
   max(@age - (now - tested_at), 0)
 }
 
+// After a high result, the tank may be overdosed already.
 pub fn Guard.pauses_dosing(self, estimate: Estimate, now: Minute) -> Bool {
-  @minutes_left(estimate, now) == 0
+  @minutes_left(estimate, now) == 0 or (@held is some(held) and held.is_high)
 }

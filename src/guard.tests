@@ -52,3 +52,77 @@ test "a paused mineral holds up no other additive" {
   expect tank.send("history t 1").count("additive=lime") == 19
   expect not tank.send("history t").contains("soda")
 }
+
+test "a test is held only if it's over the jump from the estimate, and isn't the first" {
+  var tank = dosed_tank_after(["guard t alkalinity 7d 1"])
+  expect tank.send("test t alkalinity 8.3") == "ok"
+  expect tank.send("test t alkalinity 7.3") == "ok"
+  expect tank.send("test t alkalinity 6.299") == "ok result=held"
+  expect tank.field("minerals t", "level") == "7.300"
+}
+
+test "a low result that's held changes nothing, and the dosing goes on" {
+  var tank = dosed_tank_after(["guard t alkalinity 14d 1", "test t alkalinity 8", "run t 3d"])
+  expect tank.send("test t alkalinity 5.3") == "ok result=held"
+  expect alkalinity_line(edit tank).contains("level=7.979 daily_use=0.500")
+  expect tank.field("minerals t", "minutes_left") == "15840"
+  tank.run(["run t 7d"])
+  expect tank.field("truth t", "alkalinity") == "7.980"
+}
+
+test "a high result pauses the dosing, and is believed when the next test agrees with it" {
+  var tank = dosed_tank_after(["guard t alkalinity 7d 1", "test t alkalinity 8"])
+  tank.run(["uptake t alkalinity 0", "run t 3d"])
+  expect tank.send("test t alkalinity 9.5") == "ok result=held"
+  tank.run(["run t 1d"])
+  expect last_dose(edit tank).starts_with("number=71 minute=4260 ")
+
+  expect tank.send("test t alkalinity 12") == "ok result=held"
+  tank.run(["guard t alkalinity 7d 1"])
+  expect tank.send("test t alkalinity 9.5") == "ok result=held"
+  expect tank.send("test t alkalinity 9.5") == "ok"
+  expect alkalinity_line(edit tank).contains("level=9.500 daily_use=0.000")
+  expect tank.field("minerals t", "minutes_left") == "10080"
+}
+
+test "a result is held during an alarm too, and outlasts the reset but not its guard" {
+  var tank = dosed_tank_after(["guard t alkalinity 7d 1", "test t alkalinity 8"])
+  tank.run(["stock t fresh 0L"])
+  expect tank.field("run t 3h", "alarm") == "no_fresh_water"
+  expect tank.send("test t alkalinity 10") == "ok result=held"
+  tank.run(["stock t fresh 50L", "reset t"])
+  for limits in ["59m 1", "7d 0"] {
+    expect tank.send("guard t alkalinity {limits}") == "err range"
+  }
+
+  tank.run(["guard t alkalinity off"])
+  expect alkalinity_line(edit tank)
+    == "mineral=alkalinity level=7.979 daily_use=0.500 target=8.000 additive=soda pace=0.500"
+  tank.run(["guard t alkalinity 7d 1"])
+  expect tank.send("test t alkalinity 10") == "ok result=held"
+}
+
+test "a result stays high or low as it was when entered, wherever the estimate goes" {
+  var high = dosed_tank_after(["guard t alkalinity 14d 1", "test t alkalinity 8"])
+  high.run(["test t alkalinity 9.1", "dose t soda 80ml", "run t 7d"])
+  expect not high.send("history t").contains("auto")
+
+  var low = dosed_tank_after(["guard t alkalinity 14d 1", "test t alkalinity 8"])
+  low.run([
+    "test t alkalinity 6.9",
+    "bottle t soda 0ml",
+    "run t 4d",
+    "bottle t soda 1L",
+    "run t 1h",
+  ])
+  expect low.field("history t", "source") == "auto"
+}
+
+test "a held result corrects no typo, and doesn't stop the next test from doing so" {
+  var tank = tank_after(["guard t alkalinity 7d 2", "test t alkalinity 8", "run t 2d"])
+  tank.run(["test t alkalinity 6.1", "test t salinity 30"])
+  expect tank.send("test t alkalinity 70") == "ok result=held"
+  expect tank.field("minerals t", "daily_use") == "0.950"
+  expect tank.send("test t alkalinity 7") == "ok consumption=skipped"
+  expect tank.field("minerals t", "daily_use") == "unknown"
+}

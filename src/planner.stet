@@ -1,7 +1,7 @@
 // Follows the three minerals, and proposes doses for them. The doser decides what's safe to give.
 import ./doser { AdditiveId }
 import ./estimate { Crowding, Estimate }
-import ./guard { Age, Guard, Jump }
+import ./guard { Age, Guard, Held, Jump }
 import ./units { day, hour, Level, Minute }
 import ./water { Mineral }
 
@@ -15,6 +15,8 @@ pub data Plan {
   guard: Guard? = none,
   last_turn: Minute = 0,
 }
+
+pub fn Plan.held(self) -> Held? { @guard?.held }
 
 fn Plan.is_paused(self, now: Minute) -> Bool {
   @guard is some(guard) and guard.pauses_dosing(@estimate, now)
@@ -66,7 +68,11 @@ pub fn Planner.new() -> Planner {
 // ## Keeping the estimates
 
 pub fn Planner.enter_test(edit self, mineral: Mineral, now: Minute, level: Level, is_fair: Bool) {
-  @plans[Int(mineral)].estimate.enter_test(now, level, is_fair, mineral.least_span)
+  edit plan = @plans[Int(mineral)]
+  if edit plan.guard is some(guard) { guard.screen(plan.estimate, level) }
+  if plan.held() is none {
+    plan.estimate.enter_test(now, level, is_fair, mineral.least_span)
+  }
 }
 
 pub fn Planner.set_consumption(edit self, mineral: Mineral, daily: Level) {
@@ -116,7 +122,8 @@ pub fn Planner.record_alarm(edit self) {
 // ## Guards
 
 pub fn Planner.set_guard(edit self, mineral: Mineral, age: Age, jump: Jump) {
-  @plans[Int(mineral)].guard = Guard { age, jump }
+  edit plan = @plans[Int(mineral)]
+  plan.guard = Guard { age, jump, held: plan.held() }
 }
 
 pub fn Planner.clear_guard(edit self, mineral: Mineral) { @plans[Int(mineral)].guard = none }
