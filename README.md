@@ -32,7 +32,10 @@ react, lets two tests reveal the consumption, and then raises alkalinity from 7 
     > target reef alkalinity 9 soda
     ok
     > run reef 2881m
-    ok minute=5761 alarm=none sensor_l=199.877 top_off=idle topped_off_l=11.800 fresh_l=188.200 saltwater_l=200.000 owed_ml=0.000
+    ok minute=5761 alarm=none sensor_l=199.877 top_off=idle topped_off_l=11.800 fresh_l=188.200 saltwater_l=200.000 owed_ml=0.000 warnings=1
+    > warnings reef
+    ok lines=1
+    warning=off_target mineral=alkalinity
     > minerals reef
     ok lines=3
     mineral=alkalinity level=7.999 daily_use=0.500 target=9.000 additive=soda pace=0.500
@@ -69,7 +72,8 @@ is `alkalinity` (in dKH), `calcium` or `magnesium` (in ppm). Salinity is in ppt.
 | `help`, `tanks` | List the commands, or the tanks. |
 | `new TANK VOLUME`, `drop TANK` | Make or remove a tank. It starts full of new saltwater: 35 ppt, 8 dKH, 420 ppm calcium and 1,350 ppm magnesium. |
 | `run TANK TIME` | Move the tank's clock, which otherwise stands still, and return its status. |
-| `status TANK` | The alarm, the sensor's reading, the fresh water added so far, the reservoirs, and the drained water that's still owed. `top_off` is `idle`, `pumping`, `paused` by a water change or `locked` by the alarm. |
+| `status TANK` | The alarm, the sensor's reading, the fresh water added so far, the reservoirs, and the drained water that's still owed. `top_off` is `idle`, `pumping`, `paused` by a water change or `locked` by the alarm. While there are any warnings, it ends with `warnings=N`. |
+| `warnings TANK` | What needs your attention now (see Warnings). |
 
 | Water | |
 |-|-|
@@ -134,6 +138,23 @@ A guarded mineral's automatic dosing pauses:
 
 A paused mineral's hourly turns pass with no dose, and hold up no other additive. Afterward it catches
 up only at the target's pace. You can still dose it by hand.
+
+## Warnings
+`warnings TANK` lists what's true now, by mineral and then in this order, with `fresh` last. A warning
+raises no alarm, stops nothing and needs no reset.
+
+| Line | When |
+|-|-|
+| `warning=held mineral=M result=5.300` | A result is held. |
+| `warning=stale mineral=M` | It has no accepted test, or its guard's AGE is reached. |
+| `warning=off_target mineral=M` | The estimate is over 1 dKH, 20 ppm calcium or 50 ppm magnesium from the target, either way, as they're printed. |
+| `warning=limit mineral=M need_ml=20.000` | The additive's limit is under a day's need. |
+| `warning=bottle mineral=M days_left=6` | The bottle is empty, or holds under 7 days' need. |
+| `warning=fresh days_left=2` | The fresh reservoir holds under 3 days of the most evaporation that you expect. |
+
+The middle four apply only to a mineral with a target, guarded or not. A day's need is the volume of
+the target's additive that replaces a day's consumption in a full tank, to the nearest microliter, or
+0 if the consumption is unknown. Days are rounded down, and an empty bottle has 0.
 
 ## The alarm
 | `alarm=` | |

@@ -11,6 +11,7 @@ pub fn answer(reef: Reef, query: Query) -> Text {
 
   match query {
     :status => replies.status(reef)
+    :warnings => replies.warning_list(reef)
     :truth => replies.truth(reef)
     :additives => replies.additives(reef)
     :minerals => replies.minerals(reef)

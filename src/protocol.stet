@@ -19,7 +19,7 @@ pub type Request =
   | query(tank: Name, query: Query)
   | command(tank: Name, command: Command)
 
-pub type Query = status | truth | additives | history(after: Int) | minerals
+pub type Query = status | truth | additives | history(after: Int) | minerals | warnings
 
 pub type Command =
   | run(minutes: RunTime)
@@ -52,6 +52,7 @@ pub const usages: List<Text> = [
   "drop TANK",
   "run TANK TIME",
   "status TANK",
+  "warnings TANK",
   "truth TANK",
   "evaporation TANK VOLUME_PER_DAY",
   "uptake TANK MINERAL LEVEL_PER_DAY",
@@ -97,6 +98,7 @@ pub fn parse(line: [u8]) -> Request {
       :create(parse_name(tank), TankSize.of(parse_microliters(size)) else fail Refusal.range)
     ["drop", tank] => :remove(parse_name(tank))
     ["status", tank] => :query(parse_name(tank), :status)
+    ["warnings", tank] => :query(parse_name(tank), :warnings)
     ["truth", tank] => :query(parse_name(tank), :truth)
     ["additives", tank] => :query(parse_name(tank), :additives)
     ["minerals", tank] => :query(parse_name(tank), :minerals)

@@ -4,6 +4,7 @@ import ./planner { Plan }
 import ./reef { Alarm, Reef }
 import ./refusal { Refusal }
 import ./units { liters, milliliters }
+import ./warnings { Warning }
 import ./water { Mineral }
 
 pub fn refused(refusal: Refusal) -> Text { "err {refusal.name} {refusal.message}" }
@@ -16,7 +17,7 @@ pub fn listing(lines: [Text]) -> Text {
 
 // What the controller knows.
 pub fn status(reef: Reef) -> Text {
-  fields: List<Text> = [
+  var fields: List<Text> = [
     "minute={reef.now}",
     alarm_fields(reef.alarm),
     "sensor_l={liters(reef.aquarium.reading())}",
@@ -26,12 +27,29 @@ pub fn status(reef: Reef) -> Text {
     "saltwater_l={liters(reef.aquarium.saltwater_stock)}",
     "owed_ml={milliliters(reef.change.owed)}",
   ]
+  warning_count = warnings.of(reef).size
+  if warning_count > 0 { fields.push("warnings={warning_count}") }
   "ok {fields.join(" ")}"
 }
 
 fn alarm_fields(latched: Alarm?) -> Text {
   alarm = latched else return "alarm=none"
   "alarm={alarm.cause.name} alarm_minute={alarm.at}"
+}
+
+pub fn warning_list(reef: Reef) -> Text {
+  listing(warnings.of(reef).map(warning => "warning={warning_fields(warning)}"))
+}
+
+fn warning_fields(warning: Warning) -> Text {
+  match warning {
+    :held(mineral, level) => "held mineral={mineral.name} result={level.to_fixed(3)}"
+    :stale(mineral) => "stale mineral={mineral.name}"
+    :off_target(mineral) => "off_target mineral={mineral.name}"
+    :limit(mineral, need) => "limit mineral={mineral.name} need_ml={(need / 1_000.0).to_fixed(3)}"
+    :bottle(mineral, days) => "bottle mineral={mineral.name} days_left={days}"
+    :fresh(days) => "fresh days_left={days}"
+  }
 }
 
 // What's really in the tank, which only a simulation can tell.

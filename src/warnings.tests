@@ -1,0 +1,139 @@
+import ./script { dosed_tank_after, lime, mag, Script, soda, tank_after }
+
+// Each line is given without its "warning=".
+fn check_warnings(edit tank: Script, lines: [Str]) {
+  listed = lines.map(line => "\nwarning={line}").join("")
+  expect tank.send("warnings t") == "ok lines={lines.size}{listed}"
+  for reply in [tank.send("status t"), tank.send("run t 0m")] {
+    if lines.is_empty() {
+      expect not reply.contains("warnings")
+    } else {
+      expect reply.ends_with(" warnings={lines.size}")
+    }
+  }
+}
+
+test "a target with no test is stale, and only a guard makes an old test so" {
+  var tank = dosed_tank_after([])
+  check_warnings(edit tank, ["stale mineral=alkalinity"])
+  tank.run(["test t alkalinity 8", "run t 7d"])
+  check_warnings(edit tank, [])
+}
+
+test "a guarded mineral goes stale at its age, and then falls off its target" {
+  var tank = dosed_tank_after(["test t alkalinity 8", "run t 1d", "guard t alkalinity 2d 1"])
+  expect tank.send("run t 1439m").ends_with("owed_ml=0.000")
+  expect tank.send("run t 1m").ends_with("owed_ml=0.000 warnings=1")
+  expect tank.send("run t 3d").ends_with("warnings=2")
+  check_warnings(edit tank, ["stale mineral=alkalinity", "off_target mineral=alkalinity"])
+  tank.run(["target t alkalinity off"])
+  check_warnings(edit tank, [])
+}
+
+test "a held result is a warning, even with no target" {
+  var tank = dosed_tank_after(["guard t alkalinity 14d 1", "test t alkalinity 8", "run t 3d"])
+  tank.run(["test t alkalinity 5.3"])
+  check_warnings(edit tank, ["held mineral=alkalinity result=5.300"])
+  tank.run(["target t alkalinity off"])
+  check_warnings(edit tank, ["held mineral=alkalinity result=5.300"])
+}
+
+test "the warning follows the held result, until a test is accepted" {
+  var tank = dosed_tank_after(["guard t alkalinity 7d 1", "test t alkalinity 8"])
+  tank.run(["uptake t alkalinity 0", "run t 3d", "test t alkalinity 9.5", "run t 1d"])
+  tank.run(["test t alkalinity 12", "guard t alkalinity 7d 1"])
+  check_warnings(edit tank, ["held mineral=alkalinity result=12.000"])
+  tank.run(["test t alkalinity 9.5", "test t alkalinity 9.5"])
+  check_warnings(edit tank, ["off_target mineral=alkalinity"])
+}
+
+test "the warning of a held result outlasts a reset, but not its guard" {
+  var tank = dosed_tank_after(["guard t alkalinity 7d 1", "test t alkalinity 8"])
+  tank.run(["stock t fresh 0L", "run t 3h", "test t alkalinity 10"])
+  tank.run(["stock t fresh 50L", "reset t"])
+  check_warnings(edit tank, ["held mineral=alkalinity result=10.000"])
+  tank.run(["guard t alkalinity off"])
+  check_warnings(edit tank, [])
+}
+
+test "each mineral may be so far from its target either way, as it's printed" {
+  (mineral, target, near, far): (Text, Text, Text, Text) = each(
+    ("alkalinity", "8.3 soda", "7.2996", "7.2994"),
+    ("alkalinity", "7.3 soda", "8.3004", "8.3006"),
+    ("calcium", "420 lime", "400", "399.999"),
+    ("calcium", "420 lime", "440", "440.001"),
+    ("magnesium", "1350 mag", "1300", "1299.999"),
+    ("magnesium", "1350 mag", "1400", "1400.001"),
+  )
+
+  var tank = tank_after([soda, lime, mag, "target t {mineral} {target}"])
+  tank.run(["test t {mineral} {near}"])
+  check_warnings(edit tank, [])
+  tank.run(["test t {mineral} {far}"])
+  check_warnings(edit tank, ["off_target mineral={mineral}"])
+}
+
+test "the limit has to cover a day, the bottle a week and the fresh water three days" {
+  var tank = dosed_tank_after(["test t alkalinity 8"])
+  tank.run(["bottle t soda 140ml", "limit t soda 20ml", "stock t fresh 12L"])
+  check_warnings(edit tank, [])
+
+  tank.run(["bottle t soda 139.999ml", "limit t soda 19.999ml", "stock t fresh 11.999L"])
+  check_warnings(edit tank, [
+    "limit mineral=alkalinity need_ml=20.000",
+    "bottle mineral=alkalinity days_left=6",
+    "fresh days_left=2",
+  ])
+  expect tank.field("status t", "alarm") == "none"
+
+  tank.run(["target t alkalinity off"])
+  check_warnings(edit tank, ["fresh days_left=2"])
+}
+
+test "a day's need is for a full tank, to the nearest microliter" {
+  (daily, need) = each(("0.500012", "20.000"), ("0.500013", "20.001"))
+  var tank = dosed_tank_after(["test t alkalinity 8", "drain t 50L", "run t 1h"])
+  tank.run(["consumption t alkalinity {daily}", "limit t soda 0ml"])
+  check_warnings(edit tank, ["limit mineral=alkalinity need_ml={need}"])
+}
+
+test "when nothing is needed, only an empty bottle is a warning" {
+  var tank = tank_after([soda, "target t alkalinity 8 soda", "test t alkalinity 8"])
+  if each(false, true) { tank.run(["consumption t alkalinity 0"]) }
+  tank.run(["limit t soda 0ml", "bottle t soda 0.001ml", "expect t 0L 0L", "stock t fresh 0L"])
+  check_warnings(edit tank, [])
+  tank.run(["bottle t soda 0ml"])
+  check_warnings(edit tank, ["bottle mineral=alkalinity days_left=0"])
+}
+
+test "warnings go by mineral, then by kind, with the fresh water last" {
+  var tank = tank_after([lime, mag, "stock t fresh 3L", "target t magnesium 1350 mag"])
+  tank.run(["target t calcium 420 lime", "test t calcium 300", "guard t calcium 1h 5", "run t 1h"])
+  tank.run(["test t calcium 200", "consumption t calcium 30", "bottle t lime 300ml"])
+  check_warnings(edit tank, [
+    "held mineral=calcium result=200.000",
+    "stale mineral=calcium",
+    "off_target mineral=calcium",
+    "limit mineral=calcium need_ml=150.000",
+    "bottle mineral=calcium days_left=2",
+    "stale mineral=magnesium",
+    "fresh days_left=0",
+  ])
+}
+
+test "an estimate that's too large to count in thousandths is far from any level" {
+  var tank = Script { reef: Reef(1_000_000) }
+  tank.run(["additive t weak calcium 0.000001 1L 1L", "test t calcium 0"])
+  tank.run(["additive t strong calcium 10000 1000000L 1000000L", "guard t calcium 366d 1"])
+  for _ in 0..10 {
+    tank.run(["bottle t strong 1000000L", "dose t strong 1000000L", "run t 1d"])
+  }
+
+  tank.run(["consumption t calcium 10000", "target t calcium 10000 weak", "test t calcium 1"])
+  check_warnings(edit tank, [
+    "held mineral=calcium result=1.000",
+    "off_target mineral=calcium",
+    "limit mineral=calcium need_ml=100000000.000",
+    "bottle mineral=calcium days_left=0",
+  ])
+}
