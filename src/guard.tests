@@ -1,4 +1,5 @@
-import ./script { dosed_tank_after, lime, Script, tank_after }
+import decimal
+import ./script { dosed_tank_after, lime, Script, tank_after, value_of }
 
 fn alkalinity_line(edit tank: Script) -> Text { tank.send("minerals t").lines()[1] }
 
@@ -125,4 +126,153 @@ test "a held result corrects no typo, and doesn't stop the next test from doing 
   expect tank.field("minerals t", "daily_use") == "0.950"
   expect tank.send("test t alkalinity 7") == "ok consumption=skipped"
   expect tank.field("minerals t", "daily_use") == "unknown"
+}
+
+// ## Against an unguarded twin
+//
+// The twin gets only the tests that the rules accept, and its additive's limit is 0 in the minutes
+// that they pause. So it shows what dosing as usual would be, with no trace of a held result.
+
+type Pick = Int where 0 <= it <= 1       // alkalinity or calcium
+type Quarters = Int where -9 <= it <= 9  // from the estimate, in quarters of a dKH or a ppm
+type Hours = Int where 1 <= it <= 72
+type Wait = Int where 0 <= it <= 2 * day
+
+type Step =
+  | wait(Wait)
+  | enter(Pick, Quarters)
+  | guard(Pick, Hours, Quarters)
+  | unguard(Pick)
+  | set_consumption(Pick)
+  | dose(Pick)
+  | alarm
+  | reset
+
+type Steps = List<Step> where it.size <= 30
+
+// One mineral's guard, from the rules alone. Levels are in thousandths.
+data Model {
+  mineral: Text,
+  additive: Text,
+  limits: (Int, Int)? = none,  // the age and the jump
+  tested_at: Int? = none,
+  held: (Int, Bool)? = none,  // the result, and whether it was high
+}
+
+fn Model.accepts(edit self, estimate: Int?, level: Int, now: Int) -> Bool {
+  if @limits is some((_, jump)) and estimate is some(expected) and (level - expected).abs() > jump {
+    if not (@held is some((earlier, _)) and (level - earlier).abs() <= jump) {
+      @held = (level, level > expected)
+      return false
+    }
+  }
+
+  @held = none
+  @tested_at = now
+  true
+}
+
+// The first minute in which the mineral is paused, if nothing else is sent.
+fn Model.paused_from(self) -> Int {
+  (age, _) = @limits else return Int.max_value()
+  tested_at = @tested_at else return 0
+  if @held is some((_, true)) { 0 } else { tested_at + age }
+}
+
+data Twins { guarded: Script, plain: Script, models: List<Model>, now: Int = 0 }
+
+fn Twins.send_both(edit self, line: Str) { expect @guarded.send(line) == @plain.send(line) }
+
+fn Twins.wait(edit self, minutes: Int) {
+  end = @now + minutes
+  @guarded.run(["run t {minutes}m"])
+  while @now < end {
+    var next = end
+    for model in @models {
+      is_paused = model.paused_from() <= @now
+      @plain.run(["limit t {model.additive} {if is_paused { 0 } else { 100 }}ml"])
+      if not is_paused { next = min(next, model.paused_from()) }
+    }
+
+    @plain.run(["run t {next - @now}m"])
+    @now = next
+  }
+
+  for model in @models { @plain.run(["limit t {model.additive} 100ml"]) }
+}
+
+fn Twins.enter(edit self, pick: Pick, quarters: Quarters) {
+  estimate = decimal.read(value_of(@plain.send("minerals t").lines()[pick + 1], "level"), 3)
+  level = max((estimate else [7_000, 410_000][pick]) + 250 * quarters, 0)
+  line = "test t {@models[pick].mineral} {decimal.text(level, 3)}"
+  if @models[pick].accepts(estimate, level, @now) {
+    @send_both(line)
+  } else {
+    expect @guarded.send(line) == "ok result=held"
+  }
+}
+
+fn Twins.take_step(edit self, step: Step) {
+  match step {
+    :wait(minutes) => @wait(minutes)
+    :enter(pick, quarters) => @enter(pick, quarters)
+    :guard(pick, hours, quarters) => {
+      jump = max(250 * (quarters.abs() / 2), 1)
+      @guarded.run(["guard t {@models[pick].mineral} {hours}h {decimal.text(jump, 3)}"])
+      @models[pick].limits = (60 * hours, jump)
+    }
+    :unguard(pick) => {
+      @guarded.run(["guard t {@models[pick].mineral} off"])
+      @models[pick].limits = none
+      @models[pick].held = none
+    }
+    :set_consumption(pick) => @send_both("consumption t {@models[pick].mineral} 0.7")
+    :dose(pick) => @send_both("dose t {@models[pick].additive} 30ml")
+    :alarm => @send_both("test t salinity 30")
+    :reset => @send_both("reset t {@plain.field("truth t", "water_l")}L")
+  }
+}
+
+fn Twins.check(edit self) {
+  for query in ["history t", "truth t"] { @send_both(query) }
+  expect @guarded.send("status t").cut_text(" warnings=").0
+    == @plain.send("status t").cut_text(" warnings=").0
+
+  warnings = @guarded.send("warnings t")
+  for i, model in @models {
+    var line: Text = @plain.send("minerals t").lines()[i + 1]
+    var is_stale = model.tested_at is none
+    if model.limits is some((age, jump)) {
+      left = model.tested_at.map(at => max(at + age - @now, 0)) else 0
+      line.add(" jump={decimal.text(jump, 3)} minutes_left={left}")
+      is_stale = left == 0
+    }
+
+    expect @guarded.send("minerals t").lines()[i + 1] == line
+    expect warnings.contains("stale mineral={model.mineral}") == is_stale
+    if model.held is some((level, _)) {
+      expect warnings.contains("held mineral={model.mineral} result={decimal.text(level, 3)}")
+    } else {
+      expect not warnings.contains("held mineral={model.mineral}")
+    }
+  }
+}
+
+test "a guard only holds results and pauses doses, whatever is sent" (steps: Steps) {
+  tank = dosed_tank_after([lime, "react t soda lime", "mixing t 90m", "target t calcium 430 lime"])
+  models: List<Model> = [
+    Model { mineral: "alkalinity", additive: "soda" },
+    Model { mineral: "calcium", additive: "lime" },
+  ]
+  var twins = Twins { guarded: tank, plain: tank, models }
+  if each(true, false) {
+    for step in [Step.guard(0, 60, 8), :guard(1, 30, 4), :enter(0, 0), :enter(1, 0)] {
+      twins.take_step(step)
+    }
+  }
+
+  for step in steps {
+    twins.take_step(step)
+    twins.check()
+  }
 }
