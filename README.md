@@ -185,15 +185,29 @@ reply is put into words. They assume that the standard library works as it says.
 - `history` gets those same doses, numbered in order, with none left out of the latest 10,000.
 - The controller never asks for a dose that would be refused.
 - It does dose. A mineral whose last turn was an hour ago or more gets some of its additive in that
-  minute, if the rules and the bottle allow it, no additive that reacts with it is ahead in line,
-  and no fill is pending. Both its estimated shortfall and an hour of its pace have to be worth 4
-  microliters, and a millionth of a unit. How much it gets is only tested, and so is that the
-  estimates are numbers in range, which this assumes.
+  minute, if the rules, its guard and the bottle allow it, no unpaused additive that reacts with it is
+  ahead in line, and no fill is pending. Both its estimated shortfall and an hour of its pace have to
+  be worth 4 microliters, and a millionth of a unit. How much it gets is only tested, and so is that
+  the estimates are numbers in range, which this assumes.
+
+**Guards**
+- A guarded mineral gets no automatic dose while its last accepted test is AGE old or more, or a high
+  result is held.
+- A test is held just when it's over JUMP from the estimate and from any result that's already held.
+  How far apart two printed levels are is only tested.
+- A held test leaves the level, the consumption, the age and the record of tests as they were. Any
+  other sets the level, starts the age again and drops the held result.
+- Only a mineral test or `guard` changes a guard, its held result or the time of its last test.
+  `guard` never changes an estimate, and keeps the held result unless it's `off`.
+- Neither command touches the alarm, the books or the water, and what's proved of the alarm and the
+  top-off below holds whatever is guarded, paused or warned of.
 
 **Consumption**
 - It's never worked out from two tests with an alarm between them, or closer together than 2 days for
   alkalinity and 5 for the others.
-- Only a mineral test changes it. That a test does give one, and the right one, is only tested.
+- Only a mineral test or `consumption` changes it. That a test does give one, and the right one, is
+  only tested.
+- `consumption` sets what you sent, and leaves no earlier one for a corrected typo to go back to.
 
 **The sensor and the alarm** (src/watch.stet)
 
@@ -250,6 +264,9 @@ Also:
 - That resetting with the true volume, however often, doesn't help a lying sensor flood the tank.
 - The estimates, the correction of typos, the size and pace of automatic doses, and that reacting
   additives all get a turn.
+- That a guarded mineral's doses are the same as an unguarded one's but for its pauses, and that it
+  catches up only at its pace.
+- Which warnings are listed, and their numbers.
 - That only the pairs that you marked count as reacting, and that the quota is 1,000 manual doses.
   The proofs that a dose does get given take the code's word for both.
 - The corals' uptake, and the salt and minerals in a spill.

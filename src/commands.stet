@@ -2,7 +2,7 @@
 import shared_state { Table }
 import ./planner { Target }
 import ./protocol { Command, Query }
-import ./reef { Reef }
+import ./reef { heeding_adds_up, Reef }
 import ./replies
 import ./units
 
@@ -42,6 +42,11 @@ pub fn run(edit reef: Reef, command: Command) -> Text {
   claim command is :enter_test(_, _) | :set_consumption(_, _)
     or reef.planner.has_learned_nothing_since(old reef.planner)
 
+  // No automatic dose gets past a guard, and only these three commands change what a guard bars.
+  claim reef.has_heeded_guards_of(old reef)
+  claim command is :enter_test(_, _) | :set_guard(_, _, _) | :clear_guard(_)
+    or reef.planner.is_guarded_as(old reef.planner)
+
   // No other command clears an alarm, and no fresh water goes in while there's one.
   claim if command is :reset_alarm(seen) {
     succeeds == (old reef).may_reset(seen)
@@ -66,6 +71,8 @@ pub fn run(edit reef: Reef, command: Command) -> Text {
         invariant reef.has_kept_watch_since(old reef)
         invariant reef.doser.has_limits_of(old reef.doser)
         invariant reef.planner.has_learned_nothing_since(old reef.planner)
+        invariant reef.planner.is_guarded_as(old reef.planner)
+        invariant reef.has_heeded_guards_of(old reef)
         invariant if old reef.alarm is not none {
           reef.alarm == old reef.alarm
             and reef.aquarium.flows.topped_off == old reef.aquarium.flows.topped_off
@@ -76,7 +83,9 @@ pub fn run(edit reef: Reef, command: Command) -> Text {
             and reef.aquarium.flows.topped_off == old reef.aquarium.flows.topped_off
         }
 
+        spec before = reef
         reef.pass_minute()
+        proof heeding_adds_up(old reef, before, reef)
       }
 
       return replies.status(reef)
@@ -142,8 +151,15 @@ spec fn has_done(reef: Reef, before: Reef, command: Command) -> Bool {
       or not before.salt_books.is_at_odds_with(level, before.aquarium.reading())
     :change_water(drain, fill) => reef.change.to_drain == before.change.to_drain + drain
       and reef.change.to_fill == before.change.to_fill + fill
-    :enter_test(mineral, level) => reef.planner.plans[Int(mineral)].held() is not none
-      or reef.planner.plans[Int(mineral)].estimate.level == level
+    :enter_test(mineral, level) => reef.planner.plans[Int(mineral)].has_screened(
+      before.planner.plans[Int(mineral)],
+      before.now,
+      level,
+    )
+    :set_guard(mineral, age, jump) => reef.planner.plans[Int(mineral)].guard is some(guard)
+      and guard.age == age
+      and guard.jump == jump
+    :clear_guard(mineral) => reef.planner.plans[Int(mineral)].guard is none
     :set_consumption(mineral, daily) => reef.planner.plans[Int(mineral)].estimate.daily_use == daily
     :set_target(mineral, level, name, _) => reef.planner.plans[Int(mineral)].target is some(target)
       and target.level == level

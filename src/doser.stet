@@ -71,9 +71,7 @@ pub type Doser {
   }
 
   // No dose and no reaction is ever forgotten.
-  claim every method {
-    @given.size >= old @given.size and @given[..old @given.size] == old @given
-  }
+  claim every method { @has_doses_of(old self) }
   claim every method {
     every pair in old @reactions { @reactions.has(pair) }
   }
@@ -84,6 +82,10 @@ pub type Doser {
 
 pub spec fn Doser.has_limits_of(self, before: Doser) -> Bool {
   every id, was in before.additives { @additives.get(id)?.daily_limit == was.daily_limit }
+}
+
+pub spec fn Doser.has_doses_of(self, before: Doser) -> Bool {
+  @given.size >= before.given.size and @given[..before.given.size] == before.given
 }
 
 pub spec fn Doser.has_additives_of(self, before: Doser) -> Bool {

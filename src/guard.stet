@@ -22,13 +22,20 @@ pub fn Guard.screen(edit self, estimate: Estimate, level: Level) {
   }
 }
 
-// The minutes until the last accepted test is too old to dose by.
+// No accepted test is young enough to dose by.
+pub fn Guard.has_expired(self, estimate: Estimate, now: Minute) -> Bool {
+  tested_at = estimate.tested_at else return true
+  now - tested_at >= @age
+}
+
 pub fn Guard.minutes_left(self, estimate: Estimate, now: Minute) -> Int {
+  claim (result == 0) == @has_expired(estimate, now)
+
   tested_at = estimate.tested_at else return 0
   max(@age - (now - tested_at), 0)
 }
 
 // After a high result, the tank may be overdosed already.
 pub fn Guard.pauses_dosing(self, estimate: Estimate, now: Minute) -> Bool {
-  @minutes_left(estimate, now) == 0 or (@held is some(held) and held.is_high)
+  @has_expired(estimate, now) or (@held is some(held) and held.is_high)
 }

@@ -2,7 +2,7 @@
 import ./doser { AdditiveId }
 import ./estimate { Crowding, Estimate }
 import ./guard { Age, Guard, Held, Jump }
-import ./units { day, hour, Level, Minute }
+import ./units { are_apart, day, hour, Level, Minute }
 import ./water { Mineral }
 
 // `pace` is the most that dosing may raise the level in a day.
@@ -20,6 +20,37 @@ pub fn Plan.held(self) -> Held? { @guard?.held }
 
 fn Plan.is_paused(self, now: Minute) -> Bool {
   @guard is some(guard) and guard.pauses_dosing(@estimate, now)
+}
+
+// By that minute, the mineral's guard has no test that's young enough, or else it holds a high
+// result.
+pub spec fn Plan.is_barred_at(self, minute: Minute) -> Bool {
+  @guard is some(guard)
+    and (not (@estimate.tested_at is some(at) and minute - at < guard.age)
+      or guard.held?.is_high == true)
+}
+
+// The result is over the jump from the estimate, and from any result that's already held.
+pub spec fn Plan.doubts(self, level: Level) -> Bool {
+  @guard is some(guard)
+    and @estimate.level is some(expected)
+    and are_apart(expected, level, guard.jump)
+    and if guard.held is some(held) { are_apart(held.level, level, guard.jump) }
+}
+
+// A doubted result is held, and the estimate knows nothing of it. Any other is the new level.
+pub spec fn Plan.has_screened(self, before: Plan, now: Minute, level: Level) -> Bool {
+  @guard?.age == before.guard?.age
+    and identical(@guard?.jump, before.guard?.jump)
+    and if before.doubts(level) {
+      identical(@estimate, before.estimate)
+        and @held() is some(held)
+        and held.level == level
+        and before.estimate.level is some(expected)
+        and held.is_high == (level > expected)
+    } else {
+      @held() is none and @estimate.level == level and @estimate.tested_at == now
+    }
 }
 
 pub spec fn Plan.is_due(self, now: Minute) -> Bool {
@@ -50,8 +81,12 @@ pub spec fn Turn.is_for(self, plan: Plan, now: Minute) -> Bool {
     and plan.target is some(target)
     and target.additive == @additive
     and @waited == now - plan.last_turn
-    and every rise: F64 {
-      if needs(plan.estimate, target, rise) { rise * 0.999 <= @rise <= 10_000.0 }
+    and if plan.is_barred_at(now) {
+      @rise == 0.0
+    } else {
+      every rise: F64 {
+        if needs(plan.estimate, target, rise) { rise * 0.999 <= @rise <= 10_000.0 }
+      }
     }
 }
 
@@ -60,6 +95,7 @@ pub type Planner { pub readonly plans: List<Plan> }
   claim @plans.size == Mineral.all.size
   claim every i, plan in @plans { Int(plan.mineral) == i }
   claim every method except [enter_test, set_consumption] { @has_learned_nothing_since(old self) }
+  claim every method except [enter_test, set_guard, clear_guard] { @is_guarded_as(old self) }
 
 pub fn Planner.new() -> Planner {
   Planner { plans: Mineral.all.map(mineral => Plan { mineral }) }
@@ -120,6 +156,29 @@ pub fn Planner.record_alarm(edit self) {
 }
 
 // ## Guards
+
+// The guards, the held results and the times of the last accepted tests are as they were.
+pub spec fn Planner.is_guarded_as(self, before: Planner) -> Bool {
+  every i, was in before.plans {
+    identical(@plans[i].guard, was.guard) and @plans[i].estimate.tested_at == was.estimate.tested_at
+  }
+}
+
+pub spec fn Planner.has_no_test_after(self, now: Minute) -> Bool {
+  every plan in @plans { (plan.estimate.tested_at else 0) <= now }
+}
+
+// That mineral has that guard, and nothing else has changed.
+pub spec fn Planner.has_only_guarded(
+  self,
+  before: Planner,
+  mineral: Mineral,
+  guard: Guard?,
+) -> Bool {
+  every i, was in before.plans {
+    identical(@plans[i], if i == Int(mineral) { Plan { ..was, guard } } else { was })
+  }
+}
 
 pub fn Planner.set_guard(edit self, mineral: Mineral, age: Age, jump: Jump) {
   edit plan = @plans[Int(mineral)]

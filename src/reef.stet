@@ -6,7 +6,7 @@ import ./aquarium { Aquarium, Flows }
 import ./books { Books, Evaporation }
 import ./doser { Additive, AdditiveId, Dose, Doser, MixingTime, Source }
 import ./estimate { Crowding }
-import ./guard { Age, Jump }
+import ./guard { Age, Guard, Jump }
 import ./history { Entry, History }
 import ./planner { Plan, Planner, Target, Turn }
 import ./refusal { Refusal }
@@ -96,6 +96,17 @@ pub type Reef {
   }
   claim @alarm is none or @planner.counts_no_test()
 
+  // No automatic dose gets past a guard. Only `take_turn` asks `dose` for one.
+  claim every method except [dose] { @has_heeded_guards_of(old self) }
+
+  // Only a test or a change of guard drops a held result, or moves the minute when a test is too
+  // old.
+  claim every method except [enter_test, set_guard, clear_guard] {
+    @planner.is_guarded_as(old @planner)
+  }
+
+  claim @planner.has_no_test_after(@now)
+
   // The books forget nothing but by a reset. src/watch.stet builds on this to prove that a lying
   // sensor is caught, and that the fresh water is bounded.
   claim @books.margin == @aquarium.size / 200
@@ -129,6 +140,7 @@ pub fn Reef.doubts_sensor(self) -> Bool {
 pub fn Reef.pass_minute(edit self) {
   claim never panics except [units.tally, units.later, Table.put, Table.remove]
   claim @now == old @now + 1
+  claim @doser.has_additives_of(old @doser) and @doser.has_doses_of(old @doser)
 
   // Each minute's reading goes in the books, and one that's at odds with them raises the alarm.
   spec found = (old self).at_next_audit()
@@ -364,10 +376,13 @@ pub fn Reef.enter_test(edit self, mineral: Mineral, level: Level) {
   claim every i, was in old @planner.plans {
     if i == Int(mineral) {
       @planner.plans[i].estimate.has_learned_fairly(was.estimate, @now, level, span)
+        and @planner.plans[i].has_screened(was, @now, level)
     } else {
       identical(@planner.plans[i], was)
     }
   }
+
+  claim @has_only_planned_since(old self)
 
   @planner.enter_test(mineral, @now, level, @is_fair_to_test())
 }
@@ -392,10 +407,19 @@ pub fn Reef.is_fair_to_test(self) -> Bool {
 }
 
 pub fn Reef.set_guard(edit self, mineral: Mineral, age: Age, jump: Jump) {
+  spec held = (old @planner).plans[Int(mineral)].held()
+  claim @planner.has_only_guarded(old @planner, mineral, Guard { age, jump, held })
+  claim @has_only_planned_since(old self)
+
   @planner.set_guard(mineral, age, jump)
 }
 
-pub fn Reef.clear_guard(edit self, mineral: Mineral) { @planner.clear_guard(mineral) }
+pub fn Reef.clear_guard(edit self, mineral: Mineral) {
+  claim @planner.has_only_guarded(old @planner, mineral, none)
+  claim @has_only_planned_since(old self)
+
+  @planner.clear_guard(mineral)
+}
 
 pub fn Reef.set_target(edit self, mineral: Mineral, target: Target?) {
   require if target is some(wanted) { wanted.additive < @doser.additives.size }
@@ -409,6 +433,7 @@ pub fn Reef.set_target(edit self, mineral: Mineral, target: Target?) {
 
 fn Reef.dose_automatically(edit self) {
   claim @has_given_doses_owed_by(old self)
+  claim @doser.has_additives_of(old @doser) and @doser.has_doses_of(old @doser)
   claim @has_only_dosed_since(old self)
   claim never panics except [units.tally, Table.put, Table.remove]
   claim @has_booked_all_since(old self)
@@ -417,6 +442,7 @@ fn Reef.dose_automatically(edit self) {
   turns = @planner.due_turns(@now)
   spec start = self
   for done, turn in turns {
+    invariant @planner.is_guarded_as(start.planner) and @has_heeded_guards_of(start)
     invariant every j in 0..done {
       if start.may_take(turns, j) { @has_dosed_since(start, turns[j].additive) }
     }
@@ -437,13 +463,14 @@ fn Reef.dose_automatically(edit self) {
 
 fn Reef.take_turn(edit self, turn: Turn, edit waiting: List<AdditiveId>) {
   require turn.additive < @doser.additives.size
+  proved require @doser.additives[turn.additive].mineral == turn.mineral
+  proved require turn.rise == 0.0 or not @planner.plans[Int(turn.mineral)].is_barred_at(@now)
+  claim if turn.rise == 0.0 { waiting == old waiting and identical(@doser, old @doser) }
   claim if (old self).can_take(turn, old waiting) { @has_dosed_since(old self, turn.additive) }
   claim waiting == old waiting or waiting == old waiting + [turn.additive]
   claim @doser.is_as_ready_as(old @doser, turn.additive, @now)
-  claim @doser.has_additives_of(old @doser)
+  claim @doser.has_additives_of(old @doser) and @doser.has_doses_of(old @doser)
   claim @has_only_dosed_since(old self)
-  claim @doser.given.size >= old @doser.given.size
-    and @doser.given[..old @doser.given.size] == old @doser.given
 
   // The controller asks only for doses that the doser allows.
   claim Reef.dose never failed
@@ -468,6 +495,7 @@ fn Reef.take_turn(edit self, turn: Turn, edit waiting: List<AdditiveId>) {
 fn Reef.volume_for(self, turn: Turn) -> Volume {
   require turn.additive < @doser.additives.size
   claim if @asks_a_drop(turn) and @doser.is_ready(turn.additive, @now) { result > 0 }
+  claim if turn.rise == 0.0 { result == 0 }
 
   additive = @doser.additives[turn.additive]
   available = min(@doser.allowance(turn.additive, @now), additive.stock)

@@ -104,6 +104,30 @@ spec fn Reef.has_only_dosed_since(self, before: Reef) -> Bool {
     and @change == before.change
 }
 
+// ## Guards
+
+// No automatic dose since then was of a mineral whose guard, as it stood, barred it at that minute.
+pub spec fn Reef.has_heeded_guards_of(self, before: Reef) -> Bool {
+  every i in before.doser.given.size..@doser.given.size {
+    dose = @doser.given[i]
+    dose.source is :manual
+      or (@doser.additives.get(dose.additive) is some(additive)
+        and not before.planner.plans[Int(additive.mineral)].is_barred_at(dose.at))
+  }
+}
+
+pub proof fn heeding_adds_up(first: Reef, second: Reef, third: Reef) {
+  require second.has_heeded_guards_of(first) and third.has_heeded_guards_of(second)
+  require second.planner.is_guarded_as(first.planner) and third.doser.has_additives_of(second.doser)
+  require third.doser.has_doses_of(second.doser)
+  claim third.has_heeded_guards_of(first)
+}
+
+// The alarm, the books, the pumps and the water are as they were.
+spec fn Reef.has_only_planned_since(self, before: Reef) -> Bool {
+  identical(self, Reef { ..before, planner: @planner })
+}
+
 // ## Automatic doses
 
 spec fn Reef.has_given_doses_owed_by(self, before: Reef) -> Bool {
@@ -114,14 +138,15 @@ spec fn Reef.has_given_doses_owed_by(self, before: Reef) -> Bool {
   }
 }
 
-// The mineral's turn has come, it needs a drop or more of an additive that the doser allows, and
-// none that reacts with that one is ahead of it in line.
+// The mineral's turn has come, no guard bars it, it needs a drop or more of an additive that the
+// doser allows, and none that reacts with that one is ahead of it in line, unless that's barred.
 spec fn Reef.owes_dose(self, plan: Plan, target: Target) -> Bool {
   plan.is_due(@now)
+    and not plan.is_barred_at(@now)
     and @doser.is_ready(target.additive, @now)
     and planner.needs(plan.estimate, target, @rise_of_a_drop(target.additive))
     and every other in @planner.plans {
-      if other.target is some(ahead) and other.goes_before(plan) {
+      if other.target is some(ahead) and other.goes_before(plan) and not other.is_barred_at(@now) {
         not @doser.reacts(ahead.additive, target.additive)
       }
     }
@@ -150,7 +175,9 @@ spec fn Reef.may_take(self, turns: [Turn], j: Int) -> Bool {
   0 <= j < turns.size
     and @asks_a_drop(turns[j])
     and @doser.is_ready(turns[j].additive, @now)
-    and every ahead in turns[..j] { not @doser.reacts(ahead.additive, turns[j].additive) }
+    and every ahead in turns[..j] {
+      ahead.rise == 0.0 or not @doser.reacts(ahead.additive, turns[j].additive)
+    }
 }
 
 spec fn Reef.asks_a_drop(self, turn: Turn) -> Bool {

@@ -42,7 +42,7 @@ fn of_target(reef: Reef, plan: Plan, target: Target) -> List<Warning> {
 
   (mineral, estimate) = (plan.mineral, plan.estimate)
   var found = List<Warning>()
-  has_expired = plan.guard?.minutes_left(estimate, reef.now) == 0
+  has_expired = plan.guard is some(guard) and guard.has_expired(estimate, reef.now)
   if estimate.tested_at is none or has_expired { found.push(:stale(mineral)) }
   if estimate.level is some(level) and are_apart(level, target.level, leeway(mineral)) {
     found.push(:off_target(mineral))
