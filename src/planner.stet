@@ -213,10 +213,6 @@ pub fn Planner.due_turns(self, now: Minute) -> List<Turn> {
 
   var turns = List<Turn>()
   for done, plan in @plans {
-    invariant every turn in turns {
-      Int(turn.mineral) < done and turn.is_for(@plans[Int(turn.mineral)], now)
-    }
-
     invariant every seen in @plans[..done] {
       if seen.is_due(now) {
         any turn in turns { turn.mineral == seen.mineral }

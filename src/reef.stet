@@ -190,7 +190,7 @@ pub fn Reef.pass_minute(edit self) {
   @top_off()
   prove @holds_sensor_to(found)
   @pump_water_change()
-  prove @holds_sensor_to(found)
+  prove @holds_sensor_to(found)  // No pump undoes what the audit found.
   @dose_automatically()
   @now = later(@now, 1)
 }

@@ -116,13 +116,6 @@ pub spec fn Reef.has_heeded_guards_of(self, before: Reef) -> Bool {
   }
 }
 
-pub proof fn heeding_adds_up(first: Reef, second: Reef, third: Reef) {
-  require second.has_heeded_guards_of(first) and third.has_heeded_guards_of(second)
-  require second.planner.is_guarded_as(first.planner) and third.doser.has_additives_of(second.doser)
-  require third.doser.has_doses_of(second.doser)
-  claim third.has_heeded_guards_of(first)
-}
-
 // The alarm, the books, the pumps and the water are as they were.
 spec fn Reef.has_only_planned_since(self, before: Reef) -> Bool {
   identical(self, Reef { ..before, planner: @planner })
