@@ -44,6 +44,7 @@ test "help says how many lines follow" {
   with_server(() => {
     reply = send("a", "help")
     expect reply.starts_with("ok lines={reply.lines().size - 1}\nhelp\n")
+    for verb in ["consumption", "guard", "warnings"] { expect reply.contains("\n{verb} TANK") }
   })
 }
 
@@ -94,6 +95,19 @@ test "of two reacting doses that are sent at once, only one is given" {
     replies =
       simulate(only: [], () => tasks.map(["soda", "lime"], name => send(name, "dose t {name} 1ml")))
     expect replies.sorted() == ["err mixing an additive that it reacts with is still mixing", "ok"]
+  })
+}
+
+test "of two far results that agree and are sent at once, one is held and the other confirms it" {
+  with_server(() => {
+    for request in ["new t 200L", "guard t alkalinity 7d 1", "test t alkalinity 8"] {
+      expect send("keeper", request) == "ok"
+    }
+
+    replies =
+      simulate(only: [], () => tasks.map_index(2, i => send("client-{i}", "test t alkalinity 10")))
+    expect replies.sorted() == ["ok", "ok result=held"]
+    expect send("keeper", "warnings t") == "ok lines=0"
   })
 }
 

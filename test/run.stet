@@ -36,6 +36,7 @@ fn run_busy_year(client: net.Conn, tank: Str) {
   for i, mineral in minerals {
     check_reply(client, "test {tank} {mineral} 0", "ok")
     check_reply(client, "target {tank} {mineral} 10000 a{i}", "ok")
+    check_reply(client, "guard {tank} {mineral} 366d 10000", "ok")
   }
 
   check_reply(
@@ -49,6 +50,9 @@ fn run_busy_year(client: net.Conn, tank: Str) {
 
   // After the first hour there's a dose every 30 minutes, which makes 18,566 with the manual ones.
   check_reply(client, "history {tank}", "ok lines=1000\nnumber=8567 ", lines: 1_001)
+
+  // Each mineral's test has only now grown too old, and it's still far from its target.
+  check_reply(client, "warnings {tank}", "ok lines=6\nwarning=stale mineral=alkalinity\n", lines: 7)
 }
 
 // Sends a request, reads that many lines, and checks how they begin.
