@@ -91,7 +91,7 @@ is `alkalinity` (in dKH), `calcium` or `magnesium` (in ppm). Salinity is in ppt.
 | `react TANK ADDITIVE ADDITIVE` | Mark two additives as reacting, for good. |
 | `mixing TANK TIME` | Set the mixing time, from a minute to a day. It starts at 30 minutes. |
 | `dose TANK ADDITIVE VOLUME` | Dose by hand, at once. |
-| `test TANK MINERAL LEVEL` | Enter a test result. Two give a daily consumption once they're 2 days apart for alkalinity, or 5 for calcium and magnesium, with no alarm between them. During an alarm, or when the sensor reads over 0.5% from full (less any drained water), a test only sets the level, and the reply is `ok consumption=skipped`. To correct a typo, send it again within the hour, even if an alarm came between. |
+| `test TANK MINERAL LEVEL` | Enter a test result. Two give a daily consumption once they're 2 days apart for alkalinity, or 5 for calcium and magnesium, with no alarm between them. During an alarm, or when the sensor reads over 0.5% from full (less any drained water), a test only sets the level, and the reply is `ok consumption=skipped`. To correct a typo, send it again within the hour, even if an alarm came between. A guard may hold the result instead (see Guards). |
 | `consumption TANK MINERAL LEVEL` | Set the daily consumption, even before any test. It stays until a later test gives another, and correcting a typo doesn't take it back. |
 | `target TANK MINERAL LEVEL ADDITIVE [PACE]` | Once there's a test, dose hourly to replace consumption and climb to LEVEL by PACE a day. The usual pace is 0.5 dKH, 10 ppm calcium or 25 ppm magnesium. |
 | `target TANK MINERAL off` | Stop that dosing. |
@@ -199,8 +199,8 @@ reply is put into words. They assume that the standard library works as it says.
   other sets the level, starts the age again and drops the held result.
 - Only a mineral test or `guard` changes a guard, its held result or the time of its last test.
   `guard` never changes an estimate, and keeps the held result unless it's `off`.
-- Neither command touches the alarm, the books or the water, and what's proved of the alarm and the
-  top-off below holds whatever is guarded, paused or warned of.
+- Neither a mineral test nor `guard` touches the alarm, the books or the water. What's proved below of
+  the alarm and the top-off holds whatever is guarded, paused or warned of.
 
 **Consumption**
 - It's never worked out from two tests with an alarm between them, or closer together than 2 days for
