@@ -1,15 +1,17 @@
 # Notes
 
 ## Open questions
-- **Should a low held result end the pause that a high one began?** It does, since it's held in the
-  high one's place, and only the result that's held now counts. So after a true high result, a typo
-  that's far too low starts the dosing again. The alternative is to pause until a test is accepted.
-- **Should a typo's correction replace a consumption that I set in between?** It does if it gives a
-  consumption of its own, like any later test. If it gives none, mine stays.
+- **Is an additive that I add under a removed one's name the same additive, for rules 1 and 2?** It
+  is, whatever its mineral or strength: the name's doses of the last 24 hours count toward the new
+  limit, and it reacts with all that it did before. Otherwise, correcting a strength would allow a
+  second day's worth at once, and silently drop its reactions. The cost is that a different product
+  needs a different name to start afresh.
 
 ## Rules that must always hold
-1. My doses and the controller's together never exceed an additive's daily limit, in any 24 hours.
-2. Two additives that I've marked as reacting never go in closer together than the mixing time.
+1. My doses and the controller's together never exceed an additive's daily limit, in any 24 hours,
+   even if I remove it and add it again.
+2. Two additives that I've marked as reacting never go in closer together than the mixing time, even
+   if I remove one, or add it again.
 3. Fresh water is never added to make up for a water change, whatever the level sensor says.
 4. When the fresh water added stops making sense, the alarm goes off. An honest sensor in a tank
    that evaporates as I said it would, and doesn't overflow, is never called a liar.
@@ -27,10 +29,13 @@
     agrees with the sensor.
 12. No consumption is ever worked out from two tests with an alarm between them, or closer together
     than the least span: 2 days for alkalinity, and 5 for calcium and magnesium.
-13. A guarded mineral never gets an automatic dose while its last accepted test is too old, or a high
-    result is held. Otherwise it's dosed as an unguarded one is.
+13. A guarded mineral never gets an automatic dose while its last accepted test is too old. Once a
+    high result is held, it gets none until a test is accepted or its guard is removed. Otherwise
+    it's dosed as an unguarded one is.
 14. A held result never becomes the estimated level, and no consumption is ever worked out from it.
 15. No guard or warning raises an alarm or stops the top-off.
+16. An additive that I've removed is never dosed, by hand or automatically, unless I add it again.
+17. Removing an additive never changes the history, the water or an estimate.
 
 ## Other rules that a user would notice
 - A tank spills above 110% of its size, and neither evaporates nor drains below 10%.
@@ -40,11 +45,13 @@
   alarm. A salinity test that failed meanwhile raises its own alarm in the next minute.
 - After a sensor or salinity alarm, a reset forgives the salinity tests so far, and believes the next.
 - A new limit, reaction or mixing time binds the doses after it, counting those already given.
+- A removed additive's manual doses still count toward the day's 1,000.
 - Of the tests since the last alarm, consumption is measured from the latest that's a week old, or
   else from the first. It's never negative.
 - An accepted test within the hour replaces the previous one, and takes back the consumption that it
   gave, but not one that I set. Of a long run of such tests, one an hour is kept, if the next is
   within 2% of it.
+- A typo's correction that measures a consumption replaces one that I set in between.
 - A typo that's corrected across an alarm gives no consumption.
 - Setting a consumption doesn't stop the earlier tests from counting toward the next one.
 - A guard's JUMP has to be 0.001 or more as it's sent, and is then rounded as it's printed.
