@@ -133,8 +133,8 @@ printed, to three decimals.
 A guarded mineral's automatic dosing pauses:
 - while its last accepted test is AGE old or more. Tests from before the guard count, and so do those
   that skipped consumption.
-- while the held result is one that was above the estimate when you entered it, since the tank may be
-  overdosed.
+- from when a result that's above the estimate is held, since the tank may be overdosed, until a test
+  is accepted or the guard is removed. A low result that's held in its place doesn't end the pause.
 
 A paused mineral's hourly turns pass with no dose, and hold up no other additive. Afterward it catches
 up only at the target's pace. You can still dose it by hand.

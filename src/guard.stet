@@ -5,8 +5,9 @@ import ./units { are_apart, day, hour, Level, Minute }
 pub type Age = Int where hour <= it <= 366 * day
 pub type Jump = F64 where 0.001 <= it <= 10_000.0
 
-// A result that isn't believed yet. It's high if it was above the estimate when it was entered.
-pub data Held { level: Level, is_high: Bool }
+// A result that isn't believed yet. It has been high if it, or any that it's held in place of, was
+// above the estimate when it was entered.
+pub data Held { level: Level, has_been_high: Bool }
 
 pub data Guard { age: Age, jump: Jump, held: Held? }
 
@@ -16,7 +17,7 @@ pub fn Guard.screen(edit self, estimate: Estimate, level: Level) {
   @held = if estimate.level is some(expected)
       and are_apart(expected, level, @jump)
       and not is_confirmed {
-    Held { level, is_high: level > expected }
+    Held { level, has_been_high: level > expected or @held?.has_been_high == true }
   } else {
     none
   }
@@ -35,7 +36,8 @@ pub fn Guard.minutes_left(self, estimate: Estimate, now: Minute) -> Int {
   max(@age - (now - tested_at), 0)
 }
 
-// After a high result, the tank may be overdosed already.
+// After a high result the tank may be overdosed already, and a low one that isn't believed doesn't
+// show otherwise.
 pub fn Guard.pauses_dosing(self, estimate: Estimate, now: Minute) -> Bool {
-  @has_expired(estimate, now) or (@held is some(held) and held.is_high)
+  @has_expired(estimate, now) or (@held is some(held) and held.has_been_high)
 }

@@ -119,6 +119,39 @@ test "a result stays high or low as it was when entered, wherever the estimate g
   expect low.field("history t", "source") == "auto"
 }
 
+test "a low result that's held in place of a high one doesn't end the pause" {
+  var tank = tank_after(["additive t soda alkalinity 0.5 100ml 2L", "target t alkalinity 8 soda"])
+  tank.run(["consumption t alkalinity 0.5", "guard t alkalinity 7d 1", "test t alkalinity 8"])
+  for level in [10, 1] {
+    expect tank.send("test t alkalinity {level}") == "ok result=held"
+  }
+
+  tank.run(["run t 1d"])
+  expect tank.send("history t") == "ok lines=0"
+  expect tank.send("warnings t") == "ok lines=1\nwarning=held mineral=alkalinity result=1.000"
+
+  expect tank.send("test t alkalinity 7.5") == "ok"
+  tank.run(["run t 1m"])
+  expect tank.send("history t")
+    == "ok lines=1\nnumber=1 minute=1440 additive=soda ml=0.166 source=auto"
+}
+
+test "that pause outlasts more held results and a new guard, and leaves no trace once it ends" {
+  var tank = dosed_tank_after(["guard t alkalinity 7d 1", "test t alkalinity 8"])
+  for level in [10, 1, 10, 1, 4] {
+    expect tank.send("test t alkalinity {level}") == "ok result=held"
+  }
+
+  tank.run(["guard t alkalinity 14d 1", "run t 1d"])
+  expect tank.send("history t") == "ok lines=0"
+
+  expect tank.send(each("test t alkalinity 4", "guard t alkalinity off")) == "ok"
+  tank.run(["guard t alkalinity 14d 1"])
+  expect tank.send("test t alkalinity 1") == "ok result=held"
+  tank.run(["run t 1m"])
+  expect last_dose(edit tank).starts_with("number=1 minute=1440 ")
+}
+
 test "a held result corrects no typo, and doesn't stop the next test from doing so" {
   var tank = tank_after(["guard t alkalinity 7d 2", "test t alkalinity 8", "run t 2d"])
   tank.run(["test t alkalinity 6.1", "test t salinity 30"])
@@ -156,18 +189,21 @@ data Model {
   additive: Text,
   limits: (Int, Int)? = none,  // the age and the jump
   tested_at: Int? = none,
-  held: (Int, Bool)? = none,  // the result, and whether it was high
+  held: Int? = none,
+  awaits_test: Bool = false,  // A high result was held, and no test has been accepted since.
 }
 
 fn Model.accepts(edit self, estimate: Int?, level: Int, now: Int) -> Bool {
   if @limits is some((_, jump)) and estimate is some(expected) and (level - expected).abs() > jump {
-    if not (@held is some((earlier, _)) and (level - earlier).abs() <= jump) {
-      @held = (level, level > expected)
+    if not (@held is some(earlier) and (level - earlier).abs() <= jump) {
+      @held = level
+      if level > expected { @awaits_test = true }
       return false
     }
   }
 
   @held = none
+  @awaits_test = false
   @tested_at = now
   true
 }
@@ -176,7 +212,7 @@ fn Model.accepts(edit self, estimate: Int?, level: Int, now: Int) -> Bool {
 fn Model.paused_from(self) -> Int {
   (age, _) = @limits else return Int.max_value()
   tested_at = @tested_at else return 0
-  if @held is some((_, true)) { 0 } else { tested_at + age }
+  if @awaits_test { 0 } else { tested_at + age }
 }
 
 data Twins { guarded: Script, plain: Script, models: List<Model>, now: Int = 0 }
@@ -225,6 +261,7 @@ fn Twins.take_step(edit self, step: Step) {
       @guarded.run(["guard t {@models[pick].mineral} off"])
       @models[pick].limits = none
       @models[pick].held = none
+      @models[pick].awaits_test = false
     }
     :set_consumption(pick) => @send_both("consumption t {@models[pick].mineral} 0.7")
     :dose(pick) => @send_both("dose t {@models[pick].additive} 30ml")
@@ -250,7 +287,7 @@ fn Twins.check(edit self) {
 
     expect @guarded.send("minerals t").lines()[i + 1] == line
     expect warnings.contains("stale mineral={model.mineral}") == is_stale
-    if model.held is some((level, _)) {
+    if model.held is some(level) {
       expect warnings.contains("held mineral={model.mineral} result={decimal.text(level, 3)}")
     } else {
       expect not warnings.contains("held mineral={model.mineral}")

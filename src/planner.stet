@@ -22,12 +22,12 @@ fn Plan.is_paused(self, now: Minute) -> Bool {
   @guard is some(guard) and guard.pauses_dosing(@estimate, now)
 }
 
-// By that minute, the mineral's guard has no test that's young enough, or else it holds a high
-// result.
+// By that minute, the mineral's guard has no test that's young enough, or else it has held a high
+// result since the last that it accepted.
 pub spec fn Plan.is_barred_at(self, minute: Minute) -> Bool {
   @guard is some(guard)
     and (not (@estimate.tested_at is some(at) and minute - at < guard.age)
-      or guard.held?.is_high == true)
+      or guard.held?.has_been_high == true)
 }
 
 // The result is over the jump from the estimate, and from any result that's already held.
@@ -47,7 +47,7 @@ pub spec fn Plan.has_screened(self, before: Plan, now: Minute, level: Level) -> 
         and @held() is some(held)
         and held.level == level
         and before.estimate.level is some(expected)
-        and held.is_high == (level > expected)
+        and held.has_been_high == (level > expected or before.held()?.has_been_high == true)
     } else {
       @held() is none and @estimate.level == level and @estimate.tested_at == now
     }
