@@ -112,7 +112,7 @@ spec fn has_done(reef: Reef, before: Reef, command: Command) -> Bool {
   (doser, additives) = (reef.doser, before.doser.additives)
   match command {
     :add_additive(additive) => doser.additives.size == additives.size + 1
-      and identical(doser.additives[additives.size], additive)
+      and any _, added in doser.additives { identical(added, additive) }
     :set_limit(name, limit) => every id, was in additives {
       doser.additives.get(id)?.daily_limit == if was.name == name { limit } else { was.daily_limit }
     }

@@ -1,4 +1,5 @@
 // The additives and their pumps. Every dose, whoever asks for it, is given by `Doser.give`.
+import shared_state { Table, Visitor }
 import ./refusal { Refusal }
 import ./units { day, liter, Minute, Name, Volume }
 import ./water { Mineral }
@@ -20,28 +21,30 @@ pub data Additive {
 // The mineral's level in the bottle.
 pub fn Additive.concentration(self) -> F64 { @strength * 100_000.0 }
 
-pub type AdditiveId = Size  // a position in `Doser.additives`
+pub type AdditiveId = Size  // stands for one name, for good
 pub type Source = manual | auto
 pub data Dose { at: Minute, additive: AdditiveId, volume: Volume, source: Source }
 
 pub type MixingTime = Int where 1 <= it <= day  // The doser remembers a day's doses.
 
 pub type Doser {
-  pub readonly additives: List<Additive> = [],
+  pub readonly additives: Map<AdditiveId, Additive> = Map(),  // the shelf, in the order of adding
+  names: Table<AdditiveId, Name> = Table(),
   pub readonly mixing_time: MixingTime = 30,
-  reactions: Set<(AdditiveId, AdditiveId)> = Set(),
+  reactions: Table<(AdditiveId, AdditiveId), Bool> = Table(),  // with the lower id first
   pub readonly given: ProofOnly<List<Dose>> = proof_only([]),  // every dose, from the start
   pub readonly latest: Minute = 0,
   recent: List<Dose> = [],
 }
-  claim every dose in @given { dose.at <= @latest and dose.additive < @additives.size }
+  claim every dose in @given { dose.at <= @latest and @names.has(dose.additive) }
   claim @recent == @given.filter(dose => dose.at > @latest - day)
   claim every i, dose in @recent {
     every earlier in @recent[..i] { earlier.at <= dose.at }
   }
 
-  claim every i, additive in @additives {
-    every earlier in @additives[..i] { earlier.name != additive.name }
+  claim every id, additive in @additives { @names.get(id) == additive.name }
+  claim every id, additive in @additives {
+    every other_id, other in @additives { other_id == id or other.name != additive.name }
   }
 
   // A day's total always fits in a Volume, since every limit does.
@@ -73,7 +76,11 @@ pub type Doser {
   // No dose and no reaction is ever forgotten.
   claim every method { @has_doses_of(old self) }
   claim every method {
-    every pair in old @reactions { @reactions.has(pair) }
+    every a: AdditiveId {
+      every b: AdditiveId {
+        if (old self).reacts(a, b) { @reacts(a, b) }
+      }
+    }
   }
 
   // An additive keeps its id and its label for good, and only `set_limit` changes its limit.
@@ -89,8 +96,9 @@ pub spec fn Doser.has_doses_of(self, before: Doser) -> Bool {
 }
 
 pub spec fn Doser.has_additives_of(self, before: Doser) -> Bool {
-  @additives.size >= before.additives.size and every id, was in before.additives {
-    @additives[id].name == was.name
+  every id, was in before.additives {
+    @additives.has(id)
+      and @additives[id].name == was.name
       and @additives[id].mineral == was.mineral
       and identical(@additives[id].strength, was.strength)
   }
@@ -107,28 +115,43 @@ spec fn days_total(doses: [Dose], id: Int, end: Int) -> Int {
 
 pub fn Doser.new() -> Doser { Doser {} }
 
+pub fn Doser.visit_tables(edit self, edit visitor: Visitor) {
+  @names.visit(edit visitor)
+  @reactions.visit(edit visitor)
+}
+
 // ## Additives
 
 pub fn Doser.add(edit self, take additive: Additive) {
-  if @additives.any(other => other.name == additive.name) { fail Refusal.exists }
+  if @additives.any((_, other) => other.name == additive.name) { fail Refusal.exists }
   if @additives.size >= max_additives { fail Refusal.quota }
-  @additives.push(additive)
+  id = @names.size()
+  @names.put(id, additive.name)
+  @additives[id] = additive
 }
 
 pub fn Doser.find(self, name: Name) -> AdditiveId {
-  claim if succeeds { result < @additives.size and @additives[result].name == name }
+  claim if succeeds { @additives.get(result)?.name == name }
 
-  @additives.find_where(additive => additive.name == name) else fail Refusal.no_additive
+  for id, additive in @additives {
+    if additive.name == name { return id }
+  }
+
+  fail Refusal.no_additive
+}
+
+pub fn Doser.name_of(self, id: AdditiveId) -> Name {
+  @names.get(id) else panic("an id has no name")
 }
 
 pub fn Doser.set_limit(edit self, id: AdditiveId, limit: Volume) {
-  require id < @additives.size
+  require @additives.has(id)
 
   @additives[id].daily_limit = limit
 }
 
 pub fn Doser.set_stock(edit self, id: AdditiveId, stock: Volume) {
-  require id < @additives.size
+  require @additives.has(id)
 
   @additives[id].stock = stock
 }
@@ -139,11 +162,11 @@ pub fn Doser.mark_reacting(edit self, a: AdditiveId, b: AdditiveId) {
   claim if a != b { succeeds and @reacts(a, b) and @reacts(b, a) }
 
   if a == b { fail Refusal.same }
-  @reactions.add((a, b))
+  @reactions.put((min(a, b), max(a, b)), true)
 }
 
 pub fn Doser.reacts(self, a: AdditiveId, b: AdditiveId) -> Bool {
-  @reactions.has((a, b)) or @reactions.has((b, a))
+  @reactions.has((min(a, b), max(a, b)))
 }
 
 pub fn Doser.set_mixing_time(edit self, minutes: MixingTime) { @mixing_time = minutes }
@@ -168,7 +191,8 @@ spec fn Doser.is_mixed_for(self, id: AdditiveId, now: Int) -> Bool {
 
 // How much more of an additive its limit allows at this minute.
 pub fn Doser.allowance(self, id: AdditiveId, now: Minute) -> Volume {
-  require id < @additives.size and now >= @latest
+  proved require @additives.has(id)
+  require now >= @latest
   claim never panics
   claim result == max(@additives[id].daily_limit - days_total(@given, id, now), 0)
 
@@ -216,7 +240,7 @@ pub spec fn Doser.is_as_ready_as(self, before: Doser, given: AdditiveId, now: Mi
 }
 
 pub fn Doser.give(edit self, dose: Dose) {
-  require dose.additive < @additives.size and dose.at >= @latest
+  require @additives.has(dose.additive) and dose.at >= @latest
   claim @given == if succeeds { old @given + [dose] } else { old @given }
 
   // A dose is refused only for a reason.

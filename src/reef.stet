@@ -128,7 +128,10 @@ pub fn Reef.new(size: TankSize) -> Reef {
   Reef { aquarium: Aquarium(size), books: Books(size), salt_books: SaltBooks(size) }
 }
 
-pub fn Reef.visit_tables(edit self, edit visitor: Visitor) { @history.visit_tables(edit visitor) }
+pub fn Reef.visit_tables(edit self, edit visitor: Visitor) {
+  @doser.visit_tables(edit visitor)
+  @history.visit_tables(edit visitor)
+}
 
 // A salinity alarm may be the sensor's fault too.
 pub fn Reef.doubts_sensor(self) -> Bool {
@@ -316,13 +319,13 @@ fn Reef.pump_water_change(edit self) {
 pub fn Reef.add_additive(edit self, take additive: Additive) { @doser.add(additive) }
 
 pub fn Reef.set_limit(edit self, id: AdditiveId, limit: Volume) {
-  require id < @doser.additives.size
+  require @doser.additives.has(id)
 
   @doser.set_limit(id, limit)
 }
 
 pub fn Reef.stock_additive(edit self, id: AdditiveId, stock: Volume) {
-  require id < @doser.additives.size
+  require @doser.additives.has(id)
 
   @doser.set_stock(id, stock)
 }
@@ -332,7 +335,7 @@ pub fn Reef.mark_reacting(edit self, a: AdditiveId, b: AdditiveId) { @doser.mark
 pub fn Reef.set_mixing_time(edit self, minutes: MixingTime) { @doser.set_mixing_time(minutes) }
 
 pub fn Reef.dose(edit self, id: AdditiveId, volume: Volume, source: Source) {
-  require id < @doser.additives.size
+  require @doser.additives.has(id)
   spec asked = Dose { at: old @now, additive: id, volume, source }
   claim succeeds == (old @doser).permits(asked)
   claim @doser.given == if succeeds { old @doser.given + [asked] } else { old @doser.given }
@@ -422,7 +425,7 @@ pub fn Reef.clear_guard(edit self, mineral: Mineral) {
 }
 
 pub fn Reef.set_target(edit self, mineral: Mineral, target: Target?) {
-  require if target is some(wanted) { wanted.additive < @doser.additives.size }
+  require if target is some(wanted) { @doser.additives.has(wanted.additive) }
 
   if target is some(wanted) and @doser.additives[wanted.additive].mineral != mineral {
     fail Refusal.wrong_mineral
@@ -462,7 +465,7 @@ fn Reef.dose_automatically(edit self) {
 }
 
 fn Reef.take_turn(edit self, turn: Turn, edit waiting: List<AdditiveId>) {
-  require turn.additive < @doser.additives.size
+  proved require @doser.additives.has(turn.additive)
   proved require @doser.additives[turn.additive].mineral == turn.mineral
   proved require turn.rise == 0.0 or not @planner.plans[Int(turn.mineral)].is_barred_at(@now)
   claim if turn.rise == 0.0 { waiting == old waiting and identical(@doser, old @doser) }
@@ -493,7 +496,7 @@ fn Reef.take_turn(edit self, turn: Turn, edit waiting: List<AdditiveId>) {
 
 // As much of what the turn asks for as the limit and the bottle allow.
 fn Reef.volume_for(self, turn: Turn) -> Volume {
-  require turn.additive < @doser.additives.size
+  proved require @doser.additives.has(turn.additive)
   claim if @asks_a_drop(turn) and @doser.is_ready(turn.additive, @now) { result > 0 }
   claim if turn.rise == 0.0 { result == 0 }
 

@@ -90,7 +90,7 @@ fn history_line(reef: Reef, entry: Entry) -> Text {
   fields: List<Text> = [
     "number={entry.number}",
     "minute={entry.dose.at}",
-    "additive={reef.doser.additives[entry.dose.additive].name}",
+    "additive={reef.doser.name_of(entry.dose.additive)}",
     "ml={milliliters(entry.dose.volume)}",
     "source={entry.dose.source.name}",
   ]

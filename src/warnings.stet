@@ -38,7 +38,7 @@ pub fn of(reef: Reef) -> List<Warning> {
 }
 
 fn of_target(reef: Reef, plan: Plan, target: Target) -> List<Warning> {
-  require target.additive < reef.doser.additives.size
+  require reef.doser.additives.has(target.additive)
 
   (mineral, estimate) = (plan.mineral, plan.estimate)
   var found = List<Warning>()
