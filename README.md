@@ -87,8 +87,9 @@ is `alkalinity` (in dKH), `calcium` or `magnesium` (in ppm). Salinity is in ppt.
 | Dosing | |
 |-|-|
 | `additive TANK NAME MINERAL STRENGTH LIMIT BOTTLE` | Add an additive. STRENGTH is how far 1 ml raises 100 liters, LIMIT is the volume allowed in any 24 hours, and BOTTLE is the volume in stock. |
+| `remove TANK ADDITIVE` | Take it off the shelf, which frees its name and its place. While a target uses it, the reply is `err in_use`. Its doses stay in the history, the water and the estimates, and what it reacts with still waits for the last one to mix. If you add that name again, it's listed last, its doses of the last 24 hours count toward the new limit, and it reacts with all that it did before. So give a different product a different name. |
 | `limit TANK ADDITIVE VOLUME`, `bottle TANK ADDITIVE VOLUME` | Set its limit, or what its bottle holds. |
-| `react TANK ADDITIVE ADDITIVE` | Mark two additives as reacting, for good. |
+| `react TANK ADDITIVE ADDITIVE` | Mark two additives as reacting, for good, even if one is removed and added again. |
 | `mixing TANK TIME` | Set the mixing time, from a minute to a day. It starts at 30 minutes. |
 | `dose TANK ADDITIVE VOLUME` | Dose by hand, at once. |
 | `test TANK MINERAL LEVEL` | Enter a test result. Two give a daily consumption once they're 2 days apart for alkalinity, or 5 for calcium and magnesium, with no alarm between them. During an alarm, or when the sensor reads over 0.5% from full (less any drained water), a test only sets the level, and the reply is `ok consumption=skipped`. To correct a typo, send it again within the hour, even if an alarm came between. A guard may hold the result instead (see Guards). |
@@ -115,10 +116,11 @@ A kit's error still passes into the estimate of consumption, and the controller 
 a later test gives another. Magnesium results that are 20 ppm too far apart after 5 days add 4 ppm a
 day.
 
-There can be 100 tanks, of 1 to 100,000 liters. Each has up to 16 additives, takes 1,000 manual
-doses a day and remembers its last 10,000 doses. One `run` lasts up to 366 days, which holds up other
-clients for up to about a quarter of a second. A volume is at most a million liters, and a level or a
-strength at most 10,000.
+There can be 100 tanks, of 1 to 100,000 liters. Each has up to 16 additives at a time, takes 1,000
+manual doses a day and remembers its last 10,000 doses. It also remembers each removed additive's name
+and reactions, until it's dropped. One `run` lasts up to 366 days, which holds up other clients for up
+to about a quarter of a second. A volume is at most a million liters, and a level or a strength at
+most 10,000.
 
 ## Guards
 Minerals start unguarded, and then the controller believes any test, forever.

@@ -34,7 +34,8 @@ pub fn run(edit reef: Reef, command: Command) -> Text {
 
   // The rules are judged by the keeper's settings, which only their own commands change.
   claim if succeeds { has_done(reef, old reef, command) }
-  claim command is :set_limit(_, _) or reef.doser.has_limits_of(old reef.doser)
+  claim command is :set_limit(_, _) | :remove_additive(_)
+    or reef.doser.has_limits_of(old reef.doser)
   claim command is :set_mixing_time(_) or reef.doser.mixing_time == old reef.doser.mixing_time
   claim command is :expect_evaporation(_) or reef.books.expected == old reef.books.expected
 
@@ -84,6 +85,7 @@ pub fn run(edit reef: Reef, command: Command) -> Text {
     :reset_alarm(seen) => reef.reset_alarm(seen)
     :enter_salinity(level) => reef.enter_salinity(level)
     :add_additive(additive) => reef.add_additive(additive)
+    :remove_additive(name) => reef.remove_additive(reef.doser.find(name))
     :set_limit(name, limit) => reef.set_limit(reef.doser.find(name), limit)
     :stock_additive(name, stock) => reef.stock_additive(reef.doser.find(name), stock)
     :dose(name, volume) => reef.dose(reef.doser.find(name), volume, :manual)

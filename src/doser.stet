@@ -29,7 +29,8 @@ pub type MixingTime = Int where 1 <= it <= day  // The doser remembers a day's d
 
 pub type Doser {
   pub readonly additives: Map<AdditiveId, Additive> = Map(),  // the shelf, in the order of adding
-  names: Table<AdditiveId, Name> = Table(),
+  names: Table<AdditiveId, Name> = Table(),                   // every name that has been on it
+  ids: Table<Name, AdditiveId> = Table(),
   pub readonly mixing_time: MixingTime = 30,
   reactions: Table<(AdditiveId, AdditiveId), Bool> = Table(),  // with the lower id first
   pub readonly given: ProofOnly<List<Dose>> = proof_only([]),  // every dose, from the start
@@ -83,9 +84,10 @@ pub type Doser {
     }
   }
 
-  // An additive keeps its id and its label for good, and only `set_limit` changes its limit.
-  claim every method { @has_additives_of(old self) }
-  claim every method except [set_limit] { @has_limits_of(old self) }
+  // An additive keeps its id and its label until it's removed, and only `set_limit` changes its
+  // limit.
+  claim every method except [remove] { @has_additives_of(old self) }
+  claim every method except [set_limit, remove] { @has_limits_of(old self) }
 
 pub spec fn Doser.has_limits_of(self, before: Doser) -> Bool {
   every id, was in before.additives { @additives.get(id)?.daily_limit == was.daily_limit }
@@ -117,18 +119,24 @@ pub fn Doser.new() -> Doser { Doser {} }
 
 pub fn Doser.visit_tables(edit self, edit visitor: Visitor) {
   @names.visit(edit visitor)
+  @ids.visit(edit visitor)
   @reactions.visit(edit visitor)
 }
 
 // ## Additives
 
+// A name that's added again gets its old id, so that its doses and reactions still bind it.
 pub fn Doser.add(edit self, take additive: Additive) {
   if @additives.any((_, other) => other.name == additive.name) { fail Refusal.exists }
   if @additives.size >= max_additives { fail Refusal.quota }
-  id = @names.size()
+  id = @ids.get(additive.name) else @names.size()
   @names.put(id, additive.name)
+  @ids.put(additive.name, id)
   @additives[id] = additive
 }
+
+// Its doses and reactions stay, since what it put in the water may still be mixing.
+pub fn Doser.remove(edit self, id: AdditiveId) { @additives.retain((other, _) => other != id) }
 
 pub fn Doser.find(self, name: Name) -> AdditiveId {
   claim if succeeds { @additives.get(result)?.name == name }

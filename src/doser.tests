@@ -1,4 +1,4 @@
-import ./script { lime, soda, tank_after }
+import ./script { lime, Script, soda, tank_after, value_of }
 
 test "a dose goes from its bottle into the water" {
   var tank = tank_after([soda, "dose t soda 20ml"])
@@ -77,4 +77,126 @@ test "a reaction takes two additives, and mixing takes a minute to a day" {
   expect tank.send("react t soda soda") == "err same"
   expect tank.send("react t soda lime") == "err no_additive"
   expect tank.send(each("mixing t 0m", "mixing t 1441m")) == "err range"
+}
+
+// ## Removing an additive
+
+fn shelf_after(lines: [Str]) -> Script {
+  var tank = tank_after([
+    "additive t soda alkalinity 0.5 100ml 2L",
+    "additive t lime calcium 0.4 60ml 1L",
+    "additive t mag magnesium 0.5 50ml 1L",
+  ])
+  tank.run(lines)
+  tank
+}
+
+fn listed_names(edit tank: Script) -> List<Text> {
+  tank.send("additives t").lines()[1..].map(line => value_of(line, "name"))
+}
+
+test "a removed additive is unknown, and the others are listed as before" {
+  var tank = shelf_after([])
+  before = tank.send("additives t")
+  expect tank.send("remove t soda") == "ok"
+  expect tank.send("additives t") == "ok lines=2\n{before.lines()[2..].join("\n")}"
+
+  line = each(
+    "dose t soda 1ml",
+    "limit t soda 1ml",
+    "bottle t soda 1L",
+    "react t soda lime",
+    "react t lime soda",
+    "target t alkalinity 8 soda",
+    "remove t soda",
+  )
+  expect tank.send(line) == "err no_additive"
+}
+
+test "a name that's added again is listed last, and has its new label" {
+  var tank = shelf_after(["remove t soda", "additive t soda alkalinity 0.05 80ml 1L"])
+  expect listed_names(edit tank) == ["lime", "mag", "soda"]
+  expect tank.send("additives t")
+    .ends_with("limit_ml=80.000 allowed_ml=80.000 stock_ml=1000.000 wait_minutes=0")
+  tank.run(["dose t soda 20ml"])
+  expect tank.field("truth t", "alkalinity") == "8.499"
+}
+
+test "a removed additive's doses stay in the history, the water and the estimates" {
+  var tank = shelf_after(["test t alkalinity 8", "dose t soda 2ml", "run t 2d", "dose t lime 5ml"])
+  queries = ["truth t", "minerals t", "history t"]
+  before = queries.map(query => tank.send(query))
+  tank.run(["remove t soda"])
+  expect queries.map(query => tank.send(query)) == before
+
+  tank.run(["additive t soda magnesium 1 10ml 1L", "dose t soda 3ml"])
+  expect tank.field("truth t", "alkalinity") == "7.507"
+  expect tank.field("truth t", "magnesium") == "1352.185"
+  expect tank.send("history t") == """
+    ok lines=3
+    number=1 minute=0 additive=soda ml=2.000 source=manual
+    number=2 minute=2880 additive=lime ml=5.000 source=manual
+    number=3 minute=2880 additive=soda ml=3.000 source=manual
+    """
+}
+
+test "an additive can't be removed while a target uses it" {
+  var tank = shelf_after(["target t calcium 430 lime"])
+  expect tank.send("remove t lime") == "err in_use"
+  expect listed_names(edit tank) == ["soda", "lime", "mag"]
+  tank.run(["target t calcium off"])
+  expect tank.send("remove t lime") == "ok"
+}
+
+test "the other additives keep their targets and reactions" {
+  var tank = shelf_after(["react t lime mag", "test t calcium 420", "target t calcium 430 lime"])
+  tank.run(["remove t soda", "run t 61m"])
+  expect tank.send("history t")
+    == "ok lines=1\nnumber=1 minute=60 additive=lime ml=2.083 source=auto"
+  expect tank.send("dose t mag 1ml") == "err mixing"
+}
+
+test "removing an additive frees one place" {
+  var tank = shelf_after([])
+  for i in 1..=13 { tank.run(["additive t a{i} calcium 1 1ml 1ml"]) }
+  expect tank.send("additive t a14 calcium 1 1ml 1ml") == "err quota"
+  tank.run(["remove t a5", "additive t a14 calcium 1 1ml 1ml"])
+  expect tank.send("additive t {each("a15", "a5")} calcium 1 1ml 1ml") == "err quota"
+}
+
+test "a removed additive's last dose still has to mix" {
+  var tank = shelf_after(["react t soda lime", "test t calcium 420", "target t calcium 430 lime"])
+  tank.run(["run t 50m", "dose t soda 1ml", "remove t soda"])
+  expect tank.field("additives t", "wait_minutes") == "30"
+  expect tank.send("dose t lime 1ml") == "err mixing"
+  tank.run(["run t 31m"])
+  expect tank.field("history t 1", "minute") == "80"
+}
+
+test "adding a name again doesn't renew its limit" {
+  var tank = shelf_after(["dose t soda 60ml", "remove t soda"])
+  tank.run(["additive t soda {each("alkalinity", "calcium")} 0.05 80ml 1L", "run t 1439m"])
+  expect tank.send("dose t soda 20.001ml") == "err limit"
+  tank.run(["dose t soda 20ml", "run t 1m", "dose t soda 60ml"])
+}
+
+test "a name that's added again reacts as it did, however long it was away" {
+  (first, second) = each(("soda", "lime"), ("lime", "soda"))
+  var tank = shelf_after(["react t soda lime", "remove t soda", "run t {each("0m", "30d")}", soda])
+  tank.run(["dose t {first} 1ml"])
+  expect tank.send("dose t {second} 1ml") == "err mixing"
+}
+
+test "another name gets nothing from the additive whose place it takes" {
+  var tank = shelf_after(["react t mag lime", "dose t mag 50ml", "remove t mag"])
+  tank.run(["additive t epsom magnesium 0.5 50ml 1L", "run t 30m"])
+  tank.run(["dose t epsom 50ml", "dose t lime 1ml"])
+  expect tank.field("history t", "additive") == "mag"
+}
+
+test "removing an additive doesn't renew the quota of manual doses" {
+  var tank = shelf_after([])
+  for _ in 0..1_000 { tank.run(["dose t soda 0.001ml"]) }
+  tank.run(["remove t soda"])
+  expect tank.send("dose t lime 1ml") == "err quota"
 }

@@ -44,7 +44,9 @@ test "help says how many lines follow" {
   with_server(() => {
     reply = send("a", "help")
     expect reply.starts_with("ok lines={reply.lines().size - 1}\nhelp\n")
-    for verb in ["consumption", "guard", "warnings"] { expect reply.contains("\n{verb} TANK") }
+    for verb in ["consumption", "guard", "warnings", "remove"] {
+      expect reply.contains("\n{verb} TANK")
+    }
   })
 }
 

@@ -33,6 +33,7 @@ pub type Command =
   | reset_alarm(seen: Volume?)
   | enter_salinity(Level)
   | add_additive(Additive)
+  | remove_additive(Name)
   | set_limit(additive: Name, limit: Volume)
   | stock_additive(additive: Name, stock: Volume)
   | dose(additive: Name, volume: Volume)
@@ -68,6 +69,7 @@ pub const usages: List<Text> = [
   "reset TANK [VOLUME]",
   "test TANK salinity LEVEL",
   "additive TANK NAME MINERAL STRENGTH VOLUME_PER_DAY BOTTLE_VOLUME",
+  "remove TANK ADDITIVE",
   "limit TANK ADDITIVE VOLUME_PER_DAY",
   "bottle TANK ADDITIVE VOLUME",
   "dose TANK ADDITIVE VOLUME",
@@ -142,6 +144,7 @@ fn parse_command(words: [Str]) -> Command {
       daily_limit: parse_volume(limit),
       stock: parse_volume(stock),
     })
+    ["remove", _, additive] => :remove_additive(parse_name(additive))
     ["limit", _, additive, limit] => :set_limit(parse_name(additive), parse_volume(limit))
     ["bottle", _, additive, stock] => :stock_additive(parse_name(additive), parse_volume(stock))
     ["dose", _, additive, volume] => :dose(parse_name(additive), parse_volume(volume))

@@ -11,7 +11,9 @@ test "a tank holds 1 to 100,000 liters" {
 }
 
 test "a misused command is told apart from a line that isn't one" {
-  expect parse(each("new", "new t", "drop t now", "help me")) fails :usage
+  expect parse(
+    each("new", "new t", "drop t now", "remove t", "remove t a b", "help me")
+  ) fails :usage
   expect parse(each("", "NEW t 5L", "feed t")) fails :unknown
   expect parse([0xff]) fails :unknown
   expect parse(each("drop Tank", "drop é")) fails :bad_name
@@ -38,6 +40,7 @@ test "the settings that the rules depend on are read exactly" {
   expect parse("reset t 199.000001L") == :command("t", :reset_alarm(199_000_001))
   expect parse("reset t") == :command("t", :reset_alarm(none))
   expect parse("react t a b") == :command("t", :mark_reacting("a", "b"))
+  expect parse("remove t a") == :command("t", :remove_additive("a"))
   expect parse("mixing t 47m") == :command("t", :set_mixing_time(47))
   expect parse("change t 5.005ml") == :command("t", :change_water(5_005, 5_005))
   expect parse("drain t 6.006ml") == :command("t", :change_water(6_006, 0))

@@ -40,7 +40,7 @@ pub type Reef {
   claim @aquarium.flows.dosed == @doser.given.sum(dose => dose.volume)
 
   // The controller never changes a limit for itself.
-  claim every method except [set_limit] { @doser.has_limits_of(old @doser) }
+  claim every method except [set_limit, remove_additive] { @doser.has_limits_of(old @doser) }
 
   // The history is of those same doses.
   claim @history.recorded == @doser.given
@@ -317,6 +317,11 @@ fn Reef.pump_water_change(edit self) {
 // ## Additives
 
 pub fn Reef.add_additive(edit self, take additive: Additive) { @doser.add(additive) }
+
+pub fn Reef.remove_additive(edit self, id: AdditiveId) {
+  if @planner.plans.any(plan => plan.target?.additive == id) { fail Refusal.in_use }
+  @doser.remove(id)
+}
 
 pub fn Reef.set_limit(edit self, id: AdditiveId, limit: Volume) {
   require @doser.additives.has(id)

@@ -11,6 +11,7 @@ pub table Refusal | message: Str {
   exists          | "that name is taken"
   no_tank         | "there's no such tank"
   no_additive     | "there's no such additive"
+  in_use          | "a target uses that additive"
   quota           | "there's no room for another"
   too_low         | "at most half of the tank can be drained"
   overfill        | "that's more than was drained"
