@@ -1,3 +1,4 @@
+import decimal
 import ./script { lime, Script, soda, tank_after, value_of }
 
 test "a dose goes from its bottle into the water" {
@@ -199,4 +200,115 @@ test "removing an additive doesn't renew the quota of manual doses" {
   for _ in 0..1_000 { tank.run(["dose t soda 0.001ml"]) }
   tank.run(["remove t soda"])
   expect tank.send("dose t lime 1ml") == "err quota"
+}
+
+// ## Against a plain shelf
+//
+// The model knows additives only by name, as a keeper does. All of them supply calcium.
+
+type Product = a | b | c
+type Milliliters = Int where 1 <= it <= 12
+type Wait = Int where 0 <= it <= day
+
+type Step =
+  | add(Product, limit: Milliliters)
+  | remove(Product)
+  | react(Product, Product)
+  | dose(Product, Milliliters)
+  | target(Product)
+  | clear_target
+  | wait(Wait)
+
+type Steps = List<Step> where it.size <= 40
+
+data SeenDose { minute: Int, product: Product, microliters: Int }
+
+data Model {
+  limits: Map<Product, Int> = Map(),  // the shelf, in the order of adding
+  reacting: List<(Product, Product)> = [],
+  target: Product? = none,
+  doses: List<SeenDose> = [],
+  now: Int = 0,
+}
+
+fn Model.reply_to(self, dose: SeenDose) -> Text {
+  limit = @limits.get(dose.product) else return "err no_additive"
+  today = @doses.filter(seen => seen.product == dose.product and dose.minute - seen.minute < 1_440)
+  if today.sum(seen => seen.microliters) + dose.microliters > limit { return "err limit" }
+
+  is_mixing = @doses.any(
+    seen => @reacting.has((seen.product, dose.product)) and dose.minute - seen.minute < 30
+  )
+  if is_mixing { "err mixing" } else { "ok" }
+}
+
+// Returns the step's line, and how its reply has to begin.
+fn Model.take_step(edit self, step: Step) -> (Text, Text) {
+  match step {
+    :add(product, limit) => {
+      line = "additive t {product.name} calcium 0.4 {limit}ml 1000L"
+      if @limits.has(product) { return (line, "err exists") }
+      @limits[product] = limit * 1_000
+      (line, "ok")
+    }
+    :remove(product) => {
+      line = "remove t {product.name}"
+      if not @limits.has(product) { return (line, "err no_additive") }
+      if @target == product { return (line, "err in_use") }
+      @limits = @limits.filter((other, _) => other != product)
+      (line, "ok")
+    }
+    :react(first, second) => {
+      line = "react t {first.name} {second.name}"
+      if not (@limits.has(first) and @limits.has(second)) { return (line, "err no_additive") }
+      if first == second { return (line, "err same") }
+      @reacting.append([(first, second), (second, first)])
+      (line, "ok")
+    }
+    :dose(product, ml) => (
+      "dose t {product.name} {ml}ml",
+      @reply_to(SeenDose { minute: @now, product, microliters: ml * 1_000 }),
+    )
+    :target(product) => {
+      line = "target t calcium 500 {product.name}"
+      if not @limits.has(product) { return (line, "err no_additive") }
+      @target = product
+      (line, "ok")
+    }
+    :clear_target => {
+      @target = none
+      ("target t calcium off", "ok")
+    }
+    :wait(minutes) => {
+      @now += minutes
+      ("run t {minutes}m", "ok")
+    }
+  }
+}
+
+// The old doses are listed as they were, and each new one, manual or automatic, was allowed.
+fn Model.check_history(edit self, reply: Str) {
+  doses = reply.lines()[1..].map(line => SeenDose {
+    minute: value_of(line, "minute").to_int() else panic("no minute"),
+    product: Product.from_name(value_of(line, "additive")) else panic("no product"),
+    microliters: decimal.read(value_of(line, "ml"), 3) else panic("no volume"),
+  })
+
+  expect doses.first_items(@doses.size) == @doses
+
+  for dose in doses[@doses.size..] {
+    expect @reply_to(dose) == "ok"
+    @doses.push(dose)
+  }
+}
+
+test "additives come and go as on a plain shelf, whatever is sent" (steps: Steps) {
+  var tank = tank_after(["test t calcium 420"]), model = Model {}
+  start: List<Step> = [:add(:a, 12), :add(:b, 12), :react(:a, :b), :dose(:a, 6), :target(:b)]
+  for step in start.first_items(each(0, 4, 5)) + steps {
+    (line, reply) = model.take_step(step)
+    expect tank.send(line).starts_with(reply)
+    expect listed_names(edit tank) == model.limits.map((product, _) => "{product.name}")
+    model.check_history(tank.send("history t"))
+  }
 }

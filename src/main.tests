@@ -100,6 +100,35 @@ test "of two reacting doses that are sent at once, only one is given" {
   })
 }
 
+test "of a removal and a target that are sent at once, only one is accepted" {
+  with_server(() => {
+    set_up_two_part()
+    requests = ["remove t soda", "target t alkalinity 8 soda"]
+    replies = simulate(only: [], () => tasks.map_index(2, i => send("client-{i}", requests[i])))
+    is_removed = not send("keeper", "additives t").contains("name=soda")
+    expect replies
+      == if is_removed {
+        ["ok", "err no_additive there's no such additive"]
+      } else {
+        ["err in_use a target uses that additive", "ok"]
+      }
+  })
+}
+
+test "scripts that each add an additive again and dose it still share one limit" {
+  with_server(() => {
+    set_up_two_part()
+    expect send("keeper", "dose t soda 40ml") == "ok"
+    replies = simulate(only: [], () => tasks.map_index(3, i => {
+      for request in ["remove t soda", soda] { _ = send("client-{i}", request) }
+      send("client-{i}", "dose t soda 40ml")
+    }))
+
+    expect replies.count(reply => reply == "ok") == 1
+    expect send("keeper", "history t").starts_with("ok lines=2\n")
+  })
+}
+
 test "of two far results that agree and are sent at once, one is held and the other confirms it" {
   with_server(() => {
     for request in ["new t 200L", "guard t alkalinity 7d 1", "test t alkalinity 8"] {

@@ -1,5 +1,5 @@
 // Checks the built server over real sockets, with the most tanks, each as large and as busy as a
-// tank can be, and the longest run.
+// tank can be, the longest run, and a shelf that's changed many times.
 import exec
 import net
 import settings
@@ -18,6 +18,7 @@ fn main() {
   for i, client in clients { check_reply(client, "new t{i} 100000L", "ok") }
   check_reply(clients[0], "new another 1L", "err quota")
   for i, client in clients { run_busy_year(client, "t{i}") }
+  change_products(clients[0], "t0")
 
   // On Windows, :term is a kill.
   stopped = exec.stop(server, :term, 10s)
@@ -53,6 +54,25 @@ fn run_busy_year(client: net.Conn, tank: Str) {
 
   // Each mineral's test has only now grown too old, and it's still far from its target.
   check_reply(client, "warnings {tank}", "ok lines=6\nwarning=stale mineral=alkalinity\n", lines: 7)
+}
+
+// Each product has a new name and a reaction, which the tank remembers after it's removed.
+fn change_products(client: net.Conn, tank: Str) {
+  check_reply(client, "remove {tank} a0", "err in_use")
+  check_reply(client, "remove {tank} a15", "ok")
+  for batch in 0..100 {
+    lines = List.filled_by(200, i => "p{batch}-{i}").flat_map(name => [
+      "additive {tank} {name} calcium 1 1L 1L",
+      "react {tank} {name} a14",
+      "remove {tank} {name}",
+    ])
+    check_reply(client, lines.join("\n"), "ok\n".repeat(lines.size), lines: lines.size)
+  }
+
+  check_reply(client, "additive {tank} p0-0 calcium 1 1L 1L", "ok")
+  check_reply(client, "run {tank} 1d", "ok")
+  check_reply(client, "dose {tank} a14 1ml", "ok")
+  check_reply(client, "dose {tank} p0-0 1ml", "err mixing")
 }
 
 // Sends a request, reads that many lines, and checks how they begin.
