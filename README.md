@@ -178,7 +178,8 @@ reply is put into words. They assume that the standard library works as it says.
 **Doses**
 - No dose, manual or automatic, takes an additive's total for any 24 hours over its current limit.
 - Each dose comes at least the mixing time after every dose that it's marked as reacting with.
-- `limit`, `mixing` and `react` set what you sent. Nothing else changes a limit or the mixing time.
+- `limit`, `mixing` and `react` set what you sent. Nothing else changes the mixing time, or the limit
+  of an additive that's on the shelf.
 - A dose that breaks neither rule is given, unless it's of nothing, the bottle is short or the quota
   of manual doses is used up.
 - Each dose is recorded with the tank's minute, and comes from the bottle of the additive that it
@@ -192,9 +193,18 @@ reply is put into words. They assume that the standard library works as it says.
   be worth 4 microliters, and a millionth of a unit. How much it gets is only tested, and so is that
   the estimates are numbers in range, which this assumes.
 
+**Removing an additive**
+- `remove` is accepted just when that name is on the shelf and no target uses it. It takes that one
+  off and changes nothing else: not the history, the water, an estimate, a target, a reaction or
+  another additive. That the others keep their order is only tested.
+- After that, no dose has that name, manual or automatic, until you add it again (src/stops.stet).
+- A dose keeps its name for good. The limit and the mixing time above count every dose of a name,
+  and every reaction marked for it, from before it was removed too.
+
 **Guards**
-- A guarded mineral gets no automatic dose while its last accepted test is AGE old or more, or a high
-  result is held.
+- A guarded mineral gets no automatic dose while its last accepted test is AGE old or more.
+- Once a high result is held, it gets none until a test is accepted or its guard is removed, whatever
+  else you send (src/stops.stet).
 - A test is held just when it's over JUMP from the estimate and from any result that's already held.
   How far apart two printed levels are is only tested.
 - A held test leaves the level, the consumption, the age and the record of tests as they were. Any
@@ -278,5 +288,5 @@ Also:
 
 ## What's checked at run time
 That a tank's clock and running totals stay under 2^63, which takes over a thousand simulated years
-at the largest settings, and the library's own checks as it stores a dose in the history. A
+at the largest settings, and the library's own checks as it stores a dose, a name or a reaction. A
 failure would end that connection and leave the tank as it was.

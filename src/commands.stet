@@ -24,7 +24,7 @@ pub fn run(edit reef: Reef, command: Command) -> Text {
   claim if fails { identical(reef, old reef) }
 
   // No command ends its connection, unless a running total or the clock passes 2^63, or the
-  // library's table that holds the history panics.
+  // library's tables that hold the history, the names and the reactions panic.
   claim never panics except [units.tally, units.later, Table.put, Table.remove]
 
   // Only `run` moves the clock, and only the reset of a sensor or salinity alarm wipes the books.
@@ -39,6 +39,15 @@ pub fn run(edit reef: Reef, command: Command) -> Text {
   claim command is :set_mixing_time(_) or reef.doser.mixing_time == old reef.doser.mixing_time
   claim command is :expect_evaporation(_) or reef.books.expected == old reef.books.expected
 
+  // Only what's on the shelf is dosed, and only its own command puts an additive there.
+  claim reef.doser.has_dosed_from_shelf_of(old reef.doser)
+  claim reef.doser.has_doses_of(old reef.doser) and reef.doser.has_names_of(old reef.doser)
+  claim (command is :add_additive(_) and succeeds)
+    or reef.doser.has_added_nothing_since(old reef.doser)
+  claim if command is :remove_additive(name) {
+    succeeds == ((old reef.doser).has_on_shelf(name) and not (old reef).has_target_using(name))
+  }
+
   // Consumption comes only from the keeper's tests, or the keeper's word.
   claim command is :enter_test(_, _) | :set_consumption(_, _)
     or reef.planner.has_learned_nothing_since(old reef.planner)
@@ -47,6 +56,14 @@ pub fn run(edit reef: Reef, command: Command) -> Text {
   claim reef.has_heeded_guards_of(old reef)
   claim command is :enter_test(_, _) | :set_guard(_, _, _) | :clear_guard(_)
     or reef.planner.is_guarded_as(old reef.planner)
+
+  // A mineral's test or guard leaves the others' held results alone, and a new guard keeps its own.
+  claim every i, was in old reef.planner.plans {
+    (command is :enter_test(mineral, _) | :clear_guard(mineral) and Int(mineral) == i)
+      or identical(reef.planner.plans[i].held(), was.held())
+  }
+
+  claim command is not :enter_test(_, _) or succeeds
 
   // No other command clears an alarm, and no fresh water goes in while there's one.
   claim if command is :reset_alarm(seen) {
@@ -84,12 +101,27 @@ pub fn run(edit reef: Reef, command: Command) -> Text {
     :expect_evaporation(expected) => reef.expect_evaporation(expected)
     :reset_alarm(seen) => reef.reset_alarm(seen)
     :enter_salinity(level) => reef.enter_salinity(level)
-    :add_additive(additive) => reef.add_additive(additive)
-    :remove_additive(name) => reef.remove_additive(reef.doser.find(name))
-    :set_limit(name, limit) => reef.set_limit(reef.doser.find(name), limit)
+    :add_additive(additive) => {
+      reef.add_additive(additive)
+      prove has_done(reef, old reef, command)
+    }
+    :remove_additive(name) => {
+      reef.remove_additive(reef.doser.find(name))
+      prove has_done(reef, old reef, command)
+    }
+    :set_limit(name, limit) => {
+      reef.set_limit(reef.doser.find(name), limit)
+      prove has_done(reef, old reef, command)
+    }
     :stock_additive(name, stock) => reef.stock_additive(reef.doser.find(name), stock)
-    :dose(name, volume) => reef.dose(reef.doser.find(name), volume, :manual)
-    :mark_reacting(a, b) => reef.mark_reacting(reef.doser.find(a), reef.doser.find(b))
+    :dose(name, volume) => {
+      reef.dose(reef.doser.find(name), volume, :manual)
+      prove has_done(reef, old reef, command)
+    }
+    :mark_reacting(a, b) => {
+      reef.mark_reacting(reef.doser.find(a), reef.doser.find(b))
+      prove has_done(reef, old reef, command)
+    }
     :set_mixing_time(minutes) => reef.set_mixing_time(minutes)
     :enter_test(mineral, level) => {
       reef.enter_test(mineral, level)
@@ -100,6 +132,7 @@ pub fn run(edit reef: Reef, command: Command) -> Text {
     :set_target(mineral, level, name, pace) => {
       target = Target { level, additive: reef.doser.find(name), pace: pace else mineral.usual_pace }
       reef.set_target(mineral, target)
+      prove has_done(reef, old reef, command)
     }
     :clear_target(mineral) => reef.set_target(mineral, none)
     :set_guard(mineral, age, jump) => reef.set_guard(mineral, age, jump)
@@ -113,8 +146,8 @@ pub fn run(edit reef: Reef, command: Command) -> Text {
 spec fn has_done(reef: Reef, before: Reef, command: Command) -> Bool {
   (doser, additives) = (reef.doser, before.doser.additives)
   match command {
-    :add_additive(additive) => doser.additives.size == additives.size + 1
-      and any _, added in doser.additives { identical(added, additive) }
+    :add_additive(additive) => doser.has_added(before.doser, additive)
+    :remove_additive(name) => reef.has_only_removed(before, name)
     :set_limit(name, limit) => every id, was in additives {
       doser.additives.get(id)?.daily_limit == if was.name == name { limit } else { was.daily_limit }
     }

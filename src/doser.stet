@@ -48,6 +48,21 @@ pub type Doser {
     every other_id, other in @additives { other_id == id or other.name != additive.name }
   }
 
+  // A name has one id for good, so what's claimed of an id holds however often it's added again.
+  claim every id: AdditiveId {
+    if @names.get(id) is some(name) { id < @names.size() and @ids.get(name) == id }
+  }
+
+  claim every name: Name {
+    if @ids.get(name) is some(id) { @names.get(id) == name }
+  }
+
+  claim every method { @has_names_of(old self) }
+
+  // Only what's on the shelf is dosed, and only `add` puts anything there.
+  claim every method { @has_dosed_from_shelf_of(old self) }
+  claim every method except [add] { @has_added_nothing_since(old self) }
+
   // A day's total always fits in a Volume, since every limit does.
   claim every id: Int {
     every end: Int { days_total(@given, id, end) <= 1_000_000 * liter }
@@ -89,6 +104,43 @@ pub type Doser {
   claim every method except [remove] { @has_additives_of(old self) }
   claim every method except [set_limit, remove] { @has_limits_of(old self) }
 
+// That's the id's name, whether or not it's on the shelf.
+pub spec fn Doser.calls(self, id: AdditiveId, name: Name) -> Bool { @names.get(id) == name }
+
+pub spec fn Doser.has_names_of(self, before: Doser) -> Bool {
+  every id: AdditiveId {
+    not before.names.has(id) or @names.get(id) == before.names.get(id)
+  }
+}
+
+pub spec fn Doser.has_on_shelf(self, name: Name) -> Bool {
+  any _, additive in @additives { additive.name == name }
+}
+
+pub spec fn Doser.has_dosed_from_shelf_of(self, before: Doser) -> Bool {
+  every i in before.given.size..@given.size { before.additives.has(@given[i].additive) }
+}
+
+pub spec fn Doser.has_added_nothing_since(self, before: Doser) -> Bool {
+  every id, _ in @additives { before.additives.has(id) }
+}
+
+// That additive is last on the shelf, and is the only new one.
+pub spec fn Doser.has_added(self, before: Doser, additive: Additive) -> Bool {
+  @additives.size == before.additives.size + 1
+    and identical(@additives.value_at(before.additives.size), additive)
+    and every id, other in @additives { before.additives.has(id) or other.name == additive.name }
+}
+
+// That name is off the shelf, and nothing else has changed.
+pub spec fn Doser.has_only_removed(self, before: Doser, name: Name) -> Bool {
+  identical(self, Doser { ..before, additives: @additives })
+    and @has_added_nothing_since(before)
+    and every id, was in before.additives {
+      if was.name == name { not @additives.has(id) } else { identical(@additives.get(id), was) }
+    }
+}
+
 pub spec fn Doser.has_limits_of(self, before: Doser) -> Bool {
   every id, was in before.additives { @additives.get(id)?.daily_limit == was.daily_limit }
 }
@@ -127,6 +179,9 @@ pub fn Doser.visit_tables(edit self, edit visitor: Visitor) {
 
 // A name that's added again gets its old id, so that its doses and reactions still bind it.
 pub fn Doser.add(edit self, take additive: Additive) {
+  claim succeeds == (not (old self).has_on_shelf(additive.name) and old @additives.size < 16)
+  claim if succeeds { @has_added(old self, additive) } else { identical(self, old self) }
+
   if @additives.any((_, other) => other.name == additive.name) { fail Refusal.exists }
   if @additives.size >= max_additives { fail Refusal.quota }
   id = @ids.get(additive.name) else @names.size()
@@ -140,6 +195,7 @@ pub fn Doser.remove(edit self, id: AdditiveId) { @additives.retain((other, _) =>
 
 pub fn Doser.find(self, name: Name) -> AdditiveId {
   claim if succeeds { @additives.get(result)?.name == name }
+  claim succeeds == @has_on_shelf(name)
 
   for id, additive in @additives {
     if additive.name == name { return id }
@@ -149,6 +205,8 @@ pub fn Doser.find(self, name: Name) -> AdditiveId {
 }
 
 pub fn Doser.name_of(self, id: AdditiveId) -> Name {
+  claim @calls(id, result)
+
   @names.get(id) else panic("an id has no name")
 }
 

@@ -12,7 +12,7 @@ import ./planner { Plan, Planner, Target, Turn }
 import ./refusal { Refusal }
 import ./salt_books { SaltBooks }
 import ./sensor { Fault }
-import ./units { day, later, Level, Minute, TankSize, Volume }
+import ./units { day, later, Level, Minute, Name, TankSize, Volume }
 import ./water { Mineral, Water }
 import ./water_change { WaterChange }
 
@@ -41,6 +41,12 @@ pub type Reef {
 
   // The controller never changes a limit for itself.
   claim every method except [set_limit, remove_additive] { @doser.has_limits_of(old @doser) }
+
+  // Only what's on the shelf is dosed, and a dose keeps its additive's name.
+  claim every method {
+    @doser.has_dosed_from_shelf_of(old @doser) and @doser.has_names_of(old @doser)
+  }
+  claim every method except [add_additive] { @doser.has_added_nothing_since(old @doser) }
 
   // The history is of those same doses.
   claim @history.recorded == @doser.given
@@ -194,7 +200,9 @@ pub fn Reef.pass_minute(edit self) {
   prove @holds_sensor_to(found)
   @pump_water_change()
   prove @holds_sensor_to(found)  // No pump undoes what the audit found.
+  prove identical(@doser, old @doser) and @planner.is_guarded_as(old @planner)
   @dose_automatically()
+  prove @has_heeded_guards_of(old self)
   @now = later(@now, 1)
 }
 
@@ -316,15 +324,29 @@ fn Reef.pump_water_change(edit self) {
 
 // ## Additives
 
-pub fn Reef.add_additive(edit self, take additive: Additive) { @doser.add(additive) }
+pub fn Reef.add_additive(edit self, take additive: Additive) {
+  claim if succeeds { @doser.has_added(old @doser, additive) } else { identical(self, old self) }
+
+  @doser.add(additive)
+}
 
 pub fn Reef.remove_additive(edit self, id: AdditiveId) {
+  require @doser.additives.has(id)
+  spec name = (old @doser).additives[id].name
+  claim fails == (old self).has_target_using(name)
+  claim if succeeds { @has_only_removed(old self, name) } else { identical(self, old self) }
+
   if @planner.plans.any(plan => plan.target?.additive == id) { fail Refusal.in_use }
   @doser.remove(id)
 }
 
 pub fn Reef.set_limit(edit self, id: AdditiveId, limit: Volume) {
   require @doser.additives.has(id)
+  spec name = (old @doser).additives[id].name
+  claim every other, was in old @doser.additives {
+    @doser.additives.get(other)?.daily_limit
+      == if was.name == name { limit } else { was.daily_limit }
+  }
 
   @doser.set_limit(id, limit)
 }

@@ -104,6 +104,19 @@ spec fn Reef.has_only_dosed_since(self, before: Reef) -> Bool {
     and @change == before.change
 }
 
+// ## Additives
+
+pub spec fn Reef.has_target_using(self, name: Name) -> Bool {
+  any plan in @planner.plans {
+    plan.target is some(target) and @doser.calls(target.additive, name)
+  }
+}
+
+// But for the shelf, all is as it was, including the history, the water and the estimates.
+pub spec fn Reef.has_only_removed(self, before: Reef, name: Name) -> Bool {
+  identical(self, Reef { ..before, doser: @doser }) and @doser.has_only_removed(before.doser, name)
+}
+
 // ## Guards
 
 // No automatic dose since then was of a mineral whose guard, as it stood, barred it at that minute.
