@@ -213,6 +213,7 @@ pub fn Planner.due_turns(self, now: Minute) -> List<Turn> {
 
   var turns = List<Turn>()
   for done, plan in @plans {
+    // Each plan so far that's due has its turn.
     invariant every seen in @plans[..done] {
       if seen.is_due(now) {
         any turn in turns { turn.mineral == seen.mineral }
