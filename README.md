@@ -180,33 +180,35 @@ reply is put into words. They assume that the standard library works as it says.
 - Each dose comes at least the mixing time after every dose that it's marked as reacting with.
 - `limit`, `mixing` and `react` set what you sent. Nothing else changes the mixing time, or the limit
   of an additive that's on the shelf.
-- A dose that breaks neither rule is given, unless it's of nothing, the bottle is short or the quota
-  of manual doses is used up.
+- A dose that the limit and the mixing time allow is given, unless it's of nothing, the bottle is
+  short or the quota of manual doses is used up.
 - Each dose is recorded with the tank's minute, and comes from the bottle of the additive that it
   names. Unless the tank spills, the water gains that additive's mineral at its strength, and no
   other. No additive gets in any other way.
 - `history` gets those same doses, numbered in order, with none left out of the latest 10,000.
 - The controller never asks for a dose that would be refused.
-- It does dose. A mineral whose last turn was an hour ago or more gets some of its additive in that
-  minute, if the rules, its guard and the bottle allow it, no unpaused additive that reacts with it is
-  ahead in line, and no fill is pending. Both its estimated shortfall and an hour of its pace have to
-  be worth 4 microliters, and a millionth of a unit. How much it gets is only tested, and so is that
-  the estimates are numbers in range, which this assumes.
+- A mineral that's estimated to be below its target does get a dose at its hourly turn, if the limit,
+  the mixing time, its guard and the bottle allow it, and no additive that reacts with it is ahead in
+  line. The proof leaves out the time while a fill is pending, and a shortfall or an hour's pace
+  that's under 4 microliters of additive or a millionth of a dKH or ppm.
+
+How much the controller doses is only tested, so the only proved cap on it is the daily limit.
 
 **Removing an additive**
 - `remove` is accepted just when that name is on the shelf and no target uses it. It takes that one
   off and changes nothing else: not the history, the water, an estimate, a target, a reaction or
   another additive. That the others keep their order is only tested.
 - After that, no dose has that name, manual or automatic, until you add it again (src/stops.stet).
-- A dose keeps its name for good. The limit and the mixing time above count every dose of a name,
-  and every reaction marked for it, from before it was removed too.
+- If you add that name again, its earlier doses still count toward its limit, and its reactions still
+  hold. A past dose never changes its name.
 
 **Guards**
 - A guarded mineral gets no automatic dose while its last accepted test is AGE old or more.
 - Once a high result is held, it gets none until a test is accepted or its guard is removed, whatever
   else you send (src/stops.stet).
-- A test is held just when it's over JUMP from the estimate and from any result that's already held.
-  How far apart two printed levels are is only tested.
+- A guarded mineral's test is held just when it's over JUMP from the estimate and from any result
+  that's already held. With no estimate yet, it's accepted. Comparing the levels as they're printed
+  is only tested.
 - A held test leaves the level, the consumption, the age and the record of tests as they were. Any
   other sets the level, starts the age again and drops the held result.
 - Only a mineral test or `guard` changes a guard, its held result or the time of its last test.
@@ -216,15 +218,16 @@ reply is put into words. They assume that the standard library works as it says.
 
 **Consumption**
 - It's never worked out from two tests with an alarm between them, or closer together than 2 days for
-  alkalinity and 5 for the others.
+  alkalinity and 5 for the others. That doesn't limit how wrong it can be: water changes between the
+  tests multiply a kit's error (see REVIEWS.md).
 - Only a mineral test or `consumption` changes it. That a test does give one, and the right one, is
   only tested.
-- `consumption` sets what you sent, and leaves no earlier one for a corrected typo to go back to.
+- `consumption` sets what you sent, and correcting a typo never brings back the value from before.
 
 **The sensor and the alarm** (src/watch.stet)
 
-Take the reading of any minute, of a new tank, or of a reset that clears `reads_low`, `reads_high`
-or `salinity`. Until the next such reset, whatever commands you send and whatever the sensor says:
+Start from any minute's sensor reading. Whatever commands you send and whatever the sensor says,
+these hold until you next reset a `reads_low`, `reads_high` or `salinity` alarm:
 - The fresh water added is at most what that reading showed to be missing (not counting drained
   water), plus 0.5% of the tank, plus the most that you expected to evaporate since.
 - The alarm is on in the very minute that the water lost since, going by the sensor and the pumps, is
@@ -233,16 +236,18 @@ or `salinity`. Until the next such reset, whatever commands you send and whateve
   raised no alarm is off by at most 0.5% of the tank plus the gap between the least and the most
   that you expected over that time.
 
-Each minute's expected evaporation is rounded outward to a microliter. The gap grows with time, so a
-slow drift can stay inside it. Each such reset starts a new allowance, from a reading that may be
-0.5% of the tank from the volume that you sent.
+That gap grows by 1% of the tank a day at the starting settings, so a slow drift can stay inside it.
+The three rules also hold from a new tank's reading, and start afresh from the reading at each such
+reset, which may be 0.5% of the tank from the volume that you sent. Each minute's expected
+evaporation is rounded outward to a microliter.
 
 Also:
 - After `reads_low`, `reads_high` or `salinity`, the alarm stays on and no fresh water goes in until
   you reset it with a volume that's within 0.5% of the tank of the sensor's reading.
 - A reset is accepted just when the table of commands says, and then clears the alarm.
-- In a tank that's left to run, with no water change, no dose and an expected evaporation within 1%
-  to 2%, a stuck sensor raises the alarm within a day, wherever it sticks.
+- A stuck sensor raises the alarm within a day, wherever it sticks, if you expect 1% to 2% to
+  evaporate and only let time pass. The proof leaves out any day with a water change or a dose, **even
+  an automatic one.** Doses that add 1% of the tank a day can hide a stuck sensor for months.
 - An honest sensor never gets `reads_low` or `reads_high`, so long as it has always been honest,
   evaporation has stayed in the expected range, and the tank has neither spilled nor run dry.
 - As time passes, `no_fresh_water` and `unfinished_change` go off just when the table above says,
@@ -250,7 +255,8 @@ Also:
 - Only a reset clears or changes the alarm, and no fresh water goes in while it's on.
 - After a salinity test that's over 2% from the controller's account of the salt, no fresh water goes
   in until you've reset a `salinity`, `reads_low` or `reads_high` alarm. If you reset another that
-  was hiding it, the alarm is back in the next minute.
+  was hiding it, the alarm is back in the next minute. Resetting one of those three wipes the account,
+  so the next salinity test is believed, whatever it says.
 
 **Water and salt**
 - No fresh water goes in while any drained water hasn't been replaced by saltwater, whatever the
@@ -260,8 +266,8 @@ Also:
   Evaporation removes no salt, and a drain keeps the salinity, to within rounding.
 - The tank's volume is exactly what it started with, plus what went in, less what came out.
 - The top-off runs in every minute when the sensor reads 0.1% low or more, there's fresh water, and
-  there's no alarm or water change. So a new tank that's left to run stays within 0.1% of full with
-  no alarm, until its fresh water runs out or it spills (src/duties.stet).
+  there's no alarm or water change. So a new tank that's left to run raises no alarm and never falls
+  0.1% below full, until its fresh water runs out or it spills (src/duties.stet).
 - If no change is open, one of up to half the tank that there's saltwater for is accepted. Left to
   run, it's drained and refilled within 202 minutes. It drains less only if the tank nears 10%.
 
@@ -275,7 +281,8 @@ Also:
   that a true salinity test raises no alarm.
 - That resetting with the true volume, however often, doesn't help a lying sensor flood the tank.
 - The estimates, the correction of typos, the size and pace of automatic doses, and that reacting
-  additives all get a turn.
+  additives all get a turn. The proof that a mineral does get its dose assumes that its estimates are
+  numbers in range.
 - That a guarded mineral's doses are the same as an unguarded one's but for its pauses, and that it
   catches up only at its pace.
 - Which warnings are listed, and their numbers.
