@@ -343,3 +343,23 @@ test "a correction replaces a known consumption only with one that it measures" 
   tank.run(["test t salinity 30", "test t alkalinity 7.1"])
   expect daily_use(edit tank, :alkalinity) == "0.300"
 }
+
+test "a test doesn't undo the consumption that has just been set" {
+  var tank = tank_after(["additive t soda alkalinity 0.05 100ml 10L", "target t alkalinity 8 soda"])
+  tank.run(["guard t alkalinity 14d 1", "uptake t alkalinity 1.5", "consumption t alkalinity 1.5"])
+  tank.run(["test t alkalinity 8", "run t 7d", "uptake t alkalinity 0.3"])
+  tank.run(["consumption t alkalinity 0.3", "test t alkalinity 7.946"])
+  expect tank.send("minerals t").contains("level=7.946 daily_use=0.300")
+  tank.run(["run t 7d"])
+  expect tank.field("truth t", "alkalinity") == "7.984"
+}
+
+test "a test still counts if the consumption is set in its own minute, but not in the next" {
+  var tank = tank_after(["test t alkalinity 8", "consumption t alkalinity 2"])
+  tank.run(["run t 2d", "test t alkalinity 7"])
+  expect daily_use(edit tank, :alkalinity) == "0.500"
+  tank.run(["run t 1m", "consumption t alkalinity 2", "run t 2d", "test t alkalinity 6"])
+  expect daily_use(edit tank, :alkalinity) == "2.000"
+  tank.run(["run t 2d", "test t alkalinity 5"])
+  expect daily_use(edit tank, :alkalinity) == "0.500"
+}
