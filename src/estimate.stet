@@ -30,6 +30,7 @@ pub type Estimate {
   pub readonly level: F64? = none,
   pub readonly daily_use: F64? = none,
   pub readonly tested_at: Minute? = none,  // the last test, whether or not it was a fair sample
+  told_at: Minute = 0,                     // when the keeper last set the daily use
   samples: List<Sample> = [],
   was_fair: Bool = false,                     // The previous test is the last sample,
   earlier_use: F64? = none,                   // and this is the daily use without it.
@@ -81,7 +82,8 @@ fn Estimate.add_sample(edit self, now: Minute, level: Level, least_span: Int) {
 }
 
 // This didn't come from the previous test, so correcting that one doesn't take it back.
-pub fn Estimate.set_daily_use(edit self, daily: Level) {
+pub fn Estimate.set_daily_use(edit self, now: Minute, daily: Level) {
+  @told_at = now
   @daily_use = daily
   @earlier_use = daily
 }
@@ -136,19 +138,21 @@ pub fn Estimate.record_new_water(edit self, now: Minute, share: F64, new_level: 
 pub spec fn Estimate.has_learned_nothing_since(self, before: Estimate) -> Bool {
   identical(@daily_use, before.daily_use)
     and identical(@earlier_use, before.earlier_use)
+    and @told_at == before.told_at
     and (@is_interrupted or not before.is_interrupted)
     and @samples.size == before.samples.size
     and every i, sample in @samples { sample.at == before.samples[i].at }
 }
 
-// That's the consumption, with no other to go back to, and the level and the tests are as they
-// were.
-pub spec fn Estimate.has_been_told(self, before: Estimate, daily: Level) -> Bool {
-  identical(self, Estimate { ..before, daily_use: daily, earlier_use: daily })
+// That's the consumption as of that minute, with no other to go back to, and the level and the
+// tests are as they were.
+pub spec fn Estimate.has_been_told(self, before: Estimate, now: Minute, daily: Level) -> Bool {
+  identical(self, Estimate { ..before, daily_use: daily, earlier_use: daily, told_at: now })
 }
 
 // Only the new test has begun to count. The consumption is one that was known already, or else was
-// worked out from a test that still counted, and was at least that span earlier.
+// worked out from a test that still counted, was at least that span earlier, and wasn't from before
+// the keeper last set one.
 pub spec fn Estimate.has_learned_fairly(
   self,
   before: Estimate,
@@ -157,11 +161,14 @@ pub spec fn Estimate.has_learned_fairly(
   span: Int,
 ) -> Bool {
   is_measured = @daily_use is some(daily) and any sample in before.samples {
-    now - sample.at >= span and identical(daily, sample.daily_use_to(now, level))
+    now - sample.at >= span
+      and sample.at >= before.told_at
+      and identical(daily, sample.daily_use_to(now, level))
   }
 
   (before.knows(@daily_use) or (is_measured and not before.is_interrupted))
     and before.knows(@earlier_use)
+    and @told_at == before.told_at
     and every sample in @samples {
       @is_interrupted or sample.at == now or before.counts_test_at(sample.at)
     }

@@ -420,13 +420,13 @@ pub fn Reef.enter_test(edit self, mineral: Mineral, level: Level) {
 pub fn Reef.set_consumption(edit self, mineral: Mineral, daily: Level) {
   claim every i, was in old @planner.plans {
     if i == Int(mineral) {
-      @planner.plans[i].estimate.has_been_told(was.estimate, daily)
+      @planner.plans[i].estimate.has_been_told(was.estimate, @now, daily)
     } else {
       identical(@planner.plans[i], was)
     }
   }
 
-  @planner.set_consumption(mineral, daily)
+  @planner.set_consumption(mineral, @now, daily)
 }
 
 // As far as the controller can tell, the tank is within 0.5% of what it should hold. The sensor can
