@@ -36,6 +36,7 @@
 15. No guard or warning raises an alarm or stops the top-off.
 16. An additive that I've removed is never dosed, by hand or automatically, unless I add it again.
 17. Removing an additive never changes the history, the water or an estimate.
+18. No consumption is measured from a test in a minute before I last set it.
 
 ## Other rules that a user would notice
 - A tank spills above 110% of its size, and neither evaporates nor drains below 10%.
@@ -51,9 +52,7 @@
 - An accepted test within the hour replaces the previous one, and takes back the consumption that it
   gave, but not one that I set. Of a long run of such tests, one an hour is kept, if the next is
   within 2% of it.
-- A typo's correction that measures a consumption replaces one that I set in between.
 - A typo that's corrected across an alarm gives no consumption.
-- Setting a consumption doesn't stop the earlier tests from counting toward the next one.
 - A guard's JUMP has to be 0.001 or more as it's sent, and is then rounded as it's printed.
 - A held result stays high or low as it was when entered, wherever the estimate goes. A wider JUMP
   doesn't accept it, and it's compared with the next test by the JUMP of that time.

@@ -93,7 +93,7 @@ is `alkalinity` (in dKH), `calcium` or `magnesium` (in ppm). Salinity is in ppt.
 | `mixing TANK TIME` | Set the mixing time, from a minute to a day. It starts at 30 minutes. |
 | `dose TANK ADDITIVE VOLUME` | Dose by hand, at once. |
 | `test TANK MINERAL LEVEL` | Enter a test result. Two give a daily consumption once they're 2 days apart for alkalinity, or 5 for calcium and magnesium, with no alarm between them. During an alarm, or when the sensor reads over 0.5% from full (less any drained water), a test only sets the level, and the reply is `ok consumption=skipped`. To correct a typo, send it again within the hour, even if an alarm came between. A guard may hold the result instead (see Guards). |
-| `consumption TANK MINERAL LEVEL` | Set the daily consumption, even before any test. It stays until a later test gives another, and correcting a typo doesn't take it back. |
+| `consumption TANK MINERAL LEVEL` | Set the daily consumption, even before any test. It stays until a later test gives another, and correcting a typo doesn't take it back. That mineral's tests from earlier minutes stop counting toward a measurement. Those in the same minute count, whether you send them before or after. |
 | `target TANK MINERAL LEVEL ADDITIVE [PACE]` | Once there's a test, dose hourly to replace consumption and climb to LEVEL by PACE a day. The usual pace is 0.5 dKH, 10 ppm calcium or 25 ppm magnesium. |
 | `target TANK MINERAL off` | Stop that dosing. |
 | `guard TANK MINERAL AGE JUMP` | Guard a mineral against old tests and wrong ones (see Guards). AGE is 1h to 366d, and JUMP at least 0.001. Sending it again changes only those two. |

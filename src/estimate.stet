@@ -71,6 +71,7 @@ fn Estimate.replaces_previous(self, now: Minute, level: Level) -> Bool {
 fn Estimate.add_sample(edit self, now: Minute, level: Level, least_span: Int) {
   if @is_interrupted { @samples.clear() }
   @is_interrupted = false
+  @samples.retain(sample => sample.at >= @told_at)
   @earlier_use = @daily_use
   @samples.push(Sample { at: now, unconsumed: level })
   if @samples.find_last_where(sample => now - sample.at >= preferred_span) is some(first) {
@@ -81,7 +82,8 @@ fn Estimate.add_sample(edit self, now: Minute, level: Level, least_span: Int) {
   if now - baseline.at >= least_span { @daily_use = baseline.daily_use_to(now, level) }
 }
 
-// This didn't come from the previous test, so correcting that one doesn't take it back.
+// This didn't come from the previous test, so correcting that one doesn't take it back. The corals
+// may have changed, so the tests from earlier minutes stop counting.
 pub fn Estimate.set_daily_use(edit self, now: Minute, daily: Level) {
   @told_at = now
   @daily_use = daily

@@ -335,10 +335,10 @@ test "a known consumption outlasts a corrected typo, until a test gives another"
   expect daily_use(edit tank, :alkalinity) == "0.494"
 }
 
-test "a correction replaces a known consumption only with one that it measures" {
+test "a correction isn't measured from before the consumption was set, and doesn't take it back" {
   var tank = tank_after(["test t alkalinity 8", "run t 2d", "test t alkalinity 0.7"])
   tank.run(["consumption t alkalinity 0.3", "test t alkalinity 7"])
-  expect daily_use(edit tank, :alkalinity) == "0.500"
+  expect daily_use(edit tank, :alkalinity) == "0.300"
 
   tank.run(["test t salinity 30", "test t alkalinity 7.1"])
   expect daily_use(edit tank, :alkalinity) == "0.300"
