@@ -121,3 +121,13 @@ test "a dose that waited for days makes up for only one" {
   expect tank.send("history t 6")
     == "ok lines=1\nnumber=7 minute=7920 additive=soda ml=40.000 source=auto"
 }
+
+test "a mineral falls short, with a warning, rather than its doses overflow the tank" {
+  var tank = tank_after(["additive t kalk alkalinity 0.0011 5L 500L", "uptake t alkalinity 2"])
+  tank.run(["consumption t alkalinity 2", "test t alkalinity 8", "target t alkalinity 8 kalk"])
+  expect tank.field("run t 60d", "alarm") == "none"
+  expect tank.field("truth t", "spilled_l") == "0.000"
+  expect 209.0 <= tank.number("truth t", "water_l") <= 210.0
+  expect tank.send("warnings t")
+    == "ok lines=2\nwarning=off_target mineral=alkalinity\nwarning=overfull"
+}

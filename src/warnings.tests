@@ -137,3 +137,17 @@ test "an estimate that's too large to count in thousandths is far from any level
     "bottle mineral=calcium days_left=0",
   ])
 }
+
+test "an overfull tank is a warning, and gets no automatic dose, even while it's drained" {
+  var tank = dosed_tank_after(["test t alkalinity 8", "additive t kalk calcium 0.001 20L 100L"])
+  tank.run(["dose t kalk 4L"])
+  check_warnings(edit tank, [])
+  expect tank.send("dose t kalk 7L") == "ok"
+  check_warnings(edit tank, ["overfull"])
+
+  tank.run(["drain t 20L", "run t 7h"])
+  check_warnings(edit tank, ["overfull"])
+  expect not tank.send("history t").contains("source=auto")
+  tank.run(["run t 3h"])
+  expect tank.field("history t 2", "additive") == "soda"
+}
