@@ -57,6 +57,9 @@ pub fn run(edit reef: Reef, command: Command) -> Text {
   claim command is :enter_test(_, _) | :set_guard(_, _, _) | :clear_guard(_)
     or reef.planner.is_guarded_as(old reef.planner)
 
+  // With an honest sensor, only a manual dose can take the tank over 105%.
+  claim command is :dose(_, _) or reef.has_not_flooded_since(old reef)
+
   // A mineral's test or guard leaves the others' held results alone, and a new guard keeps its own.
   claim every i, was in old reef.planner.plans {
     (command is :enter_test(mineral, _) | :clear_guard(mineral) and Int(mineral) == i)

@@ -105,6 +105,10 @@ pub type Reef {
   // No automatic dose gets past a guard. Only `take_turn` asks `dose` for one.
   claim every method except [dose] { @has_heeded_guards_of(old self) }
 
+  // No automatic dose takes the fullness over 105%. So with an honest sensor, nothing but a manual
+  // dose takes the water there, now or when what was drained is put back.
+  claim every method except [dose] { @has_left_room_since(old self) }
+
   // Only a test or a change of guard drops a held result, or moves the minute when a test is too
   // old.
   claim every method except [enter_test, set_guard, clear_guard] {

@@ -104,6 +104,27 @@ spec fn Reef.has_only_dosed_since(self, before: Reef) -> Bool {
     and @change == before.change
 }
 
+// ## Overflow
+
+// That volume, with all the drained water put back, is at most 105% of the tank.
+spec fn Reef.is_within_105_percent(self, volume: Int) -> Bool {
+  (volume + @aquarium.flows.drained - @aquarium.flows.filled) * 100 <= @aquarium.size * 105
+}
+
+// If there has been a dose, the sensor shows that it fitted.
+spec fn Reef.has_left_room_since(self, before: Reef) -> Bool {
+  (@doser.given.size == before.doser.given.size or @is_within_105_percent(@aquarium.reading()))
+    and @has_not_flooded_since(before)
+}
+
+// With an honest sensor, the water and what's owed of it have stayed within 105%, or haven't risen.
+pub spec fn Reef.has_not_flooded_since(self, before: Reef) -> Bool {
+  (water, was) = (@aquarium.water.volume, before.aquarium.water.volume)
+  before.aquarium.sensor.fault is not :honest
+    or @is_within_105_percent(water)
+    or water + @change.owed <= was + before.change.owed
+}
+
 // ## Additives
 
 pub spec fn Reef.has_target_using(self, name: Name) -> Bool {
