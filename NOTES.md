@@ -37,6 +37,7 @@
 16. An additive that I've removed is never dosed, by hand or automatically, unless I add it again.
 17. Removing an additive never changes the history, the water or an estimate.
 18. No consumption is measured from a test in a minute before I last set it.
+19. With an honest sensor, no automatic dose takes the tank over 105%.
 
 ## Other rules that a user would notice
 - A tank spills above 110% of its size, and neither evaporates nor drains below 10%.
@@ -62,6 +63,8 @@
 - An estimated level assumes a full tank, less what's been drained. So one from a test of
   concentrated or diluted water stays off by that much until the next test.
 - An automatic dose shrinks to fit the limit and the bottle, and a manual one is refused whole.
+- An automatic dose doesn't shrink to fit under 105%. So one of over 5% of the tank is never given to
+  a full tank, and no `overfull` warning says why.
 - An automatic dose is rounded down to the microliter, so an additive that's too strong for an hour's
   dose to reach one is never given.
 - Reacting additives take turns, the longest wait first. A dose that had to wait makes up for a day

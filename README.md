@@ -116,6 +116,12 @@ A kit's error still passes into the estimate of consumption, and the controller 
 a later test gives another. Magnesium results that are 20 ppm too far apart after 5 days add 4 ppm a
 day.
 
+The *fullness* is the sensor's reading plus the drained water that's still owed. If an automatic dose
+would take it over 105% of the tank, that turn passes with no dose, as a paused mineral's does (see
+Guards), and the mineral may fall short. Manual doses aren't checked. **This trusts the sensor:** one
+that reads low lets doses overflow the tank, and one that reads high can stop them, even after it has
+raised the alarm.
+
 There can be 100 tanks, of 1 to 100,000 liters. Each has up to 16 additives at a time, takes 1,000
 manual doses a day and remembers its last 10,000 doses. It also remembers each removed additive's name
 and reactions, until it's dropped. One `run` lasts up to 366 days, which holds up other clients for up
@@ -142,8 +148,8 @@ A paused mineral's hourly turns pass with no dose, and hold up no other additive
 up only at the target's pace. You can still dose it by hand.
 
 ## Warnings
-`warnings TANK` lists what's true now, by mineral and then in this order, with `fresh` last. A warning
-raises no alarm, stops nothing and needs no reset.
+`warnings TANK` lists what's true now, by mineral and then in this order, with `overfull` and `fresh`
+last. A warning raises no alarm, stops nothing and needs no reset.
 
 | Line | When |
 |-|-|
@@ -152,11 +158,12 @@ raises no alarm, stops nothing and needs no reset.
 | `warning=off_target mineral=M` | The estimate is over 1 dKH, 20 ppm calcium or 50 ppm magnesium from the target, either way, as they're printed. |
 | `warning=limit mineral=M need_ml=20.000` | The additive's limit is under a day's need. |
 | `warning=bottle mineral=M days_left=6` | The bottle is empty, or holds under 7 days' need. |
+| `warning=overfull` | The fullness is over 102% of the tank. |
 | `warning=fresh days_left=2` | The fresh reservoir holds under 3 days of the most evaporation that you expect. |
 
-The middle four apply only to a mineral with a target, guarded or not. A day's need is the volume of
-the target's additive that replaces a day's consumption in a full tank, to the nearest microliter, or
-0 if the consumption is unknown. Days are rounded down, and an empty bottle has 0.
+Those from `stale` to `bottle` apply only to a mineral with a target, guarded or not. A day's need is
+the volume of the target's additive that replaces a day's consumption in a full tank, to the nearest
+microliter, or 0 if the consumption is unknown. Days are rounded down, and an empty bottle has 0.
 
 ## The alarm
 | `alarm=` | |

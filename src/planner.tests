@@ -131,3 +131,50 @@ test "a mineral falls short, with a warning, rather than its doses overflow the 
   expect tank.send("warnings t")
     == "ok lines=2\nwarning=off_target mineral=alkalinity\nwarning=overfull"
 }
+
+// A tank that loses no water, and asks for 1 L of kalk at each turn, after a manual dose.
+fn filled_tank(extra: Str) -> Script {
+  var tank = tank_after(["evaporation t 0L", "expect t 0L 0L", lime])
+  tank.run(["additive t kalk alkalinity 0.002 100L 100L", "test t alkalinity 1"])
+  tank.run(["additive t water magnesium 0.000001 20L 20L", "dose t water {extra}"])
+  tank.run(["target t alkalinity 100 kalk 24"])
+  tank
+}
+
+test "an automatic dose may reach 105% with what's owed, and isn't cut down to fit" {
+  (extra, doses) = each(("9L", "1"), ("9.000001L", "0"))
+  var tank = filled_tank(extra)
+  if each(false, true) {
+    // Half the water needs half the dose, so the pace is doubled.
+    tank.run(["drain t 100L", "target t alkalinity off", "run t 100m"])
+    tank.run(["target t alkalinity 100 kalk 48"])
+  }
+
+  tank.run(["run t 5h"])
+  expect tank.field("history t 1", "lines") == doses
+}
+
+test "it's the dose that the limit and the bottle allow that has to fit" {
+  var tank = filled_tank("9.5L")
+  tank.run(["{each("limit", "bottle")} t kalk 500ml", "run t 61m"])
+  expect tank.field("history t 1", "ml") == "500.000"
+}
+
+test "a turn that passes for lack of room holds up no other additive, and isn't made up for" {
+  var tank = filled_tank("9.5L")
+  tank.run(["react t kalk lime", "mixing t 2h", "test t calcium 400", "target t calcium 420 lime"])
+  tank.run(["dose t lime 1ml", "run t 10h"])
+  expect tank.send("history t 2").count("additive=lime") == 9
+  expect not tank.send("history t").contains("kalk")
+
+  tank.run(["target t calcium off", "mixing t 1m", "sensor t stuck 200L", "run t 1m"])
+  expect tank.send("history t 11")
+    == "ok lines=1\nnumber=12 minute=600 additive=kalk ml=1000.000 source=auto"
+}
+
+test "doses in the same minute share the room" {
+  var tank = filled_tank("8.5L")
+  tank.run(["additive t weak calcium 0.002 100L 100L", "test t calcium 1"])
+  tank.run(["target t calcium 100 weak 24", "run t 5h"])
+  expect tank.field("truth t", "water_l") == "209.500"
+}

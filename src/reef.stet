@@ -512,7 +512,7 @@ fn Reef.take_turn(edit self, turn: Turn, edit waiting: List<AdditiveId>) {
   claim @has_booked_all_since(old self)
 
   volume = @volume_for(turn)
-  if volume > 0 {
+  if volume > 0 and @has_room_for(volume) {
     // Going ahead of an additive that this one reacts with could keep that one waiting forever.
     must_yield = waiting.any(other => @doser.reacts(other, turn.additive))
     if must_yield or @doser.mixing_wait(turn.additive, @now) > 0 {
@@ -541,7 +541,14 @@ fn Reef.volume_for(self, turn: Turn) -> Volume {
   wanted.to_int_clamped(0, available)
 }
 
-// What the tank should hold. Dosing goes by this, so that a lying sensor can't mislead it.
+// What the sensor would read once all the drained water was back.
+pub fn Reef.fullness(self) -> Int { @aquarium.reading() + @change.owed }
+
+fn Reef.has_room_for(self, volume: Volume) -> Bool {
+  (@fullness() + volume) * 100 <= @aquarium.size * 105
+}
+
+// What the tank should hold. A dose's size goes by this, so that a lying sensor can't skew it.
 fn Reef.nominal_volume(self) -> F64 { F64(@aquarium.size - @change.owed) }
 
 fn Reef.crowding(self) -> Crowding { F64(@aquarium.size) / @nominal_volume() }

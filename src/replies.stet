@@ -48,6 +48,7 @@ fn warning_fields(warning: Warning) -> Text {
     :off_target(mineral) => "off_target mineral={mineral.name}"
     :limit(mineral, need) => "limit mineral={mineral.name} need_ml={(need / 1_000.0).to_fixed(3)}"
     :bottle(mineral, days) => "bottle mineral={mineral.name} days_left={days}"
+    :overfull => "overfull"
     :fresh(days) => "fresh days_left={days}"
   }
 }

@@ -8,6 +8,7 @@ import ./water { Mineral }
 
 const least_bottle_days = 7.0
 const least_fresh_days = 3
+const most_fullness_percent = 102
 
 // How far an estimate may be from its target.
 table leeway(mineral: Mineral) -> Level {
@@ -23,6 +24,7 @@ pub type Warning =
   | off_target(Mineral)
   | limit(mineral: Mineral, need: F64)
   | bottle(mineral: Mineral, days_left: F64)
+  | overfull
   | fresh(days_left: Int)
 
 pub fn of(reef: Reef) -> List<Warning> {
@@ -31,6 +33,8 @@ pub fn of(reef: Reef) -> List<Warning> {
     if plan.held() is some(held) { found.push(:held(plan.mineral, held.level)) }
     if plan.target is some(target) { found.append(of_target(reef, plan, target)) }
   }
+
+  if reef.fullness() * 100 > reef.aquarium.size * most_fullness_percent { found.push(:overfull) }
 
   (stock, most) = (reef.aquarium.fresh_stock, reef.books.expected.most)
   if stock < least_fresh_days * most { found.push(:fresh(stock / most)) }

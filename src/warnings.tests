@@ -135,6 +135,7 @@ test "an estimate that's too large to count in thousandths is far from any level
     "off_target mineral=calcium",
     "limit mineral=calcium need_ml=100000000.000",
     "bottle mineral=calcium days_left=0",
+    "overfull",
   ])
 }
 
@@ -150,4 +151,12 @@ test "an overfull tank is a warning, and gets no automatic dose, even while it's
   expect not tank.send("history t").contains("source=auto")
   tank.run(["run t 3h"])
   expect tank.field("history t 2", "additive") == "soda"
+}
+
+test "the sensor's reading and what's owed may come to 102%, with or without a target" {
+  var tank = tank_after(["evaporation t 0L", "drain t 10L", "run t 10m", "stock t fresh 0L"])
+  tank.run(["sensor t stuck 194L"])
+  check_warnings(edit tank, ["fresh days_left=0"])
+  tank.run(["sensor t stuck 194.000001L"])
+  check_warnings(edit tank, ["overfull", "fresh days_left=0"])
 }
