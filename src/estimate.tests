@@ -363,3 +363,23 @@ test "a test still counts if the consumption is set in its own minute, but not i
   tank.run(["run t 2d", "test t alkalinity 5"])
   expect daily_use(edit tank, :alkalinity) == "0.500"
 }
+
+// ## Results that are over four times apart
+
+test "a typo that's corrected after the hour isn't measured from" {
+  var tank = dosed_tank_after(["guard t alkalinity 14d 1", "test t alkalinity 80", "run t 1h"])
+  expect tank.send("test t alkalinity 8") == "ok result=held"
+  expect tank.send("test t alkalinity 8") == "ok"
+  tank.run(["run t 2d", "test t alkalinity 7.98"])
+  expect daily_use(edit tank, :alkalinity) == "0.500"
+  tank.run(["run t 3d"])
+  expect tank.field("truth t", "alkalinity") == "7.958"
+}
+
+test "a fall to a quarter gives a consumption, and any further sets only the level" {
+  var tank = tank_after(["test t alkalinity 8", "run t 2d"])
+  expect tank.send("test t alkalinity 1.999") == "ok"
+  expect tank.send("minerals t").contains("level=1.999 daily_use=unknown")
+  tank.run(["test t alkalinity 2"])
+  expect tank.send("minerals t").contains("level=2.000 daily_use=3.000")
+}
