@@ -14,6 +14,7 @@ pub type Crowding = F64 where 1.0 <= it <= 2.001
 // consumption, so a poor estimate doesn't skew the next.
 data Sample {
   at: Minute,
+  entered: Level,             // the result, as the keeper sent it
   unconsumed: F64,            // what the level would be now if the corals had taken nothing
   minutes_erased: F64 = 0.0,  // the minutes' consumption that fills undid, less what drains added
 }
@@ -73,7 +74,7 @@ fn Estimate.add_sample(edit self, now: Minute, level: Level, least_span: Int) {
   @is_interrupted = false
   @samples.retain(sample => sample.at >= @told_at)
   @earlier_use = @daily_use
-  @samples.push(Sample { at: now, unconsumed: level })
+  @samples.push(Sample { at: now, entered: level, unconsumed: level })
   if @samples.find_last_where(sample => now - sample.at >= preferred_span) is some(first) {
     @samples.remove_range(0, first)
   }
@@ -143,7 +144,7 @@ pub spec fn Estimate.has_learned_nothing_since(self, before: Estimate) -> Bool {
     and @told_at == before.told_at
     and (@is_interrupted or not before.is_interrupted)
     and @samples.size == before.samples.size
-    and every i, sample in @samples { sample.at == before.samples[i].at }
+    and every i, sample in @samples { sample.is_same_test_as(before.samples[i]) }
 }
 
 // That's the consumption as of that minute, with no other to go back to, and the level and the
@@ -153,8 +154,8 @@ pub spec fn Estimate.has_been_told(self, before: Estimate, now: Minute, daily: L
 }
 
 // Only the new test has begun to count. The consumption is one that was known already, or else was
-// worked out from a test that still counted, was at least that span earlier, and wasn't from before
-// the keeper last set one.
+// worked out from a test that still counted, was at least that span earlier, wasn't from before the
+// keeper last set one, and had a result within four times the new one, either way.
 pub spec fn Estimate.has_learned_fairly(
   self,
   before: Estimate,
@@ -165,6 +166,7 @@ pub spec fn Estimate.has_learned_fairly(
   is_measured = @daily_use is some(daily) and any sample in before.samples {
     now - sample.at >= span
       and sample.at >= before.told_at
+      and not (sample.entered > 4.0 * level or level > 4.0 * sample.entered)
       and identical(daily, sample.daily_use_to(now, level))
   }
 
@@ -172,7 +174,7 @@ pub spec fn Estimate.has_learned_fairly(
     and before.knows(@earlier_use)
     and @told_at == before.told_at
     and every sample in @samples {
-      @is_interrupted or sample.at == now or before.counts_test_at(sample.at)
+      @is_interrupted or (sample.at == now and sample.entered == level) or before.counts(sample)
     }
 }
 
@@ -180,6 +182,10 @@ spec fn Estimate.knows(self, daily: F64?) -> Bool {
   identical(daily, @daily_use) or identical(daily, @earlier_use)
 }
 
-spec fn Estimate.counts_test_at(self, minute: Minute) -> Bool {
-  not @is_interrupted and any sample in @samples { sample.at == minute }
+spec fn Estimate.counts(self, other: Sample) -> Bool {
+  not @is_interrupted and any sample in @samples { sample.is_same_test_as(other) }
+}
+
+spec fn Sample.is_same_test_as(self, other: Sample) -> Bool {
+  @at == other.at and @entered == other.entered
 }

@@ -383,3 +383,50 @@ test "a fall to a quarter gives a consumption, and any further sets only the lev
   tank.run(["test t alkalinity 2"])
   expect tank.send("minerals t").contains("level=2.000 daily_use=3.000")
 }
+
+// Results that are within four times some of the others, exactly four times, and further.
+const far_results: List<F64> = [
+  0.0, 0.1, 0.5, 0.8, 1.9, 2.0, 7.0, 8.0, 8.5, 30.0, 32.0, 80.0, 600.0,
+]
+
+type Wait = Int where 1 <= it <= 5 * 24  // in hours, so that no test corrects another
+type Events = List<(Wait, u8)> where it.size <= 40
+
+// The rules for choosing a test, with none ever forgotten. `dosed` is the rise from all the doses
+// so far.
+data Logged { at: Minute, entered: F64, dosed: F64 }
+
+fn measure_from(log: [Logged], new: Logged) -> F64? {
+  rest = log.filter(was => not (was.entered > new.entered * 4.0 or was.entered < new.entered / 4.0))
+  from = rest.last_where(was => new.at - was.at >= 7 * day) else try rest.first()
+  if new.at - from.at < 2 * day { return none }
+  max(from.entered + new.dosed - from.dosed - new.entered, 0.0) * F64(day) / F64(new.at - from.at)
+}
+
+test "consumption is measured as from a log of every test, whatever the results" (events: Events) {
+  var estimate = Estimate(), log = List<Logged>(), now = 0, dosed = 0.0
+  var expected: F64? = none
+  for (hours, event) in events {
+    now += hours * hour
+    match Int(event) % 16 {
+      pick if pick < far_results.size => {
+        new = Logged { at: now, entered: far_results[pick], dosed }
+        estimate.enter_test(now, new.entered, true, span)
+        expected = measure_from(log, new) else expected
+        log.push(new)
+      }
+      13 | 14 => {
+        estimate.record_rise(16.0)
+        dosed += 16.0
+      }
+      else => {
+        estimate.set_daily_use(now, 0.25)
+        expected = 0.25
+        log.clear()
+      }
+    }
+
+    expect (estimate.daily_use is none) == (expected is none)
+    expect ((estimate.daily_use else 0.0) - (expected else 0.0)).abs() < 1e-9
+  }
+}
