@@ -36,7 +36,8 @@
 15. No guard or warning raises an alarm or stops the top-off.
 16. An additive that I've removed is never dosed, by hand or automatically, unless I add it again.
 17. Removing an additive never changes the history, the water or an estimate.
-18. No consumption is measured from a test in a minute before I last set it.
+18. No consumption is measured from a test in a minute before I last set it, or between two results
+    where one is over four times the other.
 19. With an honest sensor, no automatic dose takes the tank over 105%.
 
 ## Other rules that a user would notice
@@ -48,8 +49,8 @@
 - After a sensor or salinity alarm, a reset forgives the salinity tests so far, and believes the next.
 - A new limit, reaction or mixing time binds the doses after it, counting those already given.
 - A removed additive's manual doses still count toward the day's 1,000.
-- Of the tests since the last alarm, consumption is measured from the latest that's a week old, or
-  else from the first. It's never negative.
+- Of the tests that still count and aren't passed over, consumption is measured from the latest that's
+  a week old, however old that is, or else from the first. It's never negative.
 - An accepted test within the hour replaces the previous one, and takes back the consumption that it
   gave, but not one that I set. Of a long run of such tests, one an hour is kept, if the next is
   within 2% of it.

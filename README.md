@@ -112,6 +112,12 @@ is `alkalinity` (in dKH), `calcium` or `magnesium` (in ppm). Salinity is in ppt.
 When any alarm goes off, the tests so far stop counting toward later measurements. The estimated level
 carries on, and so does the consumption, until tests made after the reset give another.
 
+A measurement passes over any earlier test whose result, as you entered it, is over four times the new
+one or under a quarter of it. If that leaves none, the consumption stays. The new test still sets the
+level, and later ones may be measured from it. So a slipped decimal point that you correct late gives
+no consumption, but **a smaller typo is still believed,** and a true fall to under a quarter gives no
+consumption either.
+
 A kit's error still passes into the estimate of consumption, and the controller doses by that until
 a later test gives another. Magnesium results that are 20 ppm too far apart after 5 days add 4 ppm a
 day.
@@ -127,6 +133,11 @@ manual doses a day and remembers its last 10,000 doses. It also remembers each r
 and reactions, until it's dropped. One `run` lasts up to 366 days, which holds up other clients for up
 to about a quarter of a second. A volume is at most a million liters, and a level or a strength at
 most 10,000.
+
+A tank remembers a week of tests, and any older one that a far result could still be measured from.
+That's few, unless the results only ever fall or rise. Each year of such hourly tests, of all three
+minerals, takes about 3 MB and adds up to half a second to the longest `run`. An alarm or
+`consumption` starts that afresh.
 
 ## Guards
 Minerals start unguarded, and then the controller believes any test, forever.

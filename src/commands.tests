@@ -93,7 +93,7 @@ test "extreme settings still give numbers" {
     "uptake t calcium 10000",
     "test t calcium 10000",
     "run t 5d",
-    "test t calcium 0",
+    "test t calcium 2500",
     "evaporation t {each("0L", "1000000L")}",
     "run t 12h",
     "test t calcium 0",

@@ -1,10 +1,14 @@
 // What the controller believes about one mineral, from the keeper's tests and its own additions.
 import ./units { day, hour, Level, Minute }
 
-// Consumption is measured from the latest test that's this old, or else from the first one.
+// Of the tests that the new one can be compared with, consumption is measured from the latest
+// that's this old, or else from the first.
 const preferred_span = 7 * day
 
 const agreement = 0.02  // Two results that are this close confirm each other.
+
+// If one result is over four times another, either may be a typo.
+fn are_comparable(a: Level, b: Level) -> Bool { a <= 4.0 * b and b <= 4.0 * a }
 
 // How many times faster than in a full tank the corals bring a level down. They take the same
 // amount from less water, and up to half of it can be drained.
@@ -18,6 +22,8 @@ data Sample {
   unconsumed: F64,            // what the level would be now if the corals had taken nothing
   minutes_erased: F64 = 0.0,  // the minutes' consumption that fills undid, less what drains added
 }
+
+fn Sample.is_ripe(self, now: Minute) -> Bool { now - @at >= preferred_span }
 
 // How many minutes' consumption since this test still shows in the water.
 fn Sample.minutes_showing(self, now: Minute) -> F64 { F64(now - @at) - @minutes_erased }
@@ -74,13 +80,33 @@ fn Estimate.add_sample(edit self, now: Minute, level: Level, least_span: Int) {
   @is_interrupted = false
   @samples.retain(sample => sample.at >= @told_at)
   @earlier_use = @daily_use
-  @samples.push(Sample { at: now, entered: level, unconsumed: level })
-  if @samples.find_last_where(sample => now - sample.at >= preferred_span) is some(first) {
-    @samples.remove_range(0, first)
+  if @baseline_for(now, level) is some(baseline) and now - baseline.at >= least_span {
+    @daily_use = baseline.daily_use_to(now, level)
   }
 
-  baseline = @samples[0]
-  if now - baseline.at >= least_span { @daily_use = baseline.daily_use_to(now, level) }
+  @samples.push(Sample { at: now, entered: level, unconsumed: level })
+  @forget_superseded(now)
+}
+
+fn Estimate.baseline_for(self, now: Minute, level: Level) -> Sample? {
+  @samples.last_where(sample => sample.is_ripe(now) and are_comparable(sample.entered, level))
+    else @samples.first_where(sample => are_comparable(sample.entered, level))
+}
+
+// An old test is still the baseline for a result that passes over all the later ripe ones. So it's
+// only forgotten once those cover every result that it could be compared with.
+fn Estimate.forget_superseded(edit self, now: Minute) {
+  latest = @samples.find_last_where(sample => sample.is_ripe(now)) else return
+  var low = @samples[latest].entered, high = low  // They cover what any result in this range would.
+  for i in reverse 0..latest {
+    entered = @samples[i].entered
+    if low <= entered <= high {
+      _ = @samples.remove(i)
+    } else if are_comparable(entered, low) or are_comparable(entered, high) {
+      low = min(low, entered)
+      high = max(high, entered)
+    }
+  }
 }
 
 // This didn't come from the previous test, so correcting that one doesn't take it back. The corals
@@ -112,7 +138,8 @@ pub fn Estimate.pass_minute(edit self, crowding: Crowding) {
     @level = @level.map(level => max(level - daily / F64(day) * crowding, 0.0))
   }
 
-  if crowding > 1.0 {
+  // A drain can be left for a year, but it raises the alarm after a day, and then no sample counts.
+  if crowding > 1.0 and not @is_interrupted {
     for edit sample in @samples { sample.minutes_erased -= crowding - 1.0 }
   }
 }

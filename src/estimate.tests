@@ -44,6 +44,7 @@ test "a kit's ordinary error over half a day doesn't overdose" {
 
 test "a retest within the hour corrects a typo" {
   expect use_after([(0, 80.0), (0, 8.0), (48, 0.7), (48, 7.0)]) == 0.5
+  expect use_after([(0, 18.0), (0, 8.0), (48, 4.0), (48, 7.0)]) == 0.5
 }
 
 test "a typo can be corrected for an hour, even if another test came just before it" {
@@ -96,7 +97,18 @@ test "a probe that reports every minute still gets an estimate, from few samples
   }
 
   expect estimate.daily_use?.to_fixed(6) == "1.000000"
-  expect estimate.samples.size <= 7 * 24 + 2
+
+  // One an hour. Each is higher than all that follow, so some result would be measured from it.
+  expect estimate.samples.size <= 10 * 24
+}
+
+test "a level that's held steady needs little more than a week's samples" {
+  var estimate = Estimate()
+  wobble = each(0.0, 0.01)
+  for hours in 0..60 * 24 {
+    estimate.enter_test(hours * hour, 8.0 + wobble * F64(hours % 5), true, span)
+    expect estimate.samples.size <= 7 * 24 + if wobble == 0.0 { 2 } else { 5 }
+  }
 }
 
 test "the estimate follows the tank between tests" {
@@ -150,8 +162,8 @@ test "an alarm parts two tests even if it's reset in the same minute" {
 
 test "a typo can be corrected across an alarm, and the correction isn't measured across it" {
   var tank = tank_after(["test t alkalinity 8", "run t 2d", "test t alkalinity 7", "run t 2d"])
-  tank.run(["test t alkalinity 0.5", "run t 10m", "test t salinity 30", "run t 49m"])
-  expect daily_use(edit tank, :alkalinity) == "1.875"
+  tank.run(["test t alkalinity 2.5", "run t 10m", "test t salinity 30", "run t 49m"])
+  expect daily_use(edit tank, :alkalinity) == "1.375"
 
   is_reset = each(false, true)
   if is_reset { tank.look_and_reset() }
@@ -181,15 +193,15 @@ test "a test at any minute of the largest change still measures consumption" {
 
 test "a skipped test still takes back a typo, and only that" {
   var estimate = Estimate()
-  for (days, level) in [(0, 8.0), (2, 7.0), (4, 0.6)] {
+  for (days, level) in [(0, 8.0), (2, 7.0), (4, 2.6)] {
     estimate.enter_test(days * day, level, true, span)
   }
 
   for _ in 0..3 { estimate.enter_test(4 * day, 6.0, false, span) }
   expect estimate.daily_use == 0.5
 
-  estimate.enter_test(9 * day, 0.0, true, span)
-  expect estimate.daily_use == 1.0
+  estimate.enter_test(9 * day, 2.625, true, span)
+  expect estimate.daily_use == 0.625
 }
 
 test "a drain that's left for hours doesn't inflate the consumption" {
@@ -336,7 +348,7 @@ test "a known consumption outlasts a corrected typo, until a test gives another"
 }
 
 test "a correction isn't measured from before the consumption was set, and doesn't take it back" {
-  var tank = tank_after(["test t alkalinity 8", "run t 2d", "test t alkalinity 0.7"])
+  var tank = tank_after(["test t alkalinity 8", "run t 2d", "test t alkalinity 2.7"])
   tank.run(["consumption t alkalinity 0.3", "test t alkalinity 7"])
   expect daily_use(edit tank, :alkalinity) == "0.300"
 
@@ -382,6 +394,12 @@ test "a fall to a quarter gives a consumption, and any further sets only the lev
   expect tank.send("minerals t").contains("level=1.999 daily_use=unknown")
   tank.run(["test t alkalinity 2"])
   expect tank.send("minerals t").contains("level=2.000 daily_use=3.000")
+}
+
+test "a test that's passed over leaves the older one to measure from, and still counts later" {
+  tests: List<(Int, Level)> = [(0, 10.0), (24, 80.0), (25, 9.0), (8 * 24, 73.0)]
+  expect use_after(tests) == 1.0
+  expect use_after(tests + [(8 * 24, 6.0)]) == 0.5
 }
 
 // Results that are within four times some of the others, exactly four times, and further.

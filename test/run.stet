@@ -1,5 +1,5 @@
 // Checks the built server over real sockets, with the most tanks, each as large and as busy as a
-// tank can be, the longest run, and a shelf that's changed many times.
+// tank can be, the longest run, a shelf that's changed many times, and a year of tests to remember.
 import exec
 import net
 import settings
@@ -19,6 +19,7 @@ fn main() {
   check_reply(clients[0], "new another 1L", "err quota")
   for i, client in clients { run_busy_year(client, "t{i}") }
   change_products(clients[0], "t0")
+  test_a_falling_tank(clients[0], "t0")
 
   // On Windows, :term is a kill.
   stopped = exec.stop(server, :term, 10s)
@@ -73,6 +74,26 @@ fn change_products(client: net.Conn, tank: Str) {
   check_reply(client, "run {tank} 1d", "ok")
   check_reply(client, "dose {tank} a14 1ml", "ok")
   check_reply(client, "dose {tank} p0-0 1ml", "err mixing")
+}
+
+// Each result is lower than all before it, so none can be forgotten.
+fn test_a_falling_tank(client: net.Conn, tank: Str) {
+  minerals = ["alkalinity", "calcium", "magnesium"]
+  check_reply(client, "drop {tank}", "ok")
+  check_reply(client, "new {tank} 200L", "ok")
+  check_reply(client, "stock {tank} fresh 1000000L", "ok")
+  for hours in 0..366 * 24 {
+    lines = minerals.map(mineral => "test {tank} {mineral} {10_000 - hours}") + ["run {tank} 1h"]
+    check_reply(client, lines.join("\n"), "ok\nok\nok\nok ", lines: 4)
+  }
+
+  for mineral in minerals {
+    check_reply(client, "additive {tank} {mineral} {mineral} 1 1L 1000L", "ok")
+    check_reply(client, "target {tank} {mineral} 10000 {mineral}", "ok")
+  }
+
+  check_reply(client, "drain {tank} 50L", "ok")
+  check_reply(client, "run {tank} 366d", "ok minute=1054080 alarm=unfinished_change")
 }
 
 // Sends a request, reads that many lines, and checks how they begin.
