@@ -448,3 +448,23 @@ test "consumption is measured as from a log of every test, whatever the results"
     expect ((estimate.daily_use else 0.0) - (expected else 0.0)).abs() < 1e-9
   }
 }
+
+// ## Water changes between two tests
+
+test "big water changes don't turn a kit's error into an overdose" {
+  var tank = tank_after([mag, "stock t saltwater 300L", "target t magnesium 1350 mag"])
+  tank.run(["test t magnesium 1350", "run t 108h"])
+  for _ in 0..3 { tank.run(["change t 100L", "run t 4h"]) }
+  expect tank.send("test t magnesium 1330") == "ok"
+  expect tank.send("minerals t").contains("level=1330.000 daily_use=unknown")
+  tank.run(["run t 7d"])
+  expect tank.field("truth t", "magnesium") == "1367.291"
+}
+
+test "a water change takes its share off the span so far" {
+  var tank = tank_after(["test t calcium 420", "run t 3d", "change t 20L", "run t 2d"])
+  tank.run(["test t calcium 403.5"])
+  expect daily_use(edit tank, :calcium) == "unknown"
+  tank.run(["run t 2d", "test t calcium 396.5"])
+  expect daily_use(edit tank, :calcium) == "3.508"
+}
