@@ -181,8 +181,10 @@ pub spec fn Estimate.has_been_told(self, before: Estimate, now: Minute, daily: L
 }
 
 // Only the new test has begun to count. The consumption is one that was known already, or else was
-// worked out from a test that still counted, was at least that span earlier, wasn't from before the
-// keeper last set one, and had a result within four times the new one, either way.
+// worked out from a test that still counted, and that:
+// - was at least that span earlier, both by the clock and after allowing for water changes
+// - wasn't from before the keeper last set a consumption
+// - had a result within four times the new one, either way.
 pub spec fn Estimate.has_learned_fairly(
   self,
   before: Estimate,
@@ -192,6 +194,7 @@ pub spec fn Estimate.has_learned_fairly(
 ) -> Bool {
   is_measured = @daily_use is some(daily) and any sample in before.samples {
     now - sample.at >= span
+      and sample.minutes_showing(now) >= F64(span)
       and sample.at >= before.told_at
       and not (sample.entered > 4.0 * level or level > 4.0 * sample.entered)
       and identical(daily, sample.daily_use_to(now, level))

@@ -1,3 +1,4 @@
+import random
 import ./script { dosed_tank_after, lime, mag, Script, soda, tank_after, value_of }
 import ./water { Mineral }
 
@@ -467,4 +468,26 @@ test "a water change takes its share off the span so far" {
   expect daily_use(edit tank, :calcium) == "unknown"
   tank.run(["run t 2d", "test t calcium 396.5"])
   expect daily_use(edit tank, :calcium) == "3.508"
+}
+
+test "a kit's error is spread over days, however the water is changed" (seed: u64) {
+  (mineral, days): (Mineral, F64) = each((:alkalinity, 2.0), (:calcium, 5.0), (:magnesium, 5.0))
+  var rng = random.new(seed)
+  var tank = tank_after(["evaporation t 0L", "expect t 0L 0L", "stock t saltwater 2000L"])
+  for _ in 0..4 {
+    error = [-0.01, 0.01][rng.below(2)]
+    level = tank.number("truth t", mineral.name) + mineral.in_saltwater * error
+    tank.run(["test t {mineral.name} {level.to_fixed(3)}"])
+
+    // The bound is the same as with no changes.
+    if daily_use(edit tank, mineral).to_float() is some(daily) {
+      expect (daily - mineral.usual_uptake).abs() <= mineral.in_saltwater * 0.02 / days + 0.002
+    }
+
+    // The next test may come while the pumps are still running.
+    tank.run(["run t {rng.below(2 * mineral.least_span)}m"])
+    for _ in 0..rng.below(4) {
+      tank.run(["run t 202m", "change t {rng.below(101)}L", "run t {rng.below(240)}m"])
+    }
+  }
 }
