@@ -28,7 +28,8 @@
 11. After a sensor or salinity alarm, no fresh water goes in until I've reset it with a volume that
     agrees with the sensor.
 12. No consumption is ever worked out from two tests with an alarm between them, or closer together
-    than the least span: 2 days for alkalinity, and 5 for calcium and magnesium.
+    than the least span: 2 days for alkalinity, and 5 for calcium and magnesium. That's both by the
+    clock and after water changes, which never multiply a kit's error beyond what that span allows.
 13. A guarded mineral never gets an automatic dose while its last accepted test is too old. Once a
     high result is held, it gets none until a test is accepted or its guard is removed. Otherwise
     it's dosed as an unguarded one is.

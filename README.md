@@ -122,6 +122,12 @@ A kit's error still passes into the estimate of consumption, and the controller 
 a later test gives another. Magnesium results that are 20 ppm too far apart after 5 days add 4 ppm a
 day.
 
+So that water changes can't multiply that error, the 2 or 5 days have to be met both by the clock and
+after allowing for them. Replacing a share of the water takes about that share off the span so far,
+so changing half the tank about halves it. If the test that would be measured from falls short, the
+consumption stays. **Frequent big changes can prevent a measurement altogether,** and then you have to
+set one with `consumption`.
+
 The *fullness* is the sensor's reading plus the drained water that's still owed. If an automatic dose
 would take it over 105% of the tank, that turn passes with no dose, as a paused mineral's does (see
 Guards), and the mineral may fall short. Manual doses aren't checked. **This trusts the sensor:** one

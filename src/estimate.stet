@@ -28,6 +28,11 @@ fn Sample.is_ripe(self, now: Minute) -> Bool { now - @at >= preferred_span }
 // How many minutes' consumption since this test still shows in the water.
 fn Sample.minutes_showing(self, now: Minute) -> F64 { F64(now - @at) - @minutes_erased }
 
+// A kit's error is divided by the minutes that show, so there have to be enough of those too.
+fn Sample.spans(self, now: Minute, minutes: Int) -> Bool {
+  now - @at >= minutes and @minutes_showing(now) >= F64(minutes)
+}
+
 // A level that rose unexplained is a test's error, since corals give nothing back.
 fn Sample.daily_use_to(self, now: Minute, level: Level) -> F64 {
   max(@unconsumed - level, 0.0) * F64(day) / @minutes_showing(now)
@@ -80,7 +85,7 @@ fn Estimate.add_sample(edit self, now: Minute, level: Level, least_span: Int) {
   @is_interrupted = false
   @samples.retain(sample => sample.at >= @told_at)
   @earlier_use = @daily_use
-  if @baseline_for(now, level) is some(baseline) and now - baseline.at >= least_span {
+  if @baseline_for(now, level) is some(baseline) and baseline.spans(now, least_span) {
     @daily_use = baseline.daily_use_to(now, level)
   }
 

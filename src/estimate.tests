@@ -207,7 +207,7 @@ test "a skipped test still takes back a typo, and only that" {
 
 test "a drain that's left for hours doesn't inflate the consumption" {
   var tank = tank_after(["test t alkalinity 8", "drain t 100L", "run t 22h"])
-  tank.run(["fill t 100L", "run t 26h"])
+  tank.run(["fill t 100L", "run t 30h"])
   tank.test_water()
   expect (tank.number("minerals t", "daily_use") - 0.5).abs() < 0.005
 }
@@ -490,4 +490,25 @@ test "a kit's error is spread over days, however the water is changed" (seed: u6
       tank.run(["run t 202m", "change t {rng.below(101)}L", "run t {rng.below(240)}m"])
     }
   }
+}
+
+test "changing half the tank halves the span so far" {
+  (hours, expected) = each((23, "unknown"), (25, "0.500"))
+  var tank = tank_after(["evaporation t 0L", "expect t 0L 0L", "test t alkalinity 8", "run t 44h"])
+  tank.run(["change t 100L", "run t 200m", "run t {hours}h"])
+  tank.test_water()
+  expect daily_use(edit tank, :alkalinity) == expected
+}
+
+test "a drain makes more consumption show, but the clock still has to reach the least span" {
+  var tank = tank_after(["evaporation t 0L", "expect t 0L 0L", "test t alkalinity 8", "run t 25h"])
+  tank.run(["drain t 100L", "run t 22h"])
+  expect tank.send("test t alkalinity 6.6") == "ok"
+  expect daily_use(edit tank, :alkalinity) == "unknown"
+}
+
+test "if the week-old test falls short, an older one isn't tried in its place" {
+  var tank = tank_after(["test t calcium 420", "run t 20d", "test t calcium 350", "run t 7d"])
+  tank.run(["change t 70L", "run t 3h", "test t calcium 300"])
+  expect daily_use(edit tank, :calcium) == "3.500"
 }
