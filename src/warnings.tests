@@ -160,3 +160,14 @@ test "the sensor's reading and what's owed may come to 102%, with or without a t
   tank.run(["sensor t stuck 194.000001L"])
   check_warnings(edit tank, ["overfull", "fresh days_left=0"])
 }
+
+test "a target is a warning until its consumption is known, even if that's 0" {
+  var tank = tank_after([soda, "target t alkalinity 8 soda"])
+  if each(false, true) { tank.run(["guard t alkalinity 14d 1"]) }
+  check_warnings(edit tank, ["stale mineral=alkalinity", "consumption mineral=alkalinity"])
+  tank.run(["test t alkalinity 8"])
+  check_warnings(edit tank, ["consumption mineral=alkalinity"])
+  expect tank.send("run t 7d").ends_with("warnings=1")
+  tank.run(["consumption t alkalinity 0"])
+  check_warnings(edit tank, [])
+}
