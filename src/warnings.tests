@@ -171,3 +171,38 @@ test "a target is a warning until its consumption is known, even if that's 0" {
   tank.run(["consumption t alkalinity 0"])
   check_warnings(edit tank, [])
 }
+
+// What a keeper may do before going away, with a perfect kit and a true consumption.
+type Chore = enter_test | set_consumption | guard | wait(Hours) | alarm | reset | change_water
+type Hours = Int where 1 <= it <= 72
+type Chores = List<Chore> where it.size <= 8
+
+test "a tank that's tested and left stays near its target, unless it shows a warning" (
+  chores: Chores,
+) {
+  var tank = tank_after([soda, "target t alkalinity 8 soda"])
+  for chore in chores {
+    match chore {
+      :enter_test => tank.test_water()
+      :set_consumption => tank.run(["consumption t alkalinity 0.5"])
+      :guard => tank.run(["guard t alkalinity 5d 1"])
+      :wait(hours) => tank.run(["run t {hours}h"])
+      :alarm => tank.run(["test t salinity 30", "run t 1m"])
+      :reset => tank.look_and_reset()
+      :change_water => tank.run(["change t 20L", "run t 1h"])
+    }
+  }
+
+  // The top-off has time to finish, and the second test confirms one that's held.
+  tank.look_and_reset()
+  tank.run(["run t 8h"])
+  for _ in 0..2 { tank.test_water() }
+
+  for _ in 0..7 {
+    if tank.send("run t 1d").contains("warnings=") { return }
+
+    // An estimate may be 1 dKH off target unremarked, and a test of concentrated water adds to
+    // that.
+    expect (tank.number("truth t", "alkalinity") - 8.0).abs() <= 2.0
+  }
+}
