@@ -172,6 +172,7 @@ last. A warning raises no alarm, stops nothing and needs no reset.
 |-|-|
 | `warning=held mineral=M result=5.300` | A result is held. |
 | `warning=stale mineral=M` | It has no accepted test, or its guard's AGE is reached. |
+| `warning=consumption mineral=M` | Its consumption is unknown, so the estimate doesn't fall and nothing is dosed to replace it. A consumption of 0 is known. |
 | `warning=off_target mineral=M` | The estimate is over 1 dKH, 20 ppm calcium or 50 ppm magnesium from the target, either way, as they're printed. |
 | `warning=limit mineral=M need_ml=20.000` | The additive's limit is under a day's need. |
 | `warning=bottle mineral=M days_left=6` | The bottle is empty, or holds under 7 days' need. |

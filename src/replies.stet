@@ -45,6 +45,7 @@ fn warning_fields(warning: Warning) -> Text {
   match warning {
     :held(mineral, level) => "held mineral={mineral.name} result={level.to_fixed(3)}"
     :stale(mineral) => "stale mineral={mineral.name}"
+    :consumption(mineral) => "consumption mineral={mineral.name}"
     :off_target(mineral) => "off_target mineral={mineral.name}"
     :limit(mineral, need) => "limit mineral={mineral.name} need_ml={(need / 1_000.0).to_fixed(3)}"
     :bottle(mineral, days) => "bottle mineral={mineral.name} days_left={days}"

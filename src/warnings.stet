@@ -21,6 +21,7 @@ table leeway(mineral: Mineral) -> Level {
 pub type Warning =
   | held(mineral: Mineral, level: Level)
   | stale(Mineral)
+  | consumption(Mineral)
   | off_target(Mineral)
   | limit(mineral: Mineral, need: F64)
   | bottle(mineral: Mineral, days_left: F64)
@@ -48,6 +49,7 @@ fn of_target(reef: Reef, plan: Plan, target: Target) -> List<Warning> {
   var found = List<Warning>()
   has_expired = plan.guard is some(guard) and guard.has_expired(estimate, reef.now)
   if estimate.tested_at is none or has_expired { found.push(:stale(mineral)) }
+  if estimate.daily_use is none { found.push(:consumption(mineral)) }
   if estimate.level is some(level) and are_apart(level, target.level, leeway(mineral)) {
     found.push(:off_target(mineral))
   }

@@ -67,7 +67,7 @@ test "each mineral may be so far from its target either way, as it's printed" {
   )
 
   var tank = tank_after([soda, lime, mag, "target t {mineral} {target}"])
-  tank.run(["test t {mineral} {near}"])
+  tank.run(["consumption t {mineral} 0", "test t {mineral} {near}"])
   check_warnings(edit tank, [])
   tank.run(["test t {mineral} {far}"])
   check_warnings(edit tank, ["off_target mineral={mineral}"])
@@ -97,13 +97,19 @@ test "a day's need is for a full tank, to the nearest microliter" {
   check_warnings(edit tank, ["limit mineral=alkalinity need_ml={need}"])
 }
 
-test "when nothing is needed, only an empty bottle is a warning" {
+test "when nothing is needed, any limit will do, and any bottle that isn't empty" {
   var tank = tank_after([soda, "target t alkalinity 8 soda", "test t alkalinity 8"])
-  if each(false, true) { tank.run(["consumption t alkalinity 0"]) }
+  var others: List<Str> = ["consumption mineral=alkalinity"]
+  if each(false, true) {
+    tank.run(["consumption t alkalinity 0"])
+    others.clear()
+  }
+
   tank.run(["limit t soda 0ml", "bottle t soda 0.001ml", "expect t 0L 0L", "stock t fresh 0L"])
-  check_warnings(edit tank, [])
+  check_warnings(edit tank, others)
   tank.run(["bottle t soda 0ml"])
-  check_warnings(edit tank, ["bottle mineral=alkalinity days_left=0"])
+  others.push("bottle mineral=alkalinity days_left=0")
+  check_warnings(edit tank, others)
 }
 
 test "warnings go by mineral, then by kind, with the fresh water last" {
@@ -117,6 +123,7 @@ test "warnings go by mineral, then by kind, with the fresh water last" {
     "limit mineral=calcium need_ml=150.000",
     "bottle mineral=calcium days_left=2",
     "stale mineral=magnesium",
+    "consumption mineral=magnesium",
     "fresh days_left=0",
   ])
 }
@@ -201,8 +208,7 @@ test "a tank that's tested and left stays near its target, unless it shows a war
   for _ in 0..7 {
     if tank.send("run t 1d").contains("warnings=") { return }
 
-    // An estimate may be 1 dKH off target unremarked, and a test of concentrated water adds to
-    // that.
-    expect (tank.number("truth t", "alkalinity") - 8.0).abs() <= 2.0
+    // An estimate may be 1 dKH off target unremarked, and is itself a little off.
+    expect (tank.number("truth t", "alkalinity") - 8.0).abs() <= 1.1
   }
 }

@@ -53,8 +53,9 @@ fn run_busy_year(client: net.Conn, tank: Str) {
   // After the first hour there's a dose every 30 minutes, which makes 18,566 with the manual ones.
   check_reply(client, "history {tank}", "ok lines=1000\nnumber=8567 ", lines: 1_001)
 
-  // Each mineral's test has only now grown too old, and it's still far from its target.
-  check_reply(client, "warnings {tank}", "ok lines=6\nwarning=stale mineral=alkalinity\n", lines: 7)
+  // Each mineral's one test has only now grown too old, and it's still far from its target.
+  first = ["stale", "consumption", "off_target"].map(kind => "warning={kind} mineral=alkalinity")
+  check_reply(client, "warnings {tank}", "ok lines=9\n{first.join("\n")}\n", lines: 10)
 }
 
 // Each product has a new name and a reaction, which the tank remembers after it's removed.
