@@ -92,7 +92,7 @@ is `alkalinity` (in dKH), `calcium` or `magnesium` (in ppm). Salinity is in ppt.
 | `react TANK ADDITIVE ADDITIVE` | Mark two additives as reacting, for good, even if one is removed and added again. |
 | `mixing TANK TIME` | Set the mixing time, from a minute to a day. It starts at 30 minutes. |
 | `dose TANK ADDITIVE VOLUME` | Dose by hand, at once. |
-| `test TANK MINERAL LEVEL` | Enter a test result. Two give a daily consumption once they're 2 days apart for alkalinity, or 5 for calcium and magnesium, with no alarm between them. During an alarm, or when the sensor reads over 0.5% from full (less any drained water), a test only sets the level, and the reply is `ok consumption=skipped`. To correct a typo, send it again within the hour, even if an alarm came between. A guard may hold the result instead (see Guards). |
+| `test TANK MINERAL LEVEL` | Enter a test result. Two give a daily consumption once they're 2 days apart for alkalinity, or 5 for calcium and magnesium, with no alarm between them (see below for the exceptions). During an alarm, or when the sensor reads over 0.5% from full (less any drained water), a test only sets the level, and the reply is `ok consumption=skipped`. To correct a typo, send it again within the hour, even if an alarm came between. A guard may hold the result instead (see Guards). |
 | `consumption TANK MINERAL LEVEL` | Set the daily consumption, even before any test. It stays until a later test gives another, and correcting a typo doesn't take it back. That mineral's tests from earlier minutes stop counting toward a measurement. Those in the same minute count, whether you send them before or after. |
 | `target TANK MINERAL LEVEL ADDITIVE [PACE]` | Once there's a test, dose hourly to replace consumption and climb to LEVEL by PACE a day. The usual pace is 0.5 dKH, 10 ppm calcium or 25 ppm magnesium. |
 | `target TANK MINERAL off` | Stop that dosing. |
@@ -212,12 +212,17 @@ reply is put into words. They assume that the standard library works as it says.
   other. No additive gets in any other way.
 - `history` gets those same doses, numbered in order, with none left out of the latest 10,000.
 - The controller never asks for a dose that would be refused.
+- No automatic dose takes the fullness over 105%. With an honest sensor, nothing but a manual dose
+  takes the water over 105%, even once all that was drained is put back.
 - A mineral that's estimated to be below its target does get a dose at its hourly turn, if the limit,
-  the mixing time, its guard and the bottle allow it, and no additive that reacts with it is ahead in
-  line. The proof leaves out the time while a fill is pending, and a shortfall or an hour's pace
-  that's under 4 microliters of additive or a millionth of a dKH or ppm.
+  the mixing time, its guard and the bottle allow it, there's room, and no additive that reacts with it
+  is ahead in line. The proof leaves out the time while a fill is pending, and a shortfall or an
+  hour's pace that's under 4 microliters of additive or a millionth of a dKH or ppm. It asks for room,
+  after that minute's other doses, for the consumption and the full pace since the last turn, or for
+  the daily limit if that's less. That a smaller dose goes in when only it would fit is only tested.
 
-How much the controller doses is only tested, so the only proved cap on it is the daily limit.
+How much the controller doses is only tested, so the only proved caps on it are the daily limit and
+the 105%.
 
 **Removing an additive**
 - `remove` is accepted just when that name is on the shelf and no target uses it. It takes that one
@@ -243,8 +248,10 @@ How much the controller doses is only tested, so the only proved cap on it is th
 
 **Consumption**
 - It's never worked out from two tests with an alarm between them, or closer together than 2 days for
-  alkalinity and 5 for the others. That doesn't limit how wrong it can be: water changes between the
-  tests multiply a kit's error (see REVIEWS.md).
+  alkalinity and 5 for the others. That's both by the clock and by the controller's allowance for
+  water changes. That the allowance is right, and so keeps a kit's error in bounds, is only tested.
+- It's never worked out from a test in a minute before you last set it, or from two results, as you
+  entered them, where one is over four times the other.
 - Only a mineral test or `consumption` changes it. That a test does give one, and the right one, is
   only tested.
 - `consumption` sets what you sent, and correcting a typo never brings back the value from before.

@@ -81,6 +81,8 @@ fn Estimate.replaces_previous(self, now: Minute, level: Level) -> Bool {
 }
 
 fn Estimate.add_sample(edit self, now: Minute, level: Level, least_span: Int) {
+  claim @has_learned_fairly(old self, now, level, least_span)
+
   if @is_interrupted { @samples.clear() }
   @is_interrupted = false
   @samples.retain(sample => sample.at >= @told_at)
@@ -94,6 +96,10 @@ fn Estimate.add_sample(edit self, now: Minute, level: Level, least_span: Int) {
 }
 
 fn Estimate.baseline_for(self, now: Minute, level: Level) -> Sample? {
+  claim if result is some(found) {
+    are_comparable(found.entered, level) and any sample in @samples { identical(sample, found) }
+  }
+
   @samples.last_where(sample => sample.is_ripe(now) and are_comparable(sample.entered, level))
     else @samples.first_where(sample => are_comparable(sample.entered, level))
 }
@@ -101,6 +107,10 @@ fn Estimate.baseline_for(self, now: Minute, level: Level) -> Sample? {
 // An old test is still the baseline for a result that passes over all the later ripe ones. So it's
 // only forgotten once those cover every result that it could be compared with.
 fn Estimate.forget_superseded(edit self, now: Minute) {
+  claim every sample in @samples {
+    any was in old @samples { sample.is_same_test_as(was) }
+  }
+
   latest = @samples.find_last_where(sample => sample.is_ripe(now)) else return
   var low = @samples[latest].entered, high = low  // They cover what any result in this range would.
   for i in reverse 0..latest {

@@ -73,6 +73,11 @@ pub spec fn needs(estimate: Estimate, target: Target, rise: F64) -> Bool {
     and rise * 24.0 <= target.pace
 }
 
+// The consumption and the pace over that many minutes, or a day if that's less.
+pub spec fn full_step(estimate: Estimate, target: Target, waited: Int) -> F64 {
+  ((estimate.daily_use else 0.0) + target.pace) * F64(min(waited, day)) / F64(day)
+}
+
 // A mineral's chance to be dosed. It may need no rise at all.
 pub data Turn { mineral: Mineral, additive: AdditiveId, rise: F64, waited: Int }
 
@@ -85,7 +90,10 @@ pub spec fn Turn.is_for(self, plan: Plan, now: Minute) -> Bool {
       @rise == 0.0
     } else {
       every rise: F64 {
-        if needs(plan.estimate, target, rise) { rise * 0.999 <= @rise <= 10_000.0 }
+        if needs(plan.estimate, target, rise) {
+          rise * 0.999 <= @rise <= 10_000.0
+            and 0.0 <= @rise <= full_step(plan.estimate, target, @waited)
+        }
       }
     }
 }
@@ -245,7 +253,9 @@ pub fn Planner.end_turn(edit self, mineral: Mineral, now: Minute) {
 // wait was, one dose covers a day at most.
 fn wanted_rise(estimate: Estimate, target: Target, waited: Int) -> F64 {
   claim every rise: F64 {
-    if waited >= 60 and needs(estimate, target, rise) { rise * 0.999 <= result <= 10_000.0 }
+    if waited >= 60 and needs(estimate, target, rise) {
+      rise * 0.999 <= result <= 10_000.0 and 0.0 <= result <= full_step(estimate, target, waited)
+    }
   }
 
   level = estimate.level else return 0.0

@@ -164,7 +164,8 @@ pub fn Reef.pass_minute(edit self) {
       <= old @books.ceiling - old @books.expected.least / day + @books.margin
   }
 
-  // A mineral that's owed a dose gets one. A fill is left out, since it can raise the estimate.
+  // A mineral that's owed a dose gets one if there's room. A fill is left out, since it can raise
+  // the estimate.
   claim old @change.to_fill > 0 or @has_given_doses_owed_by(old self)
 
   // The other alarms go off when they should, and only then.
@@ -477,8 +478,16 @@ fn Reef.dose_automatically(edit self) {
   spec start = self
   for done, turn in turns {
     invariant @planner.is_guarded_as(start.planner) and @has_heeded_guards_of(start)
+    invariant @doser.has_additives_of(start.doser) and @doser.has_limits_of(start.doser)
+    invariant @has_only_dosed_since(start) and @aquarium.size == start.aquarium.size
     invariant every j in 0..done {
-      if start.may_take(turns, j) { @has_dosed_since(start, turns[j].additive) }
+      if start.may_take(turns, j) {
+        @has_served_since(
+          start,
+          turns[j].additive,
+          start.dose_for(turns[j].additive, turns[j].rise),
+        )
+      }
     }
 
     invariant every j in done..turns.size {
@@ -486,12 +495,61 @@ fn Reef.dose_automatically(edit self) {
     }
 
     prove every j in done + 1..turns.size { turns[j].additive != turn.additive }
+    prove @dose_for(turn.additive, turn.rise) == start.dose_for(turn.additive, turn.rise)
+    spec before = self
     @take_turn(turn, edit waiting)
+    prove @aquarium.flows.drained == before.aquarium.flows.drained
+      and @aquarium.flows.filled == before.aquarium.flows.filled
+      and @aquarium.size == before.aquarium.size
+    prove every j in done + 1..turns.size {
+      identical(@rise_of_a_drop(turns[j].additive), start.rise_of_a_drop(turns[j].additive))
+    }
+
+    prove every j in done + 1..turns.size {
+      if start.may_take(turns, j) { @doser.is_ready(turns[j].additive, @now) }
+    }
+
+    prove if start.may_take(turns, done) {
+      @has_served_since(start, turn.additive, start.dose_for(turn.additive, turn.rise))
+    }
+
+    prove every j in 0..done {
+      if before.has_dosed_since(start, turns[j].additive) {
+        @has_dosed_since(start, turns[j].additive)
+      }
+    }
+
+    prove every j in 0..done {
+      if start.may_take(turns, j) {
+        @has_served_since(
+          start,
+          turns[j].additive,
+          start.dose_for(turns[j].additive, turns[j].rise),
+        )
+      }
+    }
   }
 
   prove every j, turn in turns {
     plan = start.planner.plans[Int(turn.mineral)]
     if plan.target is some(target) and start.owes_dose(plan, target) { start.may_take(turns, j) }
+  }
+
+  prove every turn in turns {
+    plan = start.planner.plans[Int(turn.mineral)]
+    if plan.target is some(target) and start.owes_dose(plan, target) {
+      start.dose_for(turn.additive, turn.rise)
+        <= @dose_for(turn.additive, planner.full_step(plan.estimate, target, turn.waited))
+    }
+  } by {
+    plan = start.planner.plans[Int(turn.mineral)]
+    if plan.target is some(target) and start.owes_dose(plan, target) {
+      step = planner.full_step(plan.estimate, target, turn.waited)
+      prove turn.is_for(plan, start.now) and turn.additive == target.additive
+      prove planner.needs(plan.estimate, target, start.rise_of_a_drop(target.additive))
+      prove 0.0 <= turn.rise <= step
+      more_rise_takes_more(start, turn.additive, turn.rise, step)
+    }
   }
 }
 
@@ -500,7 +558,11 @@ fn Reef.take_turn(edit self, turn: Turn, edit waiting: List<AdditiveId>) {
   proved require @doser.additives[turn.additive].mineral == turn.mineral
   proved require turn.rise == 0.0 or not @planner.plans[Int(turn.mineral)].is_barred_at(@now)
   claim if turn.rise == 0.0 { waiting == old waiting and identical(@doser, old @doser) }
-  claim if (old self).can_take(turn, old waiting) { @has_dosed_since(old self, turn.additive) }
+  claim if (old self).can_take(turn, old waiting) {
+    @has_served_since(old self, turn.additive, (old self).dose_for(turn.additive, turn.rise))
+  }
+
+  claim @aquarium.reading() >= (old @aquarium).reading()
   claim waiting == old waiting or waiting == old waiting + [turn.additive]
   claim @doser.is_as_ready_as(old @doser, turn.additive, @now)
   claim @doser.has_additives_of(old @doser) and @doser.has_doses_of(old @doser)

@@ -160,7 +160,8 @@ spec fn Reef.has_only_planned_since(self, before: Reef) -> Bool {
 spec fn Reef.has_given_doses_owed_by(self, before: Reef) -> Bool {
   every plan in before.planner.plans {
     if plan.target is some(target) and before.owes_dose(plan, target) {
-      @has_dosed_since(before, target.additive)
+      step = planner.full_step(plan.estimate, target, before.now - plan.last_turn)
+      @has_served_since(before, target.additive, @dose_for(target.additive, step))
     }
   }
 }
@@ -191,6 +192,22 @@ spec fn Reef.has_dosed_since(self, before: Reef, id: AdditiveId) -> Bool {
   }
 }
 
+// The additive has had a dose since then, or else one of that volume wouldn't fit.
+spec fn Reef.has_served_since(self, before: Reef, id: AdditiveId, volume: Int) -> Bool {
+  @has_dosed_since(before, id) or not @is_within_105_percent(@aquarium.reading() + volume)
+}
+
+// The volume that gives that rise, or the additive's daily limit if that's less.
+spec fn Reef.dose_for(self, id: AdditiveId, rise: F64) -> Int {
+  additive = @doser.additives.get(id) else return 0
+  dose_of(rise, additive.strength, @nominal_volume(), additive.daily_limit)
+}
+
+spec fn dose_of(rise: F64, strength: F64, water: F64, limit: Volume) -> Int {
+  opaque
+  (rise / (strength * 100_000.0) * water).to_int_clamped(0, limit)
+}
+
 spec fn Reef.can_take(self, turn: Turn, waiting: [AdditiveId]) -> Bool {
   @asks_a_drop(turn)
     and @doser.is_ready(turn.additive, @now)
@@ -215,4 +232,15 @@ proof fn a_drop_is_a_microliter(rise: F64, strength: F64, size: F64, nominal: F6
   require 1e-6 <= strength <= 1e4, 1e6 <= size <= 1e11, size * 0.49 <= nominal <= size
   require max(4.0 * strength * 100_000.0 / size, 1e-6) * 0.999 <= rise <= 10_000.0
   claim 1.0 <= rise / (strength * 100_000.0) * nominal <= 1e18
+}
+
+proof fn more_rise_takes_more(reef: Reef, id: AdditiveId, rise: F64, more: F64) {
+  claim if 0.0 <= rise <= more { reef.dose_for(id, rise) <= reef.dose_for(id, more) }
+
+  if 0.0 <= rise <= more and reef.doser.additives.get(id) is some(additive) {
+    (concentration, water) = (additive.strength * 100_000.0, reef.nominal_volume())
+    prove 1e5 <= water <= 1e11 and 0.01 <= concentration <= 1e10
+    prove rise / concentration <= more / concentration
+    prove rise / concentration * water <= more / concentration * water
+  }
 }
