@@ -1,11 +1,10 @@
 # Notes
 
 ## Open questions
-- **Is an additive that I add under a removed one's name the same additive, for rules 1 and 2?** It
-  is, whatever its mineral or strength: the name's doses of the last 24 hours count toward the new
-  limit, and it reacts with all that it did before. Otherwise, correcting a strength would allow a
-  second day's worth at once, and silently drop its reactions. The cost is that a different product
-  needs a different name to start afresh.
+- **May a very old test be forgotten?** For now it isn't, so long as some result would pass over all
+  the later week-old ones and be measured from it. That's the rule as given, but hourly results that
+  only ever fall then use more memory and time each year (README.md has the figures). An age limit,
+  such as 90 days, would bound that.
 
 ## Rules that must always hold
 1. My doses and the controller's together never exceed an additive's daily limit, in any 24 hours,
@@ -49,6 +48,7 @@
   alarm. A salinity test that failed meanwhile raises its own alarm in the next minute.
 - After a sensor or salinity alarm, a reset forgives the salinity tests so far, and believes the next.
 - A new limit, reaction or mixing time binds the doses after it, counting those already given.
+- A name that's added again keeps its doses and reactions, whatever its mineral or strength.
 - A removed additive's manual doses still count toward the day's 1,000.
 - Of the tests that still count and aren't passed over, consumption is measured from the latest that's
   a week old, however old that is, or else from the first. It's never negative.
@@ -62,6 +62,8 @@
 - A day's need comes from the consumption before that's rounded for printing.
 - An estimate of consumption has no cap. Minerals lost in a spill, or in draining concentrated water,
   count as consumed if no alarm went off.
+- Setting a consumption ends its warning, but doesn't lower the estimate for the days that it was
+  unknown. Only a test does.
 - An estimated level assumes a full tank, less what's been drained. So one from a test of
   concentrated or diluted water stays off by that much until the next test.
 - An automatic dose shrinks to fit the limit and the bottle, and a manual one is refused whole.
