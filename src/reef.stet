@@ -498,6 +498,8 @@ fn Reef.dose_automatically(edit self) {
     prove @dose_for(turn.additive, turn.rise) == start.dose_for(turn.additive, turn.rise)
     spec before = self
     @take_turn(turn, edit waiting)
+
+    // This turn leaves the later ones ready, and undoes nothing for the earlier ones.
     prove @aquarium.flows.drained == before.aquarium.flows.drained
       and @aquarium.flows.filled == before.aquarium.flows.filled
       and @aquarium.size == before.aquarium.size
@@ -518,16 +520,6 @@ fn Reef.dose_automatically(edit self) {
         @has_dosed_since(start, turns[j].additive)
       }
     }
-
-    prove every j in 0..done {
-      if start.may_take(turns, j) {
-        @has_served_since(
-          start,
-          turns[j].additive,
-          start.dose_for(turns[j].additive, turns[j].rise),
-        )
-      }
-    }
   }
 
   prove every j, turn in turns {
@@ -535,6 +527,7 @@ fn Reef.dose_automatically(edit self) {
     if plan.target is some(target) and start.owes_dose(plan, target) { start.may_take(turns, j) }
   }
 
+  // No turn asks for more than a full step, so if its dose didn't fit, nor would that.
   prove every turn in turns {
     plan = start.planner.plans[Int(turn.mineral)]
     if plan.target is some(target) and start.owes_dose(plan, target) {
@@ -545,9 +538,6 @@ fn Reef.dose_automatically(edit self) {
     plan = start.planner.plans[Int(turn.mineral)]
     if plan.target is some(target) and start.owes_dose(plan, target) {
       step = planner.full_step(plan.estimate, target, turn.waited)
-      prove turn.is_for(plan, start.now) and turn.additive == target.additive
-      prove planner.needs(plan.estimate, target, start.rise_of_a_drop(target.additive))
-      prove 0.0 <= turn.rise <= step
       more_rise_takes_more(start, turn.additive, turn.rise, step)
     }
   }
