@@ -114,9 +114,9 @@ carries on, and so does the consumption, until tests made after the reset give a
 
 A measurement passes over any earlier test whose result, as you entered it, is over four times the new
 one or under a quarter of it. If that leaves none, the consumption stays. The new test still sets the
-level, and later ones may be measured from it. So a slipped decimal point that you correct late gives
-no consumption, but **a smaller typo is still believed,** and a true fall to under a quarter gives no
-consumption either.
+level, and later ones may be measured from it. That catches a slipped decimal
+point, however late you correct it. But **a smaller typo is still believed,** and a true fall to under
+a quarter gives no consumption.
 
 A kit's error still passes into the estimate of consumption, and the controller doses by that until
 a later test gives another. Magnesium results that are 20 ppm too far apart after 5 days add 4 ppm a
@@ -126,7 +126,8 @@ So that water changes can't multiply that error, the 2 or 5 days have to be met 
 after allowing for them. Replacing a share of the water takes about that share off the span so far,
 so changing half the tank about halves it. If the test that would be measured from falls short, the
 consumption stays. **Frequent big changes can prevent a measurement altogether,** and then you have to
-set one with `consumption`.
+set one with `consumption`. For calcium and magnesium, a change of 35% just before each weekly test is
+enough.
 
 The *fullness* is the sensor's reading plus the drained water that's still owed. If an automatic dose
 would take it over 105% of the tank, that turn passes with no dose, as a paused mineral's does (see

@@ -160,6 +160,12 @@ test "it's the dose that the limit and the bottle allow that has to fit" {
   expect tank.field("history t 1", "ml") == "500.000"
 }
 
+test "a mineral that's near its target gets the small dose that fits" {
+  var tank = filled_tank("9.5L")
+  tank.run(["target t alkalinity 1.25 kalk 24", "run t 61m"])
+  expect tank.number("history t 1", "ml").to_fixed(0) == "250"
+}
+
 test "a turn that passes for lack of room holds up no other additive, and isn't made up for" {
   var tank = filled_tank("9.5L")
   tank.run(["react t kalk lime", "mixing t 2h", "test t calcium 400", "target t calcium 420 lime"])
