@@ -1,9 +1,6 @@
 // Sends a careless script's commands, and checks the rules from the replies alone.
-import decimal
 import random
-import ./script { lime, Script, soda, tank_after, value_of }
-
-data SeenDose { minute: Int, additive: Text, microliters: Int }
+import ./script { lime, Script, SeenDose, soda, tank_after, value_of }
 
 // What a keeper would know from the commands that were accepted, and from the history.
 data Notebook {
@@ -13,13 +10,7 @@ data Notebook {
 }
 
 fn Notebook.check_new_doses(edit self, edit tank: Script) {
-  for line in tank.send("history t {@doses.size}").lines()[1..] {
-    dose = SeenDose {
-      minute: value_of(line, "minute").to_int() else panic("no minute"),
-      additive: value_of(line, "additive"),
-      microliters: decimal.read(value_of(line, "ml"), 3) else panic("no volume"),
-    }
-
+  for dose in tank.doses_after(@doses.size) {
     @doses.push(dose)
 
     var total = 0

@@ -1,5 +1,4 @@
-import decimal
-import ./script { lime, Script, soda, tank_after, value_of }
+import ./script { lime, Script, SeenDose, soda, tank_after, value_of }
 
 test "a dose goes from its bottle into the water" {
   var tank = tank_after([soda, "dose t soda 20ml"])
@@ -221,23 +220,23 @@ type Step =
 
 type Steps = List<Step> where it.size <= 40
 
-data SeenDose { minute: Int, product: Product, microliters: Int }
-
 data Model {
   limits: Map<Product, Int> = Map(),  // the shelf, in the order of adding
-  reacting: List<(Product, Product)> = [],
+  reacting: List<(Text, Text)> = [],
   target: Product? = none,
   doses: List<SeenDose> = [],
   now: Int = 0,
 }
 
 fn Model.reply_to(self, dose: SeenDose) -> Text {
-  limit = @limits.get(dose.product) else return "err no_additive"
-  today = @doses.filter(seen => seen.product == dose.product and dose.minute - seen.minute < 1_440)
+  product = Product.from_name(dose.additive) else panic("no product")
+  limit = @limits.get(product) else return "err no_additive"
+  today =
+    @doses.filter(seen => seen.additive == dose.additive and dose.minute - seen.minute < 1_440)
   if today.sum(seen => seen.microliters) + dose.microliters > limit { return "err limit" }
 
   is_mixing = @doses.any(
-    seen => @reacting.has((seen.product, dose.product)) and dose.minute - seen.minute < 30
+    seen => @reacting.has((seen.additive, dose.additive)) and dose.minute - seen.minute < 30
   )
   if is_mixing { "err mixing" } else { "ok" }
 }
@@ -262,12 +261,12 @@ fn Model.take_step(edit self, step: Step) -> (Text, Text) {
       line = "react t {first.name} {second.name}"
       if not (@limits.has(first) and @limits.has(second)) { return (line, "err no_additive") }
       if first == second { return (line, "err same") }
-      @reacting.append([(first, second), (second, first)])
+      @reacting.append([(first.name, second.name), (second.name, first.name)])
       (line, "ok")
     }
     :dose(product, ml) => (
       "dose t {product.name} {ml}ml",
-      @reply_to(SeenDose { minute: @now, product, microliters: ml * 1_000 }),
+      @reply_to(SeenDose { minute: @now, additive: product.name, microliters: ml * 1_000 }),
     )
     :target(product) => {
       line = "target t calcium 500 {product.name}"
@@ -287,13 +286,7 @@ fn Model.take_step(edit self, step: Step) -> (Text, Text) {
 }
 
 // The old doses are listed as they were, and each new one, manual or automatic, was allowed.
-fn Model.check_history(edit self, reply: Str) {
-  doses = reply.lines()[1..].map(line => SeenDose {
-    minute: value_of(line, "minute").to_int() else panic("no minute"),
-    product: Product.from_name(value_of(line, "additive")) else panic("no product"),
-    microliters: decimal.read(value_of(line, "ml"), 3) else panic("no volume"),
-  })
-
+fn Model.check_history(edit self, doses: [SeenDose]) {
   expect doses.first_items(@doses.size) == @doses
 
   for dose in doses[@doses.size..] {
@@ -309,6 +302,6 @@ test "additives come and go as on a plain shelf, whatever is sent" (steps: Steps
     (line, reply) = model.take_step(step)
     expect tank.send(line).starts_with(reply)
     expect listed_names(edit tank) == model.limits.map((product, _) => "{product.name}")
-    model.check_history(tank.send("history t"))
+    model.check_history(tank.doses_after(0))
   }
 }

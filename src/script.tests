@@ -1,4 +1,5 @@
 // Helpers that drive one tank by the protocol's lines, as a keeper's script would.
+import decimal
 import ./commands
 import ./protocol
 import ./reef { Reef }
@@ -55,6 +56,18 @@ pub fn Script.field(edit self, line: Str, key: Str) -> Text { value_of(@send(lin
 
 pub fn Script.number(edit self, line: Str, key: Str) -> F64 {
   @field(line, key).to_float() else panic("{key} isn't a number")
+}
+
+// One line of the history.
+pub data SeenDose { minute: Int, additive: Text, microliters: Int }
+
+// The doses that `history` lists after that number.
+pub fn Script.doses_after(edit self, number: Int) -> List<SeenDose> {
+  @send("history t {number}").lines()[1..].map(line => SeenDose {
+    minute: value_of(line, "minute").to_int() else panic("no minute"),
+    additive: value_of(line, "additive"),
+    microliters: decimal.read(value_of(line, "ml"), 3) else panic("no volume"),
+  })
 }
 
 // Resets the alarm with the tank's true volume, as a keeper would after looking at the water line.
