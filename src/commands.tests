@@ -96,8 +96,5 @@ test "extreme settings still give numbers" {
     "test t salinity 0",
   ])
   for level in ["salinity", "calcium"] { expect 0.0 <= tank.number("truth t", level) < 1e15 }
-  for key in ["level", "daily_use"] {
-    calcium = tank.send("minerals t").lines()[2]
-    expect value_of(calcium, key).to_float() is some(value) and 0.0 <= value < 1e18
-  }
+  for key in ["level", "daily_use"] { expect 0.0 <= tank.mineral_number(:calcium, key) < 1e18 }
 }

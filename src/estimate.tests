@@ -1,5 +1,5 @@
 import random
-import ./script { dosed_tank_after, lime, mag, Script, soda, tank_after, value_of }
+import ./script { dosed_tank_after, lime, mag, Script, soda, tank_after }
 import ./water { Mineral }
 
 const span = Mineral.alkalinity.least_span
@@ -9,10 +9,6 @@ fn use_after(tests: [(Int, Level)]) -> F64? {
   var estimate = Estimate()
   for (hours, level) in tests { estimate.enter_test(hours * hour, level, true, span) }
   estimate.daily_use
-}
-
-fn daily_use(edit tank: Script, mineral: Mineral) -> Text {
-  value_of(tank.send("minerals t").lines()[Int(mineral) + 1], "daily_use")
 }
 
 test "consumption takes two tests, the least span apart" {
@@ -31,14 +27,14 @@ test "the least span is 2 days for alkalinity, and 5 for calcium and magnesium" 
   for (wait, expected) in [(minutes - 1, "unknown"), (minutes, daily[..])] {
     var tank = tank_after(["test t {mineral.name} {first}", "run t {wait}m"])
     expect tank.send("test t {mineral.name} {second}") == "ok"
-    expect daily_use(edit tank, mineral) == expected
+    expect tank.mineral_field(mineral, "daily_use") == expected
   }
 }
 
 test "a kit's ordinary error over half a day doesn't overdose" {
   var tank = tank_after([mag, "target t magnesium 1350 mag", "test t magnesium 1360", "run t 12h"])
   expect tank.send("test t magnesium 1340") == "ok"
-  expect tank.send("minerals t").contains("mineral=magnesium level=1340.000 daily_use=unknown")
+  expect tank.mineral_line(:magnesium).contains("level=1340.000 daily_use=unknown")
   tank.run(["run t 7d"])
   expect tank.number("truth t", "magnesium").to_fixed(1) == "1358.2"
 }
@@ -55,7 +51,7 @@ test "a typo can be corrected for an hour, even if another test came just before
     tank.run(["run t 2d"])
   }
 
-  expect (tank.number("minerals t", "daily_use") - 0.5).abs() < 0.01
+  expect (tank.mineral_number(:alkalinity, "daily_use") - 0.5).abs() < 0.01
 }
 
 type Gap = Int where 0 <= it <= 130
@@ -114,16 +110,16 @@ test "a level that's held steady needs little more than a week's samples" {
 
 test "the estimate follows the tank between tests" {
   var tank = tank_after([])
-  expect tank.send("minerals t").contains("mineral=alkalinity level=unknown daily_use=unknown")
+  expect tank.mineral_line(:alkalinity).contains("level=unknown daily_use=unknown")
   tank.run(["test t alkalinity 8", "run t 2d", "test t alkalinity 7", "run t 1d"])
-  expect tank.send("minerals t").contains("mineral=alkalinity level=6.500 daily_use=0.500")
+  expect tank.mineral_line(:alkalinity).contains("level=6.500 daily_use=0.500")
 }
 
 test "doses and water changes aren't mistaken for less consumption" {
   var tank = tank_after([soda, "test t alkalinity 8", "run t 4d"])
   tank.run(["change t 50L", "run t 1d", "dose t soda 40ml", "run t 1d"])
   tank.test_water()
-  expect (tank.number("minerals t", "daily_use") - 0.5).abs() < 0.005
+  expect (tank.mineral_number(:alkalinity, "daily_use") - 0.5).abs() < 0.005
 }
 
 test "the top-off that ends an outage isn't mistaken for consumption" {
@@ -140,7 +136,7 @@ test "a water change during an alarm isn't mistaken for consumption" {
   tank.run(["stock t fresh 0L", "run t 3d", "change t 100L", "run t 4h"])
   tank.run(["stock t fresh 200L", "reset t", "run t 2d"])
   expect tank.send("test t magnesium 1317") == "ok"
-  expect tank.send("minerals t").contains("mineral=magnesium level=1317.000 daily_use=unknown")
+  expect tank.mineral_line(:magnesium).contains("level=1317.000 daily_use=unknown")
   tank.run(["run t 7d"])
   expect 1_348.0 <= tank.number("truth t", "magnesium") <= 1_350.0
 }
@@ -148,40 +144,40 @@ test "a water change during an alarm isn't mistaken for consumption" {
 test "the consumption outlasts an alarm, until two tests after the reset give another" {
   var tank = tank_after(["test t alkalinity 8", "run t 2d", "test t alkalinity 7"])
   tank.run(["stock t fresh 0L", "run t 1d", "stock t fresh 50L", "reset t", "run t 1d"])
-  expect tank.send("minerals t").contains("mineral=alkalinity level=6.000 daily_use=0.500")
+  expect tank.mineral_line(:alkalinity).contains("level=6.000 daily_use=0.500")
   tank.run(["test t alkalinity 6.5"])
-  expect daily_use(edit tank, :alkalinity) == "0.500"
+  expect tank.mineral_field(:alkalinity, "daily_use") == "0.500"
   tank.run(["run t 2d", "test t alkalinity 5.1"])
-  expect daily_use(edit tank, :alkalinity) == "0.700"
+  expect tank.mineral_field(:alkalinity, "daily_use") == "0.700"
 }
 
 test "an alarm parts two tests even if it's reset in the same minute" {
   var tank = tank_after(["test t alkalinity 8", "test t salinity 30", "reset t 200L"])
   tank.run(["run t 2d", "test t alkalinity 7"])
-  expect daily_use(edit tank, :alkalinity) == "unknown"
+  expect tank.mineral_field(:alkalinity, "daily_use") == "unknown"
 }
 
 test "a typo can be corrected across an alarm, and the correction isn't measured across it" {
   var tank = tank_after(["test t alkalinity 8", "run t 2d", "test t alkalinity 7", "run t 2d"])
   tank.run(["test t alkalinity 2.5", "run t 10m", "test t salinity 30", "run t 49m"])
-  expect daily_use(edit tank, :alkalinity) == "1.375"
+  expect tank.mineral_field(:alkalinity, "daily_use") == "1.375"
 
   is_reset = each(false, true)
   if is_reset { tank.look_and_reset() }
   expect tank.send("test t alkalinity 5") == if is_reset { "ok" } else { "ok consumption=skipped" }
-  expect tank.send("minerals t").contains("mineral=alkalinity level=5.000 daily_use=0.500")
+  expect tank.mineral_line(:alkalinity).contains("level=5.000 daily_use=0.500")
 
   // The next test is measured from the correction only if that came after the reset.
   tank.look_and_reset()
   tank.run(["run t 2d", "test t alkalinity 3.6"])
-  expect daily_use(edit tank, :alkalinity) == if is_reset { "0.700" } else { "0.500" }
+  expect tank.mineral_field(:alkalinity, "daily_use") == if is_reset { "0.700" } else { "0.500" }
 }
 
 test "a test during an alarm, or over 0.5% from full, sets only the level" {
   var tank = tank_after(["additive t kalk calcium 0.008 6L 6L", "test t alkalinity 8", "run t 2d"])
   tank.run([each("dose t kalk 1000.001ml", "sensor t stuck 198.999L", "test t salinity 30")])
   expect tank.send("test t alkalinity 7") == "ok consumption=skipped"
-  expect tank.send("minerals t").contains("level=7.000 daily_use=unknown")
+  expect tank.mineral_line(:alkalinity).contains("level=7.000 daily_use=unknown")
 }
 
 test "a test at any minute of the largest change still measures consumption" {
@@ -209,13 +205,14 @@ test "a drain that's left for hours doesn't inflate the consumption" {
   var tank = tank_after(["test t alkalinity 8", "drain t 100L", "run t 22h"])
   tank.run(["fill t 100L", "run t 30h"])
   tank.test_water()
-  expect (tank.number("minerals t", "daily_use") - 0.5).abs() < 0.005
+  expect (tank.mineral_number(:alkalinity, "daily_use") - 0.5).abs() < 0.005
 }
 
 test "the estimate follows a drained tank, whose level falls faster" {
   var tank = tank_after(["evaporation t 0L", "expect t 0L 0L", "test t alkalinity 8", "run t 2d"])
   tank.run(["test t alkalinity 7", "drain t 100L", "run t 1d"])
-  expect (tank.number("minerals t", "level") - tank.number("truth t", "alkalinity")).abs() < 0.002
+  expect (tank.mineral_number(:alkalinity, "level") - tank.number("truth t", "alkalinity")).abs()
+    < 0.002
 }
 
 type Hours = Int where 1 <= it <= 48
@@ -226,7 +223,7 @@ type Percent = Int where 1 <= it <= 100
 fn check_consumption(edit tank: Script) {
   tank.test_water()
   for mineral in Mineral.all {
-    if daily_use(edit tank, mineral).to_float() is some(daily) {
+    if tank.mineral_field(mineral, "daily_use").to_float() is some(daily) {
       days = F64(mineral.least_span / day)
       expect (daily - mineral.usual_uptake).abs() * days <= mineral.in_saltwater / 100.0
     }
@@ -279,7 +276,7 @@ test "a kit's error is spread over days, however the tests are timed" (results: 
     tank.run(["test t {mineral.name} {level.to_fixed(3)}"])
 
     // At worst the two results are 1% off in opposite ways, and each is rounded.
-    if daily_use(edit tank, mineral).to_float() is some(daily) {
+    if tank.mineral_field(mineral, "daily_use").to_float() is some(daily) {
       expect (daily - mineral.usual_uptake).abs() <= mineral.in_saltwater * 0.02 / days + 0.002
     }
   }
@@ -319,22 +316,22 @@ test "no test before an alarm has a say in a consumption measured after it" (
     twin.run(["run t {pause}m"])
   }
 
-  learned = daily_use(edit tank, :alkalinity)
+  learned = tank.mineral_field(:alkalinity, "daily_use")
   live_through(edit tank, cause, upset, remedy)
   live_through(edit twin, cause, upset, remedy)
   for (pause, tenths) in after {
     enter_after(edit tank, pause, tenths)
     enter_after(edit twin, pause, tenths)
-    measured = daily_use(edit twin, :alkalinity)
-    expect daily_use(edit tank, :alkalinity)
+    measured = twin.mineral_field(:alkalinity, "daily_use")
+    expect tank.mineral_field(:alkalinity, "daily_use")
       == if measured == "unknown" { learned } else { measured }
   }
 }
 
 test "a known consumption is dosed for from the first test on" {
   var tank = dosed_tank_after([])
-  expect tank.send("minerals t").contains("mineral=alkalinity level=unknown daily_use=0.500")
-  expect daily_use(edit tank, :calcium) == "unknown"
+  expect tank.mineral_line(:alkalinity).contains("level=unknown daily_use=0.500")
+  expect tank.mineral_field(:calcium, "daily_use") == "unknown"
   tank.run(["test t alkalinity 8"])
   expect tank.send("run t 7d").ends_with("owed_ml=0.000")
   expect tank.field("truth t", "alkalinity") == "7.982"
@@ -343,18 +340,18 @@ test "a known consumption is dosed for from the first test on" {
 test "a known consumption outlasts a corrected typo, until a test gives another" {
   var tank = dosed_tank_after(["test t alkalinity 8", "consumption t alkalinity 0.3"])
   tank.run(["test t alkalinity 8.1"])
-  expect tank.send("minerals t").contains("level=8.100 daily_use=0.300")
+  expect tank.mineral_line(:alkalinity).contains("level=8.100 daily_use=0.300")
   tank.run(["run t 2d", "test t alkalinity 7.6"])
-  expect daily_use(edit tank, :alkalinity) == "0.494"
+  expect tank.mineral_field(:alkalinity, "daily_use") == "0.494"
 }
 
 test "a correction isn't measured from before the consumption was set, and doesn't take it back" {
   var tank = tank_after(["test t alkalinity 8", "run t 2d", "test t alkalinity 2.7"])
   tank.run(["consumption t alkalinity 0.3", "test t alkalinity 7"])
-  expect daily_use(edit tank, :alkalinity) == "0.300"
+  expect tank.mineral_field(:alkalinity, "daily_use") == "0.300"
 
   tank.run(["test t salinity 30", "test t alkalinity 7.1"])
-  expect daily_use(edit tank, :alkalinity) == "0.300"
+  expect tank.mineral_field(:alkalinity, "daily_use") == "0.300"
 }
 
 test "a test doesn't undo the consumption that has just been set" {
@@ -362,7 +359,7 @@ test "a test doesn't undo the consumption that has just been set" {
   tank.run(["guard t alkalinity 14d 1", "uptake t alkalinity 1.5", "consumption t alkalinity 1.5"])
   tank.run(["test t alkalinity 8", "run t 7d", "uptake t alkalinity 0.3"])
   tank.run(["consumption t alkalinity 0.3", "test t alkalinity 7.946"])
-  expect tank.send("minerals t").contains("level=7.946 daily_use=0.300")
+  expect tank.mineral_line(:alkalinity).contains("level=7.946 daily_use=0.300")
   tank.run(["run t 7d"])
   expect tank.field("truth t", "alkalinity") == "7.984"
 }
@@ -370,11 +367,11 @@ test "a test doesn't undo the consumption that has just been set" {
 test "a test still counts if the consumption is set in its own minute, but not in the next" {
   var tank = tank_after(["test t alkalinity 8", "consumption t alkalinity 2"])
   tank.run(["run t 2d", "test t alkalinity 7"])
-  expect daily_use(edit tank, :alkalinity) == "0.500"
+  expect tank.mineral_field(:alkalinity, "daily_use") == "0.500"
   tank.run(["run t 1m", "consumption t alkalinity 2", "run t 2d", "test t alkalinity 6"])
-  expect daily_use(edit tank, :alkalinity) == "2.000"
+  expect tank.mineral_field(:alkalinity, "daily_use") == "2.000"
   tank.run(["run t 2d", "test t alkalinity 5"])
-  expect daily_use(edit tank, :alkalinity) == "0.500"
+  expect tank.mineral_field(:alkalinity, "daily_use") == "0.500"
 }
 
 // ## Results that are over four times apart
@@ -384,7 +381,7 @@ test "a typo that's corrected after the hour isn't measured from" {
   expect tank.send("test t alkalinity 8") == "ok result=held"
   expect tank.send("test t alkalinity 8") == "ok"
   tank.run(["run t 2d", "test t alkalinity 7.98"])
-  expect daily_use(edit tank, :alkalinity) == "0.500"
+  expect tank.mineral_field(:alkalinity, "daily_use") == "0.500"
   tank.run(["run t 3d"])
   expect tank.field("truth t", "alkalinity") == "7.958"
 }
@@ -392,9 +389,9 @@ test "a typo that's corrected after the hour isn't measured from" {
 test "a fall to a quarter gives a consumption, and any further sets only the level" {
   var tank = tank_after(["test t alkalinity 8", "run t 2d"])
   expect tank.send("test t alkalinity 1.999") == "ok"
-  expect tank.send("minerals t").contains("level=1.999 daily_use=unknown")
+  expect tank.mineral_line(:alkalinity).contains("level=1.999 daily_use=unknown")
   tank.run(["test t alkalinity 2"])
-  expect tank.send("minerals t").contains("level=2.000 daily_use=3.000")
+  expect tank.mineral_line(:alkalinity).contains("level=2.000 daily_use=3.000")
 }
 
 test "a test that's passed over leaves the older one to measure from, and still counts later" {
@@ -457,7 +454,7 @@ test "big water changes don't turn a kit's error into an overdose" {
   tank.run(["test t magnesium 1350", "run t 108h"])
   for _ in 0..3 { tank.run(["change t 100L", "run t 4h"]) }
   expect tank.send("test t magnesium 1330") == "ok"
-  expect tank.send("minerals t").contains("level=1330.000 daily_use=unknown")
+  expect tank.mineral_line(:magnesium).contains("level=1330.000 daily_use=unknown")
   tank.run(["run t 7d"])
   expect tank.field("truth t", "magnesium") == "1367.291"
 }
@@ -465,9 +462,9 @@ test "big water changes don't turn a kit's error into an overdose" {
 test "a water change takes its share off the span so far" {
   var tank = tank_after(["test t calcium 420", "run t 3d", "change t 20L", "run t 2d"])
   tank.run(["test t calcium 403.5"])
-  expect daily_use(edit tank, :calcium) == "unknown"
+  expect tank.mineral_field(:calcium, "daily_use") == "unknown"
   tank.run(["run t 2d", "test t calcium 396.5"])
-  expect daily_use(edit tank, :calcium) == "3.508"
+  expect tank.mineral_field(:calcium, "daily_use") == "3.508"
 }
 
 test "a kit's error is spread over days, however the water is changed" (seed: u64) {
@@ -480,7 +477,7 @@ test "a kit's error is spread over days, however the water is changed" (seed: u6
     tank.run(["test t {mineral.name} {level.to_fixed(3)}"])
 
     // The bound is the same as with no changes.
-    if daily_use(edit tank, mineral).to_float() is some(daily) {
+    if tank.mineral_field(mineral, "daily_use").to_float() is some(daily) {
       expect (daily - mineral.usual_uptake).abs() <= mineral.in_saltwater * 0.02 / days + 0.002
     }
 
@@ -497,18 +494,18 @@ test "changing half the tank halves the span so far" {
   var tank = tank_after(["evaporation t 0L", "expect t 0L 0L", "test t alkalinity 8", "run t 44h"])
   tank.run(["change t 100L", "run t 200m", "run t {hours}h"])
   tank.test_water()
-  expect daily_use(edit tank, :alkalinity) == expected
+  expect tank.mineral_field(:alkalinity, "daily_use") == expected
 }
 
 test "a drain makes more consumption show, but the clock still has to reach the least span" {
   var tank = tank_after(["evaporation t 0L", "expect t 0L 0L", "test t alkalinity 8", "run t 25h"])
   tank.run(["drain t 100L", "run t 22h"])
   expect tank.send("test t alkalinity 6.6") == "ok"
-  expect daily_use(edit tank, :alkalinity) == "unknown"
+  expect tank.mineral_field(:alkalinity, "daily_use") == "unknown"
 }
 
 test "if the week-old test falls short, an older one isn't tried in its place" {
   var tank = tank_after(["test t calcium 420", "run t 20d", "test t calcium 350", "run t 7d"])
   tank.run(["change t 70L", "run t 3h", "test t calcium 300"])
-  expect daily_use(edit tank, :calcium) == "3.500"
+  expect tank.mineral_field(:calcium, "daily_use") == "3.500"
 }

@@ -1,7 +1,6 @@
 import decimal
-import ./script { dosed_tank_after, lime, Script, tank_after, value_of }
-
-fn alkalinity_line(edit tank: Script) -> Text { tank.send("minerals t").lines()[1] }
+import ./script { dosed_tank_after, lime, Script, tank_after }
+import ./water { Mineral }
 
 fn last_dose(edit tank: Script) -> Text {
   tank.send("history t").lines().last() else panic("no reply")
@@ -10,7 +9,7 @@ fn last_dose(edit tank: Script) -> Text {
 test "dosing pauses when the test is too old, and then catches up only at the pace" {
   var tank = dosed_tank_after(["test t alkalinity 8", "run t 1d", "guard t alkalinity 2d 1"])
   tank.run(["run t 1439m"])
-  expect alkalinity_line(edit tank).ends_with("pace=0.500 jump=1.000 minutes_left=1")
+  expect tank.mineral_line(:alkalinity).ends_with("pace=0.500 jump=1.000 minutes_left=1")
   tank.run(["run t 1m", "run t 3d"])
   expect last_dose(edit tank).starts_with("number=47 minute=2820 ")
   expect tank.send("dose t soda 1ml") == "ok"
@@ -26,14 +25,14 @@ test "dosing pauses when the test is too old, and then catches up only at the pa
 
 test "a guard's age runs from any test, even one that skipped consumption" {
   var tank = tank_after(["guard t alkalinity 1h 0.001"])
-  expect alkalinity_line(edit tank).ends_with("target=off jump=0.001 minutes_left=0")
+  expect tank.mineral_line(:alkalinity).ends_with("target=off jump=0.001 minutes_left=0")
   tank.run(["test t salinity 30", "run t 2h"])
   expect tank.send("test t alkalinity 8") == "ok consumption=skipped"
   tank.run(["run t 10m"])
   tank.look_and_reset()
-  expect tank.field("minerals t", "minutes_left") == "50"
+  expect tank.mineral_field(:alkalinity, "minutes_left") == "50"
   tank.run(["run t 51m"])
-  expect tank.field("minerals t", "minutes_left") == "0"
+  expect tank.mineral_field(:alkalinity, "minutes_left") == "0"
 }
 
 test "a longer age, or no guard, lets the dosing go on" {
@@ -59,14 +58,14 @@ test "a test is held only if it's over the jump from the estimate, and isn't the
   expect tank.send("test t alkalinity 8.3") == "ok"
   expect tank.send("test t alkalinity 7.3") == "ok"
   expect tank.send("test t alkalinity 6.299") == "ok result=held"
-  expect tank.field("minerals t", "level") == "7.300"
+  expect tank.mineral_field(:alkalinity, "level") == "7.300"
 }
 
 test "a low result that's held changes nothing, and the dosing goes on" {
   var tank = dosed_tank_after(["guard t alkalinity 14d 1", "test t alkalinity 8", "run t 3d"])
   expect tank.send("test t alkalinity 5.3") == "ok result=held"
-  expect alkalinity_line(edit tank).contains("level=7.979 daily_use=0.500")
-  expect tank.field("minerals t", "minutes_left") == "15840"
+  expect tank.mineral_line(:alkalinity).contains("level=7.979 daily_use=0.500")
+  expect tank.mineral_field(:alkalinity, "minutes_left") == "15840"
   tank.run(["run t 7d"])
   expect tank.field("truth t", "alkalinity") == "7.980"
 }
@@ -82,8 +81,8 @@ test "a high result pauses the dosing, and is believed when the next test agrees
   tank.run(["guard t alkalinity 7d 1"])
   expect tank.send("test t alkalinity 9.5") == "ok result=held"
   expect tank.send("test t alkalinity 9.5") == "ok"
-  expect alkalinity_line(edit tank).contains("level=9.500 daily_use=0.000")
-  expect tank.field("minerals t", "minutes_left") == "10080"
+  expect tank.mineral_line(:alkalinity).contains("level=9.500 daily_use=0.000")
+  expect tank.mineral_field(:alkalinity, "minutes_left") == "10080"
 }
 
 test "a result is held during an alarm too, and outlasts the reset but not its guard" {
@@ -97,7 +96,7 @@ test "a result is held during an alarm too, and outlasts the reset but not its g
   }
 
   tank.run(["guard t alkalinity off"])
-  expect alkalinity_line(edit tank)
+  expect tank.mineral_line(:alkalinity)
     == "mineral=alkalinity level=7.979 daily_use=0.500 target=8.000 additive=soda pace=0.500"
   tank.run(["guard t alkalinity 7d 1"])
   expect tank.send("test t alkalinity 10") == "ok result=held"
@@ -156,9 +155,9 @@ test "a held result corrects no typo, and doesn't stop the next test from doing 
   var tank = tank_after(["guard t alkalinity 7d 2", "test t alkalinity 8", "run t 2d"])
   tank.run(["test t alkalinity 6.1", "test t salinity 30"])
   expect tank.send("test t alkalinity 70") == "ok result=held"
-  expect tank.field("minerals t", "daily_use") == "0.950"
+  expect tank.mineral_field(:alkalinity, "daily_use") == "0.950"
   expect tank.send("test t alkalinity 7") == "ok consumption=skipped"
-  expect tank.field("minerals t", "daily_use") == "unknown"
+  expect tank.mineral_field(:alkalinity, "daily_use") == "unknown"
 }
 
 // ## Against an unguarded twin
@@ -185,7 +184,7 @@ type Steps = List<Step> where it.size <= 30
 
 // One mineral's guard, from the rules alone. Levels are in thousandths.
 data Model {
-  mineral: Text,
+  mineral: Mineral,
   additive: Text,
   limits: (Int, Int)? = none,  // the age and the jump
   tested_at: Int? = none,
@@ -238,9 +237,9 @@ fn Twins.wait(edit self, minutes: Int) {
 }
 
 fn Twins.enter(edit self, pick: Pick, quarters: Quarters) {
-  estimate = decimal.read(value_of(@plain.send("minerals t").lines()[pick + 1], "level"), 3)
+  estimate = decimal.read(@plain.mineral_field(@models[pick].mineral, "level"), 3)
   level = max((estimate else [7_000, 410_000][pick]) + 250 * quarters, 0)
-  line = "test t {@models[pick].mineral} {decimal.text(level, 3)}"
+  line = "test t {@models[pick].mineral.name} {decimal.text(level, 3)}"
   if @models[pick].accepts(estimate, level, @now) {
     @send_both(line)
   } else {
@@ -254,16 +253,16 @@ fn Twins.take_step(edit self, step: Step) {
     :enter(pick, quarters) => @enter(pick, quarters)
     :guard(pick, hours, quarters) => {
       jump = max(250 * (quarters.abs() / 2), 1)
-      @guarded.run(["guard t {@models[pick].mineral} {hours}h {decimal.text(jump, 3)}"])
+      @guarded.run(["guard t {@models[pick].mineral.name} {hours}h {decimal.text(jump, 3)}"])
       @models[pick].limits = (60 * hours, jump)
     }
     :unguard(pick) => {
-      @guarded.run(["guard t {@models[pick].mineral} off"])
+      @guarded.run(["guard t {@models[pick].mineral.name} off"])
       @models[pick].limits = none
       @models[pick].held = none
       @models[pick].awaits_test = false
     }
-    :set_consumption(pick) => @send_both("consumption t {@models[pick].mineral} 0.7")
+    :set_consumption(pick) => @send_both("consumption t {@models[pick].mineral.name} 0.7")
     :dose(pick) => @send_both("dose t {@models[pick].additive} 30ml")
     :alarm => @send_both("test t salinity 30")
     :reset => @send_both("reset t {@plain.field("truth t", "water_l")}L")
@@ -276,8 +275,8 @@ fn Twins.check(edit self) {
     == @plain.send("status t").cut_text(" warnings=").0
 
   warnings = @guarded.send("warnings t")
-  for i, model in @models {
-    var line: Text = @plain.send("minerals t").lines()[i + 1]
+  for model in @models {
+    var line = @plain.mineral_line(model.mineral)
     var is_stale = model.tested_at is none
     if model.limits is some((age, jump)) {
       left = model.tested_at.map(at => max(at + age - @now, 0)) else 0
@@ -285,12 +284,12 @@ fn Twins.check(edit self) {
       is_stale = left == 0
     }
 
-    expect @guarded.send("minerals t").lines()[i + 1] == line
-    expect warnings.contains("stale mineral={model.mineral}") == is_stale
+    expect @guarded.mineral_line(model.mineral) == line
+    expect warnings.contains("stale mineral={model.mineral.name}") == is_stale
     if model.held is some(level) {
-      expect warnings.contains("held mineral={model.mineral} result={decimal.text(level, 3)}")
+      expect warnings.contains("held mineral={model.mineral.name} result={decimal.text(level, 3)}")
     } else {
-      expect not warnings.contains("held mineral={model.mineral}")
+      expect not warnings.contains("held mineral={model.mineral.name}")
     }
   }
 }
@@ -298,8 +297,8 @@ fn Twins.check(edit self) {
 test "a guard only holds results and pauses doses, whatever is sent" (steps: Steps) {
   tank = dosed_tank_after([lime, "react t soda lime", "mixing t 90m", "target t calcium 430 lime"])
   models: List<Model> = [
-    Model { mineral: "alkalinity", additive: "soda" },
-    Model { mineral: "calcium", additive: "lime" },
+    Model { mineral: :alkalinity, additive: "soda" },
+    Model { mineral: :calcium, additive: "lime" },
   ]
   var twins = Twins { guarded: tank, plain: tank, models }
   if each(true, false) {

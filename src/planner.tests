@@ -26,7 +26,7 @@ test "the keeper can set the pace, or turn dosing off" {
   var tank = tested_tank()
   tank.run(["target t alkalinity 9 soda 0.1", "run t 5d"])
   expect is_near(edit tank, "alkalinity", 7.5, 0.05)
-  expect tank.send("minerals t").contains("target=9.000 additive=soda pace=0.100")
+  expect tank.mineral_line(:alkalinity).contains("target=9.000 additive=soda pace=0.100")
 
   tank.run(["target t alkalinity off", "run t 2d"])
   expect is_near(edit tank, "alkalinity", 6.5, 0.05)

@@ -54,8 +54,23 @@ pub fn value_of(reply: Str, key: Str) -> Text {
 
 pub fn Script.field(edit self, line: Str, key: Str) -> Text { value_of(@send(line), key) }
 
-pub fn Script.number(edit self, line: Str, key: Str) -> F64 {
-  @field(line, key).to_float() else panic("{key} isn't a number")
+pub fn Script.number(edit self, line: Str, key: Str) -> F64 { number_in(@send(line), key) }
+
+fn number_in(reply: Str, key: Str) -> F64 {
+  value_of(reply, key).to_float() else panic("{key} isn't a number")
+}
+
+// That mineral's line of `minerals`.
+pub fn Script.mineral_line(edit self, mineral: Mineral) -> Text {
+  @send("minerals t").lines()[Int(mineral) + 1]
+}
+
+pub fn Script.mineral_field(edit self, mineral: Mineral, key: Str) -> Text {
+  value_of(@mineral_line(mineral), key)
+}
+
+pub fn Script.mineral_number(edit self, mineral: Mineral, key: Str) -> F64 {
+  number_in(@mineral_line(mineral), key)
 }
 
 // One line of the history.
