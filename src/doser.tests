@@ -1,4 +1,4 @@
-import ./script { lime, Script, SeenDose, soda, tank_after, value_of }
+import ./script { lime, mag, Script, SeenDose, soda, tank_after, value_of }
 
 test "a dose goes from its bottle into the water" {
   var tank = tank_after([soda, "dose t soda 20ml"])
@@ -60,7 +60,7 @@ test "additives that react wait for the mixing time, in either order" {
 }
 
 test "the wait runs from the latest dose, and holds up no other additive" {
-  var tank = tank_after([soda, lime, "additive t mag magnesium 0.5 1L 1L", "react t soda lime"])
+  var tank = tank_after([soda, lime, mag, "react t soda lime"])
   tank.run(["dose t lime 1ml", "run t 20m", "dose t lime 1ml", "run t 5m", "dose t mag 1ml"])
   expect tank.field("additives t", "wait_minutes") == "25"
 }
@@ -85,7 +85,8 @@ fn shelf_after(lines: [Str]) -> Script {
   var tank = tank_after([
     "additive t soda alkalinity 0.5 100ml 2L",
     "additive t lime calcium 0.4 60ml 1L",
-    "additive t mag magnesium 0.5 50ml 1L",
+    mag,
+    "limit t mag 50ml",
   ])
   tank.run(lines)
   tank

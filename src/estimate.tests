@@ -1,5 +1,5 @@
 import random
-import ./script { dosed_tank_after, lime, mag, Script, soda, tank_after }
+import ./script { dosed_tank_after, lime, mag, Script, sealed_tank_after, soda, tank_after }
 import ./water { Mineral }
 
 const span = Mineral.alkalinity.least_span
@@ -209,7 +209,7 @@ test "a drain that's left for hours doesn't inflate the consumption" {
 }
 
 test "the estimate follows a drained tank, whose level falls faster" {
-  var tank = tank_after(["evaporation t 0L", "expect t 0L 0L", "test t alkalinity 8", "run t 2d"])
+  var tank = sealed_tank_after(["test t alkalinity 8", "run t 2d"])
   tank.run(["test t alkalinity 7", "drain t 100L", "run t 1d"])
   expect (tank.mineral_number(:alkalinity, "level") - tank.number("truth t", "alkalinity")).abs()
     < 0.002
@@ -269,7 +269,7 @@ type Results = List<(Pause, KitError)> where it.size <= 5
 
 test "a kit's error is spread over days, however the tests are timed" (results: Results) {
   (mineral, days): (Mineral, F64) = each((:alkalinity, 2.0), (:calcium, 5.0), (:magnesium, 5.0))
-  var tank = tank_after(["evaporation t 0L", "expect t 0L 0L"])
+  var tank = sealed_tank_after([])
   for (pause, error) in results {
     tank.run(["run t {pause}m"])
     level = tank.number("truth t", mineral.name) + mineral.in_saltwater * F64(error) / 1_000.0
@@ -470,7 +470,7 @@ test "a water change takes its share off the span so far" {
 test "a kit's error is spread over days, however the water is changed" (seed: u64) {
   (mineral, days): (Mineral, F64) = each((:alkalinity, 2.0), (:calcium, 5.0), (:magnesium, 5.0))
   var rng = random.new(seed)
-  var tank = tank_after(["evaporation t 0L", "expect t 0L 0L", "stock t saltwater 2000L"])
+  var tank = sealed_tank_after(["stock t saltwater 2000L"])
   for _ in 0..4 {
     error = [-0.01, 0.01][rng.below(2)]
     level = tank.number("truth t", mineral.name) + mineral.in_saltwater * error
@@ -491,14 +491,14 @@ test "a kit's error is spread over days, however the water is changed" (seed: u6
 
 test "changing half the tank halves the span so far" {
   (hours, expected) = each((23, "unknown"), (25, "0.500"))
-  var tank = tank_after(["evaporation t 0L", "expect t 0L 0L", "test t alkalinity 8", "run t 44h"])
+  var tank = sealed_tank_after(["test t alkalinity 8", "run t 44h"])
   tank.run(["change t 100L", "run t 200m", "run t {hours}h"])
   tank.test_water()
   expect tank.mineral_field(:alkalinity, "daily_use") == expected
 }
 
 test "a drain makes more consumption show, but the clock still has to reach the least span" {
-  var tank = tank_after(["evaporation t 0L", "expect t 0L 0L", "test t alkalinity 8", "run t 25h"])
+  var tank = sealed_tank_after(["test t alkalinity 8", "run t 25h"])
   tank.run(["drain t 100L", "run t 22h"])
   expect tank.send("test t alkalinity 6.6") == "ok"
   expect tank.mineral_field(:alkalinity, "daily_use") == "unknown"

@@ -1,4 +1,4 @@
-import ./script { lime, Script, soda, tank_after }
+import ./script { lime, mag, Script, sealed_tank_after, soda, tank_after }
 
 // A tank at 7 dKH and 413 ppm of calcium. Only alkalinity's consumption is known yet.
 fn tested_tank() -> Script {
@@ -73,7 +73,7 @@ test "additives that react take turns, however long they take to mix" {
 
 test "an additive that's kept waiting holds up only those it reacts with" {
   var tank = tested_tank()
-  tank.run(["additive t mag magnesium 0.5 1L 1L", "mixing t 24h", "dose t lime 1ml"])
+  tank.run([mag, "mixing t 24h", "dose t lime 1ml"])
   tank.run(["target t alkalinity 9 soda", "target t magnesium 1400 mag", "run t 1d"])
   expect tank.send("history t").count("additive=mag") == 23
 }
@@ -134,7 +134,7 @@ test "a mineral falls short, with a warning, rather than its doses overflow the 
 
 // A tank that loses no water, and asks for 1 L of kalk at each turn, after a manual dose.
 fn filled_tank(extra: Str) -> Script {
-  var tank = tank_after(["evaporation t 0L", "expect t 0L 0L", lime])
+  var tank = sealed_tank_after([lime])
   tank.run(["additive t kalk alkalinity 0.002 100L 100L", "test t alkalinity 1"])
   tank.run(["additive t water magnesium 0.000001 20L 20L", "dose t water {extra}"])
   tank.run(["target t alkalinity 100 kalk 24"])

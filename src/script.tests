@@ -27,6 +27,13 @@ pub fn dosed_tank_after(lines: [Str]) -> Script {
   tank
 }
 
+// As `tank_after`, for a tank that loses no water, and whose controller expects none to go.
+pub fn sealed_tank_after(lines: [Str]) -> Script {
+  var tank = tank_after(["evaporation t 0L", "expect t 0L 0L"])
+  tank.run(lines)
+  tank
+}
+
 // Sends lines that all have to be accepted.
 pub fn Script.run(edit self, lines: [Str]) {
   for line in lines { expect @send(line).starts_with("ok") }
