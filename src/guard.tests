@@ -61,13 +61,18 @@ test "a test is held only if it's over the jump from the estimate, and isn't the
   expect tank.mineral_field(:alkalinity, "level") == "7.300"
 }
 
-test "a low result that's held changes nothing, and the dosing goes on" {
+test "a low result that's held changes nothing, and is a warning even with no target" {
   var tank = dosed_tank_after(["guard t alkalinity 14d 1", "test t alkalinity 8", "run t 3d"])
   expect tank.send("test t alkalinity 5.3") == "ok result=held"
   expect tank.mineral_line(:alkalinity).contains("level=7.979 daily_use=0.500")
   expect tank.mineral_field(:alkalinity, "minutes_left") == "15840"
+  tank.check_warnings(["held mineral=alkalinity result=5.300"])
+
+  // The dosing goes on.
   tank.run(["run t 7d"])
   expect tank.field("truth t", "alkalinity") == "7.980"
+  tank.run(["target t alkalinity off"])
+  tank.check_warnings(["held mineral=alkalinity result=5.300"])
 }
 
 test "a high result pauses the dosing, and is believed when the next test agrees with it" {
@@ -79,10 +84,12 @@ test "a high result pauses the dosing, and is believed when the next test agrees
 
   expect tank.send("test t alkalinity 12") == "ok result=held"
   tank.run(["guard t alkalinity 7d 1"])
+  tank.check_warnings(["held mineral=alkalinity result=12.000"])
   expect tank.send("test t alkalinity 9.5") == "ok result=held"
   expect tank.send("test t alkalinity 9.5") == "ok"
   expect tank.mineral_line(:alkalinity).contains("level=9.500 daily_use=0.000")
   expect tank.mineral_field(:alkalinity, "minutes_left") == "10080"
+  tank.check_warnings(["off_target mineral=alkalinity"])
 }
 
 test "a result is held during an alarm too, and outlasts the reset but not its guard" {
@@ -95,7 +102,9 @@ test "a result is held during an alarm too, and outlasts the reset but not its g
     expect tank.send("guard t alkalinity {limits}") == "err range"
   }
 
+  tank.check_warnings(["held mineral=alkalinity result=10.000"])
   tank.run(["guard t alkalinity off"])
+  tank.check_warnings([])
   expect tank.mineral_line(:alkalinity)
     == "mineral=alkalinity level=7.979 daily_use=0.500 target=8.000 additive=soda pace=0.500"
   tank.run(["guard t alkalinity 7d 1"])

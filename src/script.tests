@@ -92,6 +92,19 @@ pub fn Script.doses_after(edit self, number: Int) -> List<SeenDose> {
   })
 }
 
+// Expects just these warnings, and their count in the status. Each is given without its "warning=".
+pub fn Script.check_warnings(edit self, lines: [Str]) {
+  listed = lines.map(line => "\nwarning={line}").join("")
+  expect @send("warnings t") == "ok lines={lines.size}{listed}"
+  for reply in [@send("status t"), @send("run t 0m")] {
+    if lines.is_empty() {
+      expect not reply.contains("warnings")
+    } else {
+      expect reply.ends_with(" warnings={lines.size}")
+    }
+  }
+}
+
 // Resets the alarm with the tank's true volume, as a keeper would after looking at the water line.
 pub fn Script.look_and_reset(edit self) { @run(["reset t {@field("truth t", "water_l")}L"]) }
 

@@ -1,23 +1,11 @@
+// The warning of a held result is tested with the holding, in guard.tests.
 import ./script { dosed_tank_after, lime, mag, Script, soda, tank_after }
-
-// Each line is given without its "warning=".
-fn check_warnings(edit tank: Script, lines: [Str]) {
-  listed = lines.map(line => "\nwarning={line}").join("")
-  expect tank.send("warnings t") == "ok lines={lines.size}{listed}"
-  for reply in [tank.send("status t"), tank.send("run t 0m")] {
-    if lines.is_empty() {
-      expect not reply.contains("warnings")
-    } else {
-      expect reply.ends_with(" warnings={lines.size}")
-    }
-  }
-}
 
 test "a target with no test is stale, and only a guard makes an old test so" {
   var tank = dosed_tank_after([])
-  check_warnings(edit tank, ["stale mineral=alkalinity"])
+  tank.check_warnings(["stale mineral=alkalinity"])
   tank.run(["test t alkalinity 8", "run t 7d"])
-  check_warnings(edit tank, [])
+  tank.check_warnings([])
 }
 
 test "a guarded mineral goes stale at its age, and then falls off its target" {
@@ -25,35 +13,9 @@ test "a guarded mineral goes stale at its age, and then falls off its target" {
   expect tank.send("run t 1439m").ends_with("owed_ml=0.000")
   expect tank.send("run t 1m").ends_with("owed_ml=0.000 warnings=1")
   expect tank.send("run t 3d").ends_with("warnings=2")
-  check_warnings(edit tank, ["stale mineral=alkalinity", "off_target mineral=alkalinity"])
+  tank.check_warnings(["stale mineral=alkalinity", "off_target mineral=alkalinity"])
   tank.run(["target t alkalinity off"])
-  check_warnings(edit tank, [])
-}
-
-test "a held result is a warning, even with no target" {
-  var tank = dosed_tank_after(["guard t alkalinity 14d 1", "test t alkalinity 8", "run t 3d"])
-  tank.run(["test t alkalinity 5.3"])
-  check_warnings(edit tank, ["held mineral=alkalinity result=5.300"])
-  tank.run(["target t alkalinity off"])
-  check_warnings(edit tank, ["held mineral=alkalinity result=5.300"])
-}
-
-test "the warning follows the held result, until a test is accepted" {
-  var tank = dosed_tank_after(["guard t alkalinity 7d 1", "test t alkalinity 8"])
-  tank.run(["uptake t alkalinity 0", "run t 3d", "test t alkalinity 9.5", "run t 1d"])
-  tank.run(["test t alkalinity 12", "guard t alkalinity 7d 1"])
-  check_warnings(edit tank, ["held mineral=alkalinity result=12.000"])
-  tank.run(["test t alkalinity 9.5", "test t alkalinity 9.5"])
-  check_warnings(edit tank, ["off_target mineral=alkalinity"])
-}
-
-test "the warning of a held result outlasts a reset, but not its guard" {
-  var tank = dosed_tank_after(["guard t alkalinity 7d 1", "test t alkalinity 8"])
-  tank.run(["stock t fresh 0L", "run t 3h", "test t alkalinity 10"])
-  tank.run(["stock t fresh 50L", "reset t"])
-  check_warnings(edit tank, ["held mineral=alkalinity result=10.000"])
-  tank.run(["guard t alkalinity off"])
-  check_warnings(edit tank, [])
+  tank.check_warnings([])
 }
 
 test "each mineral may be so far from its target either way, as it's printed" {
@@ -68,18 +30,18 @@ test "each mineral may be so far from its target either way, as it's printed" {
 
   var tank = tank_after([soda, lime, mag, "target t {mineral} {target}"])
   tank.run(["consumption t {mineral} 0", "test t {mineral} {near}"])
-  check_warnings(edit tank, [])
+  tank.check_warnings([])
   tank.run(["test t {mineral} {far}"])
-  check_warnings(edit tank, ["off_target mineral={mineral}"])
+  tank.check_warnings(["off_target mineral={mineral}"])
 }
 
 test "the limit has to cover a day, the bottle a week and the fresh water three days" {
   var tank = dosed_tank_after(["test t alkalinity 8"])
   tank.run(["bottle t soda 140ml", "limit t soda 20ml", "stock t fresh 12L"])
-  check_warnings(edit tank, [])
+  tank.check_warnings([])
 
   tank.run(["bottle t soda 139.999ml", "limit t soda 19.999ml", "stock t fresh 11.999L"])
-  check_warnings(edit tank, [
+  tank.check_warnings([
     "limit mineral=alkalinity need_ml=20.000",
     "bottle mineral=alkalinity days_left=6",
     "fresh days_left=2",
@@ -87,14 +49,14 @@ test "the limit has to cover a day, the bottle a week and the fresh water three 
   expect tank.field("status t", "alarm") == "none"
 
   tank.run(["target t alkalinity off"])
-  check_warnings(edit tank, ["fresh days_left=2"])
+  tank.check_warnings(["fresh days_left=2"])
 }
 
 test "a day's need is for a full tank, to the nearest microliter" {
   (daily, need) = each(("0.500012", "20.000"), ("0.500013", "20.001"))
   var tank = dosed_tank_after(["test t alkalinity 8", "drain t 50L", "run t 1h"])
   tank.run(["consumption t alkalinity {daily}", "limit t soda 0ml"])
-  check_warnings(edit tank, ["limit mineral=alkalinity need_ml={need}"])
+  tank.check_warnings(["limit mineral=alkalinity need_ml={need}"])
 }
 
 test "when nothing is needed, any limit will do, and any bottle that isn't empty" {
@@ -106,17 +68,17 @@ test "when nothing is needed, any limit will do, and any bottle that isn't empty
   }
 
   tank.run(["limit t soda 0ml", "bottle t soda 0.001ml", "expect t 0L 0L", "stock t fresh 0L"])
-  check_warnings(edit tank, others)
+  tank.check_warnings(others)
   tank.run(["bottle t soda 0ml"])
   others.push("bottle mineral=alkalinity days_left=0")
-  check_warnings(edit tank, others)
+  tank.check_warnings(others)
 }
 
 test "warnings go by mineral, then by kind, with the fresh water last" {
   var tank = tank_after([lime, mag, "stock t fresh 3L", "target t magnesium 1350 mag"])
   tank.run(["target t calcium 420 lime", "test t calcium 300", "guard t calcium 1h 5", "run t 1h"])
   tank.run(["test t calcium 200", "consumption t calcium 30", "bottle t lime 300ml"])
-  check_warnings(edit tank, [
+  tank.check_warnings([
     "held mineral=calcium result=200.000",
     "stale mineral=calcium",
     "off_target mineral=calcium",
@@ -137,7 +99,7 @@ test "an estimate that's too large to count in thousandths is far from any level
   }
 
   tank.run(["consumption t calcium 10000", "target t calcium 10000 weak", "test t calcium 1"])
-  check_warnings(edit tank, [
+  tank.check_warnings([
     "held mineral=calcium result=1.000",
     "off_target mineral=calcium",
     "limit mineral=calcium need_ml=100000000.000",
@@ -149,12 +111,12 @@ test "an estimate that's too large to count in thousandths is far from any level
 test "an overfull tank is a warning, and gets no automatic dose, even while it's drained" {
   var tank = dosed_tank_after(["test t alkalinity 8", "additive t kalk calcium 0.001 20L 100L"])
   tank.run(["dose t kalk 4L"])
-  check_warnings(edit tank, [])
+  tank.check_warnings([])
   expect tank.send("dose t kalk 7L") == "ok"
-  check_warnings(edit tank, ["overfull"])
+  tank.check_warnings(["overfull"])
 
   tank.run(["drain t 20L", "run t 7h"])
-  check_warnings(edit tank, ["overfull"])
+  tank.check_warnings(["overfull"])
   expect not tank.send("history t").contains("source=auto")
   tank.run(["run t 3h"])
   expect tank.field("history t 2", "additive") == "soda"
@@ -163,20 +125,20 @@ test "an overfull tank is a warning, and gets no automatic dose, even while it's
 test "the sensor's reading and what's owed may come to 102%, with or without a target" {
   var tank = tank_after(["evaporation t 0L", "drain t 10L", "run t 10m", "stock t fresh 0L"])
   tank.run(["sensor t stuck 194L"])
-  check_warnings(edit tank, ["fresh days_left=0"])
+  tank.check_warnings(["fresh days_left=0"])
   tank.run(["sensor t stuck 194.000001L"])
-  check_warnings(edit tank, ["overfull", "fresh days_left=0"])
+  tank.check_warnings(["overfull", "fresh days_left=0"])
 }
 
 test "a target is a warning until its consumption is known, even if that's 0" {
   var tank = tank_after([soda, "target t alkalinity 8 soda"])
   if each(false, true) { tank.run(["guard t alkalinity 14d 1"]) }
-  check_warnings(edit tank, ["stale mineral=alkalinity", "consumption mineral=alkalinity"])
+  tank.check_warnings(["stale mineral=alkalinity", "consumption mineral=alkalinity"])
   tank.run(["test t alkalinity 8"])
-  check_warnings(edit tank, ["consumption mineral=alkalinity"])
+  tank.check_warnings(["consumption mineral=alkalinity"])
   expect tank.send("run t 7d").ends_with("warnings=1")
   tank.run(["consumption t alkalinity 0"])
-  check_warnings(edit tank, [])
+  tank.check_warnings([])
 }
 
 // What a keeper may do before going away, with a perfect kit and a true consumption.
