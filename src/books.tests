@@ -66,6 +66,13 @@ test "a reset takes the keeper's word for the volume, even if it only repeats th
   expect 216.0 < tank.number("truth t", "water_l") < 216.5
 }
 
+test "the books can't see a spill, so a large one is blamed on an honest sensor" {
+  var tank = tank_after(["additive t kalk calcium 0.001 50L 50L", "dose t kalk 22L"])
+  expect tank.field("truth t", "water_l") == "220.000"
+  expect tank.field("truth t", "spilled_l") == "2.000"
+  expect tank.send("run t 1m").contains("alarm=reads_low alarm_minute=0 sensor_l=219.997")
+}
+
 // In deciliters, what's pumped before a minute and how far the reading then moves.
 type Deciliters = Int where -12 <= it <= 12
 

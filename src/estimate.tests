@@ -66,6 +66,12 @@ test "doses and water changes aren't mistaken for less consumption" {
   expect (tank.mineral_number(:alkalinity, "daily_use") - 0.5).abs() < 0.005
 }
 
+test "a test has no age limit" {
+  var tank = tank_after(["stock t fresh 1000L", "test t alkalinity 8", "run t 1d"])
+  tank.run(["test t alkalinity 80", "run t 99d", "test t alkalinity 3"])
+  expect tank.mineral_line(:alkalinity).contains("level=3.000 daily_use=0.050")
+}
+
 test "a probe that reports every minute still gets an estimate, from few samples" {
   var estimate = Estimate()
   for now in 0..10 * day {

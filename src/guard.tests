@@ -160,6 +160,18 @@ test "that pause outlasts more held results and a new guard, and leaves no trace
   expect last_dose(edit tank).starts_with("number=1 minute=1440 ")
 }
 
+test "a wider jump doesn't accept a held result, but the next test is compared by it" {
+  var tank = tank_after(["guard t alkalinity 7d 1", "test t alkalinity 8"])
+  expect tank.send("test t alkalinity 10") == "ok result=held"
+  tank.run(["guard t alkalinity 7d 3"])
+  expect tank.mineral_field(:alkalinity, "level") == "8.000"
+  tank.check_warnings(["held mineral=alkalinity result=10.000"])
+
+  expect tank.send("test t alkalinity 12.5") == "ok"
+  expect tank.mineral_field(:alkalinity, "level") == "12.500"
+  tank.check_warnings([])
+}
+
 test "a held result corrects no typo, and doesn't stop the next test from doing so" {
   var tank = tank_after(["guard t alkalinity 7d 2", "test t alkalinity 8", "run t 2d"])
   tank.run(["test t alkalinity 6.1", "test t salinity 30"])

@@ -40,6 +40,22 @@ test "each tank has its own clock" {
   })
 }
 
+test "a tank that's dropped leaves no doses or reactions to a new one of its name" {
+  with_server(() => {
+    set_up_two_part()
+    for request in ["dose t soda 100ml", "remove t soda", "drop t", "new t 200L", soda, lime] {
+      expect send("a", request) == "ok"
+    }
+
+    for request in ["dose t soda 100ml", "dose t lime 1ml"] { expect send("a", request) == "ok" }
+    expect send("a", "history t") == """
+      ok lines=2
+      number=1 minute=0 additive=soda ml=100.000 source=manual
+      number=2 minute=0 additive=lime ml=1.000 source=manual
+      """
+  })
+}
+
 test "help says how many lines follow" {
   with_server(() => {
     reply = send("a", "help")

@@ -1,4 +1,4 @@
-import ./script { lime, mag, Script, sealed_tank_after, soda, tank_after }
+import ./script { dosed_tank_after, lime, mag, Script, sealed_tank_after, soda, tank_after }
 
 // A tank at 7 dKH and 413 ppm of calcium. Only alkalinity's consumption is known yet.
 fn tested_tank() -> Script {
@@ -183,4 +183,28 @@ test "doses in the same minute share the room" {
   tank.run(["additive t weak calcium 0.002 100L 100L", "test t calcium 1"])
   tank.run(["target t calcium 100 weak 24", "run t 5h"])
   expect tank.field("truth t", "water_l") == "209.500"
+}
+
+test "a sensor that's stuck high stops the doses until it's mended, though the alarm stays on" {
+  var tank = dosed_tank_after(["test t alkalinity 8", "sensor t stuck 210L"])
+  expect tank.send("run t 1d").contains("alarm=reads_high alarm_minute=0")
+  expect tank.send("history t") == "ok lines=0"
+  tank.check_warnings(["overfull"])
+
+  tank.run(["sensor t honest"])
+  expect tank.field("run t 1m", "alarm") == "reads_high"
+  expect tank.send("history t")
+    == "ok lines=1\nnumber=1 minute=1440 additive=soda ml=1.666 source=auto"
+}
+
+test "a dose of over 5% of the tank is never given, and no warning says why" {
+  var tank = tank_after(["additive t kalk alkalinity 0.0001 100L 500L"])
+  tank.run(["consumption t alkalinity 0", "test t alkalinity 7", "target t alkalinity 8 kalk 24"])
+  tank.run(["run t 1d"])
+  expect tank.send("history t") == "ok lines=0"
+  tank.check_warnings([])
+
+  tank.run(["limit t kalk 10L", "run t 1m"])
+  expect tank.send("history t")
+    == "ok lines=1\nnumber=1 minute=1440 additive=kalk ml=10000.000 source=auto"
 }

@@ -141,6 +141,16 @@ test "a target is a warning until its consumption is known, even if that's 0" {
   tank.check_warnings([])
 }
 
+test "a consumption that's set late ends its warning, but only a test lowers the estimate" {
+  var tank = tank_after([soda, "target t alkalinity 8 soda", "test t alkalinity 8", "run t 7d"])
+  tank.run(["consumption t alkalinity 0.5"])
+  tank.check_warnings([])
+  expect tank.mineral_line(:alkalinity).contains("level=8.000 daily_use=0.500")
+  expect tank.field("truth t", "alkalinity") == "4.500"
+  tank.run(["test t alkalinity 4.5"])
+  tank.check_warnings(["off_target mineral=alkalinity"])
+}
+
 // What a keeper may do before going away, with a perfect kit and a true consumption.
 type Chore = enter_test | set_consumption | guard | wait(Hours) | alarm | reset | change_water
 type Hours = Int where 1 <= it <= 72
