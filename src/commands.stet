@@ -29,7 +29,7 @@ pub fn run(edit reef: Reef, command: Command) -> Text {
 
   // Only `run` moves the clock, and only the reset of a sensor or salinity alarm wipes the books.
   claim reef.now == old reef.now + if command is :run(minutes) { minutes } else { 0 }
-  claim (command is :reset_alarm(_) and succeeds and (old reef).doubts_sensor())
+  claim (command is :reset_alarm(_) and succeeds and (old reef).is_volume_in_doubt())
     or reef.has_kept_watch_since(old reef)
 
   // The rules are judged by the keeper's settings, which only their own commands change.
@@ -82,7 +82,7 @@ pub fn run(edit reef: Reef, command: Command) -> Text {
   claim if old reef.salt_books.is_disputed {
     reef.aquarium.flows.topped_off == old reef.aquarium.flows.topped_off
       and (reef.salt_books.is_disputed
-        or (command is :reset_alarm(_) and succeeds and (old reef).doubts_sensor()))
+        or (command is :reset_alarm(_) and succeeds and (old reef).is_volume_in_doubt()))
   }
 
   match command {

@@ -126,7 +126,7 @@ fn Estimate.forget_superseded(edit self, now: Minute) {
 
 // This didn't come from the previous test, so correcting that one doesn't take it back. The corals
 // may have changed, so the tests from earlier minutes stop counting.
-pub fn Estimate.set_daily_use(edit self, now: Minute, daily: Level) {
+pub fn Estimate.set_consumption(edit self, now: Minute, daily: Level) {
   @told_at = now
   @daily_use = daily
   @earlier_use = daily

@@ -226,7 +226,7 @@ test "consumption is measured as from a log of every test, whatever the results"
         dosed += 16.0
       }
       else => {
-        estimate.set_daily_use(now, 0.25)
+        estimate.set_consumption(now, 0.25)
         expected = 0.25
         log.clear()
       }

@@ -120,7 +120,7 @@ pub fn Planner.enter_test(edit self, mineral: Mineral, now: Minute, level: Level
 }
 
 pub fn Planner.set_consumption(edit self, mineral: Mineral, now: Minute, daily: Level) {
-  @plans[Int(mineral)].estimate.set_daily_use(now, daily)
+  @plans[Int(mineral)].estimate.set_consumption(now, daily)
 }
 
 pub spec fn Planner.has_learned_nothing_since(self, before: Planner) -> Bool {

@@ -15,7 +15,7 @@ pub type Request =
   | help
   | tanks
   | create(tank: Name, size: TankSize)
-  | remove(tank: Name)
+  | drop(tank: Name)
   | query(tank: Name, query: Query)
   | command(tank: Name, command: Command)
 
@@ -98,7 +98,7 @@ pub fn parse(line: [u8]) -> Request {
     ["tanks"] => :tanks
     ["new", tank, size] =>
       :create(parse_name(tank), TankSize.of(parse_microliters(size)) else fail Refusal.range)
-    ["drop", tank] => :remove(parse_name(tank))
+    ["drop", tank] => :drop(parse_name(tank))
     ["status", tank] => :query(parse_name(tank), :status)
     ["warnings", tank] => :query(parse_name(tank), :warnings)
     ["truth", tank] => :query(parse_name(tank), :truth)

@@ -128,7 +128,7 @@ pub type Reef {
     if (old self).books_are_right()
         and (old self).is_as_expected()
         and @aquarium.flows.spilled == old @aquarium.flows.spilled {
-      @books_are_right() and if @blames_sensor() { (old self).blames_sensor() }
+      @books_are_right() and if @has_reading_alarm() { (old self).has_reading_alarm() }
     }
   }
 
@@ -141,11 +141,6 @@ pub fn Reef.new(size: TankSize) -> Reef {
 pub fn Reef.visit_tables(edit self, edit visitor: Visitor) {
   @doser.visit_tables(edit visitor)
   @history.visit_tables(edit visitor)
-}
-
-// A salinity alarm may be the sensor's fault too.
-pub fn Reef.doubts_sensor(self) -> Bool {
-  @alarm is some(alarm) and alarm.cause is :reads_low | :reads_high | :salinity
 }
 
 // ## Time
@@ -240,12 +235,18 @@ fn Reef.raise(edit self, cause: Cause) {
   @planner.record_alarm()
 }
 
+// The alarm is about the sensor's reading or about the salinity. Either way the controller no
+// longer knows how much water there is, so the keeper has to look before resetting it.
+pub fn Reef.is_volume_in_doubt(self) -> Bool {
+  @alarm is some(alarm) and alarm.cause is :reads_low | :reads_high | :salinity
+}
+
 // `seen` is how much water the keeper sees in the tank. With no alarm this changes nothing, or a
 // script that resets every minute would erase the evidence.
 pub fn Reef.reset_alarm(edit self, seen: Volume?) {
   claim succeeds == (old self).may_reset(seen)
   claim if succeeds { @alarm is none } else { identical(self, old self) }
-  claim if succeeds and (old self).doubts_sensor() {
+  claim if succeeds and (old self).is_volume_in_doubt() {
     @holds_sensor_to(old @aquarium)
   } else {
     @has_kept_watch_since(old self)
@@ -253,7 +254,7 @@ pub fn Reef.reset_alarm(edit self, seen: Volume?) {
 
   if seen is some(volume) {
     if (@aquarium.reading() - volume).abs() > @books.margin { fail Refusal.sensor }
-  } else if @doubts_sensor() {
+  } else if @is_volume_in_doubt() {
     fail Refusal.unchecked
   }
 

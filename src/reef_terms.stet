@@ -56,7 +56,8 @@ pub spec fn room_for_fresh(aquarium: Aquarium, level: Int) -> Int {
 
 // ## The alarm
 
-pub spec fn Reef.blames_sensor(self) -> Bool {
+// The books have called the sensor's reading a lie.
+pub spec fn Reef.has_reading_alarm(self) -> Bool {
   @alarm is some(alarm) and alarm.cause is :reads_low | :reads_high
 }
 
@@ -66,7 +67,7 @@ pub spec fn Reef.may_reset(self, seen: Volume?) -> Bool {
   if seen is some(volume) {
     (@aquarium.reading() - volume).abs() * 200 <= @aquarium.size
   } else {
-    not @blames_sensor() and @alarm?.cause != :salinity
+    not @has_reading_alarm() and @alarm?.cause != :salinity
   }
 }
 

@@ -25,7 +25,7 @@ pub fn State.create(edit self, name: Name, size: TankSize) {
   @tanks.put(name, Reef(size))
 }
 
-pub fn State.remove(edit self, name: Name) {
+pub fn State.drop(edit self, name: Name) {
   if not @tanks.has(name) { fail Refusal.no_tank }
   @tanks.remove(name)
 }

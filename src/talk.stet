@@ -38,8 +38,8 @@ fn respond(line: [u8]) -> Text {
       shared_state.change(Shared, (state, _) => state.create(tank, size))
       "ok"
     }
-    :remove(tank) => {
-      shared_state.change(Shared, (state, _) => state.remove(tank))
+    :drop(tank) => {
+      shared_state.change(Shared, (state, _) => state.drop(tank))
       "ok"
     }
     :query(tank, query) =>

@@ -71,7 +71,7 @@ pub fn catches_a_stuck_sensor(take reef: Reef) -> ProofOnly<Bool> {
 // A sensor or salinity alarm stays on and keeps the fresh water out, until the keeper resets it
 // with a volume that agrees with the sensor.
 pub fn waits_for_the_keeper_to_look(take reef: Reef, script: [Command]) -> ProofOnly<Bool> {
-  proved require reef.blames_sensor() or reef.alarm?.cause == :salinity
+  proved require reef.has_reading_alarm() or reef.alarm?.cause == :salinity
   claim result
 
   (alarm, topped_off) = (reef.alarm, reef.aquarium.flows.topped_off)
