@@ -16,6 +16,8 @@ import ./units { day, later, Level, Minute, Name, TankSize, Volume }
 import ./water { Mineral, Water }
 import ./water_change { WaterChange }
 
+const most_dosed_fullness_percent = 105  // No automatic dose takes the fullness over this.
+
 pub type Cause =
   | reads_low          // More water has gone in than the readings and evaporation explain.
   | reads_high         // Less has.
@@ -258,15 +260,14 @@ pub fn Reef.reset_alarm(edit self, seen: Volume?) {
     fail Refusal.unchecked
   }
 
-  alarm = @alarm.take() else return
-  match alarm.cause {
-    :reads_low | :reads_high | :salinity => {
-      @books.reopen(@aquarium.reading())
-      @salt_books.forget()  // They relied on the sensor during any drain.
-    }
-    :unfinished_change => @change.allow_another_day()
-    :no_fresh_water => {}
+  if @is_volume_in_doubt() {
+    @books.reopen(@aquarium.reading())
+    @salt_books.forget()  // They relied on the sensor during any drain.
+  } else if @alarm?.cause == :unfinished_change {
+    @change.allow_another_day()
   }
+
+  @alarm = none
 }
 
 pub fn Reef.expect_evaporation(edit self, expected: Evaporation) { @books.set_expected(expected) }
@@ -438,7 +439,7 @@ pub fn Reef.set_consumption(edit self, mineral: Mineral, daily: Level) {
 // As far as the controller can tell, the tank is within 0.5% of what it should hold. The sensor can
 // only rule a test out, so one that lies never scales a result.
 pub fn Reef.is_fair_to_test(self) -> Bool {
-  nominal = @aquarium.size - @change.owed
+  nominal = @nominal_volume()
   @alarm is none and (@aquarium.reading() - nominal).abs() <= nominal / 200
 }
 
@@ -586,9 +587,14 @@ fn Reef.volume_for(self, turn: Turn) -> Volume {
 
   additive = @doser.additives[turn.additive]
   available = min(@doser.allowance(turn.additive, @now), additive.stock)
-  wanted = turn.rise / additive.concentration() * @nominal_volume()
+  wanted = turn.rise / additive.concentration() * F64(@nominal_volume())
   proof if @asks_a_drop(turn) {
-    a_drop_is_a_microliter(turn.rise, additive.strength, F64(@aquarium.size), @nominal_volume())
+    a_drop_is_a_microliter(
+      turn.rise,
+      additive.strength,
+      F64(@aquarium.size),
+      F64(@nominal_volume()),
+    )
   }
 
   wanted.to_int_clamped(0, available)
@@ -598,15 +604,15 @@ fn Reef.volume_for(self, turn: Turn) -> Volume {
 pub fn Reef.fullness(self) -> Int { @aquarium.reading() + @change.owed }
 
 fn Reef.has_room_for(self, volume: Volume) -> Bool {
-  (@fullness() + volume) * 100 <= @aquarium.size * 105
+  (@fullness() + volume) * 100 <= @aquarium.size * most_dosed_fullness_percent
 }
 
 // What the tank should hold. A dose's size goes by this, so that a lying sensor can't skew it.
-fn Reef.nominal_volume(self) -> F64 { F64(@aquarium.size - @change.owed) }
+fn Reef.nominal_volume(self) -> Int { @aquarium.size - @change.owed }
 
-fn Reef.crowding(self) -> Crowding { F64(@aquarium.size) / @nominal_volume() }
+fn Reef.crowding(self) -> Crowding { F64(@aquarium.size) / F64(@nominal_volume()) }
 
-fn Reef.share_of_tank(self, volume: Volume) -> F64 { F64(volume) / @nominal_volume() }
+fn Reef.share_of_tank(self, volume: Volume) -> F64 { F64(volume) / F64(@nominal_volume()) }
 
 // ## The simulation's settings
 

@@ -201,7 +201,7 @@ spec fn Reef.has_served_since(self, before: Reef, id: AdditiveId, volume: Int) -
 // The volume that gives that rise, or the additive's daily limit if that's less.
 spec fn Reef.dose_for(self, id: AdditiveId, rise: F64) -> Int {
   additive = @doser.additives.get(id) else return 0
-  dose_of(rise, additive.strength, @nominal_volume(), additive.daily_limit)
+  dose_of(rise, additive.strength, F64(@nominal_volume()), additive.daily_limit)
 }
 
 spec fn dose_of(rise: F64, strength: F64, water: F64, limit: Volume) -> Int {
@@ -239,7 +239,7 @@ proof fn more_rise_takes_more(reef: Reef, id: AdditiveId, rise: F64, more: F64) 
   claim if 0.0 <= rise <= more { reef.dose_for(id, rise) <= reef.dose_for(id, more) }
 
   if 0.0 <= rise <= more and reef.doser.additives.get(id) is some(additive) {
-    (concentration, water) = (additive.strength * 100_000.0, reef.nominal_volume())
+    (concentration, water) = (additive.strength * 100_000.0, F64(reef.nominal_volume()))
     prove 1e5 <= water <= 1e11 and 0.01 <= concentration <= 1e10
     prove rise / concentration <= more / concentration
     prove rise / concentration * water <= more / concentration * water

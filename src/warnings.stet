@@ -8,7 +8,7 @@ import ./water { Mineral }
 
 const least_bottle_days = 7.0
 const least_fresh_days = 3
-const most_fullness_percent = 102
+const overfull_percent = 102
 
 // How far an estimate may be from its target.
 table leeway(mineral: Mineral) -> Level {
@@ -35,7 +35,7 @@ pub fn of(reef: Reef) -> List<Warning> {
     if plan.target is some(target) { found.append(of_target(reef, plan, target)) }
   }
 
-  if reef.fullness() * 100 > reef.aquarium.size * most_fullness_percent { found.push(:overfull) }
+  if reef.fullness() * 100 > reef.aquarium.size * overfull_percent { found.push(:overfull) }
 
   (stock, most) = (reef.aquarium.fresh_stock, reef.books.expected.most)
   if stock < least_fresh_days * most { found.push(:fresh(stock / most)) }
