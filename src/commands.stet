@@ -126,11 +126,7 @@ pub fn run(edit reef: Reef, command: Command) -> Text {
       prove has_done(reef, old reef, command)
     }
     :set_mixing_time(minutes) => reef.set_mixing_time(minutes)
-    :enter_test(mineral, level) => {
-      reef.enter_test(mineral, level)
-      if reef.planner.plans[Int(mineral)].held() is not none { return "ok result=held" }
-      if not reef.is_fair_to_test() { return "ok consumption=skipped" }
-    }
+    :enter_test(mineral, level) => return replies.tested(reef.enter_test(mineral, level))
     :set_consumption(mineral, daily) => reef.set_consumption(mineral, daily)
     :set_target(mineral, level, name, pace) => {
       target = Target { level, additive: reef.doser.find(name), pace: pace else mineral.usual_pace }

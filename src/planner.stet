@@ -111,12 +111,22 @@ pub fn Planner.new() -> Planner {
 
 // ## Keeping the estimates
 
-pub fn Planner.enter_test(edit self, mineral: Mineral, now: Minute, level: Level, is_fair: Bool) {
+// What became of a test. One that's skipped sets the level, but measures no consumption.
+pub type TestOutcome = accepted | skipped | held
+
+pub fn Planner.enter_test(
+  edit self,
+  mineral: Mineral,
+  now: Minute,
+  level: Level,
+  is_fair: Bool,
+) -> TestOutcome {
   edit plan = @plans[Int(mineral)]
   if edit plan.guard is some(guard) { guard.screen(plan.estimate, level) }
-  if plan.held() is none {
-    plan.estimate.enter_test(now, level, is_fair, mineral.least_span)
-  }
+  if plan.held() is not none { return :held }
+
+  plan.estimate.enter_test(now, level, is_fair, mineral.least_span)
+  if is_fair { :accepted } else { :skipped }
 }
 
 pub fn Planner.set_consumption(edit self, mineral: Mineral, now: Minute, daily: Level) {

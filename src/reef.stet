@@ -8,7 +8,7 @@ import ./doser { Additive, AdditiveId, Dose, Doser, MixingTime, Source }
 import ./estimate { Crowding }
 import ./guard { Age, Guard, Jump }
 import ./history { Entry, History }
-import ./planner { Plan, Planner, Target, Turn }
+import ./planner { Plan, Planner, Target, TestOutcome, Turn }
 import ./refusal { Refusal }
 import ./salt_books { SaltBooks }
 import ./sensor { Fault }
@@ -408,7 +408,7 @@ pub fn Reef.doses_after(self, number: Int) -> List<Entry> {
 
 // ## Minerals
 
-pub fn Reef.enter_test(edit self, mineral: Mineral, level: Level) {
+pub fn Reef.enter_test(edit self, mineral: Mineral, level: Level) -> TestOutcome {
   spec span = if mineral is :alkalinity { 2 * 24 * 60 } else { 5 * 24 * 60 }
   claim every i, was in old @planner.plans {
     if i == Int(mineral) {
@@ -419,6 +419,7 @@ pub fn Reef.enter_test(edit self, mineral: Mineral, level: Level) {
     }
   }
 
+  claim (result is :held) == (old @planner).plans[Int(mineral)].doubts(level)
   claim @has_only_planned_since(old self)
 
   @planner.enter_test(mineral, @now, level, @is_fair_to_test())
@@ -438,7 +439,7 @@ pub fn Reef.set_consumption(edit self, mineral: Mineral, daily: Level) {
 
 // As far as the controller can tell, the tank is within 0.5% of what it should hold. The sensor can
 // only rule a test out, so one that lies never scales a result.
-pub fn Reef.is_fair_to_test(self) -> Bool {
+fn Reef.is_fair_to_test(self) -> Bool {
   nominal = @nominal_volume()
   @alarm is none and (@aquarium.reading() - nominal).abs() <= nominal / 200
 }

@@ -1,6 +1,6 @@
 // Words the server's replies.
 import ./history { Entry }
-import ./planner { Plan }
+import ./planner { Plan, TestOutcome }
 import ./reef { Alarm, Reef }
 import ./refusal { Refusal }
 import ./units { liters, milliliters }
@@ -13,6 +13,12 @@ pub fn listing(lines: [Text]) -> Text {
   var reply = "ok lines={lines.size}"
   for line in lines { reply.add("\n{line}") }
   reply
+}
+
+pub table tested(outcome: TestOutcome) -> Str {
+  :accepted => "ok"
+  :skipped  => "ok consumption=skipped"
+  :held     => "ok result=held"
 }
 
 // What the controller knows.
