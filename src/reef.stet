@@ -38,86 +38,14 @@ pub type Reef {
   history: History = History(),
   pub readonly planner: Planner = Planner(),
 }
-  // No additive reaches the water but through the doser, and so past its checks.
-  claim @aquarium.flows.dosed == @doser.given.sum(dose => dose.volume)
-
-  // The controller never changes a limit for itself.
-  claim every method except [set_limit, remove_additive] { @doser.has_limits_of(old @doser) }
-
-  // Only what's on the shelf is dosed, and a dose keeps its additive's name.
-  claim every method {
-    @doser.has_dosed_from_shelf_of(old @doser) and @doser.has_names_of(old @doser)
-  }
-  claim every method except [add_additive] { @doser.has_added_nothing_since(old @doser) }
-
-  // The history is of those same doses.
-  claim @history.recorded == @doser.given
-
-  // Each new dose is recorded with the minute on the tank's clock, which only `pass_minute` moves.
-  claim @doser.latest <= @now
+  // ## Time
+  // Only `pass_minute` moves the clock, and no dose, turn or test is ahead of it.
   claim every method except [pass_minute] { @now == old @now }
-  claim every method {
-    every i in old @doser.given.size..@doser.given.size { @doser.given[i].at == old @now }
-  }
-
-  // A fill pours saltwater, and evaporation, top-off and doses leave the salt as it was.
-  claim every method { @aquarium.has_only_gained_salt_by_filling(old @aquarium) }
-
-  // What the controller thinks it owes is what the pumps really took out and haven't put back.
-  claim @change.owed == @aquarium.flows.drained - @aquarium.flows.filled
-  claim @change.to_drain + @change.owed <= @aquarium.size / 2
-
-  // No mineral's turn is more than an hour away.
+  claim @doser.latest <= @now
   claim every plan in @planner.plans { plan.last_turn <= @now }
-
-  // A target is dosed with an additive that supplies its mineral.
-  claim every plan in @planner.plans {
-    if plan.target is some(target) {
-      @doser.additives.get(target.additive)?.mineral == plan.mineral
-    }
-  }
-
-  // No fresh water goes in while any drained water hasn't been replaced by saltwater.
-  claim every method {
-    if old @change.owed > 0 or @change.owed > 0 {
-      @aquarium.flows.topped_off == old @aquarium.flows.topped_off
-    }
-  }
-
-  // Only a reset can put off the alarm for an unfinished change.
-  claim every method except [pass_minute, reset_alarm] {
-    @change.minutes_open == old @change.minutes_open
-  }
-
-  // Only a reset clears or changes an alarm, and no fresh water goes in while there's one.
-  claim every method except [reset_alarm] { old @alarm is none or @alarm == old @alarm }
-  claim every method {
-    if old @alarm is not none or @alarm is not none {
-      @aquarium.flows.topped_off == old @aquarium.flows.topped_off
-    }
-  }
-
-  // Consumption comes only from a test or the keeper's word, and during an alarm no test counts
-  // toward a later one.
-  claim every method except [enter_test, set_consumption] {
-    @planner.has_learned_nothing_since(old @planner)
-  }
-  claim @alarm is none or @planner.counts_no_test()
-
-  // No automatic dose gets past a guard. Only `take_turn` asks `dose` for one.
-  claim every method except [dose] { @has_heeded_guards_of(old self) }
-
-  // No automatic dose takes the fullness over 105%. So with an honest sensor, nothing but a manual
-  // dose takes the water there, now or when what was drained is put back.
-  claim every method except [dose] { @has_left_room_since(old self) }
-
-  // Only a test or a change of guard drops a held result, or moves the minute when a test is too
-  // old.
-  claim every method except [enter_test, set_guard, clear_guard] {
-    @planner.is_guarded_as(old @planner)
-  }
-
   claim @planner.has_no_test_after(@now)
+
+  // ## The books
 
   // The books forget nothing but by a reset. src/watch.stet builds on this to prove that a lying
   // sensor is caught, and that the fresh water is bounded.
@@ -132,6 +60,88 @@ pub type Reef {
         and @aquarium.flows.spilled == old @aquarium.flows.spilled {
       @books_are_right() and if @has_reading_alarm() { (old self).has_reading_alarm() }
     }
+  }
+
+  // ## The alarm
+
+  // Only a reset clears or changes an alarm, and no fresh water goes in while there's one.
+  claim every method except [reset_alarm] { old @alarm is none or @alarm == old @alarm }
+  claim every method {
+    if old @alarm is not none or @alarm is not none {
+      @aquarium.flows.topped_off == old @aquarium.flows.topped_off
+    }
+  }
+
+  // Only a reset can put off the alarm for an unfinished change.
+  claim every method except [pass_minute, reset_alarm] {
+    @change.minutes_open == old @change.minutes_open
+  }
+
+  // ## Water changes
+
+  // What the controller thinks it owes is what the pumps really took out and haven't put back.
+  claim @change.owed == @aquarium.flows.drained - @aquarium.flows.filled
+  claim @change.to_drain + @change.owed <= @aquarium.size / 2
+
+  // No fresh water goes in while any drained water hasn't been replaced by saltwater.
+  claim every method {
+    if old @change.owed > 0 or @change.owed > 0 {
+      @aquarium.flows.topped_off == old @aquarium.flows.topped_off
+    }
+  }
+
+  // A fill pours saltwater, and evaporation, top-off and doses leave the salt as it was.
+  claim every method { @aquarium.has_only_gained_salt_by_filling(old @aquarium) }
+
+  // ## Additives and doses
+
+  // No additive reaches the water but through the doser, and so past its checks.
+  claim @aquarium.flows.dosed == @doser.given.sum(dose => dose.volume)
+
+  // The history is of those same doses, and each has the minute on the tank's clock.
+  claim @history.recorded == @doser.given
+  claim every method {
+    every i in old @doser.given.size..@doser.given.size { @doser.given[i].at == old @now }
+  }
+
+  // The controller never changes a limit for itself.
+  claim every method except [set_limit, remove_additive] { @doser.has_limits_of(old @doser) }
+
+  // Only what's on the shelf is dosed, and a dose keeps its additive's name.
+  claim every method {
+    @doser.has_dosed_from_shelf_of(old @doser) and @doser.has_names_of(old @doser)
+  }
+  claim every method except [add_additive] { @doser.has_added_nothing_since(old @doser) }
+
+  // A target is dosed with an additive that supplies its mineral.
+  claim every plan in @planner.plans {
+    if plan.target is some(target) {
+      @doser.additives.get(target.additive)?.mineral == plan.mineral
+    }
+  }
+
+  // ## Overflow
+
+  // No automatic dose takes the fullness over 105%. So with an honest sensor, nothing but a manual
+  // dose takes the water there, now or when what was drained is put back.
+  claim every method except [dose] { @has_left_room_since(old self) }
+
+  // ## Tests and guards
+
+  // Consumption comes only from a test or the keeper's word, and during an alarm no test counts
+  // toward a later one.
+  claim every method except [enter_test, set_consumption] {
+    @planner.has_learned_nothing_since(old @planner)
+  }
+  claim @alarm is none or @planner.counts_no_test()
+
+  // No automatic dose gets past a guard. Only `take_turn` asks `dose` for one.
+  claim every method except [dose] { @has_heeded_guards_of(old self) }
+
+  // Only a test or a change of guard drops a held result, or moves the minute when a test is too
+  // old.
+  claim every method except [enter_test, set_guard, clear_guard] {
+    @planner.is_guarded_as(old @planner)
   }
 
 pub fn Reef.new(size: TankSize) -> Reef {

@@ -1,4 +1,5 @@
-// The terms that the claims in reef.stet are written in. The server runs none of this.
+// The terms that Reef's claims are written in, under the same headings as those claims in
+// reef.stet. The server runs none of this.
 part of reef
 
 // ## The books
@@ -71,7 +72,7 @@ pub spec fn Reef.may_reset(self, seen: Volume?) -> Bool {
   }
 }
 
-// ## The pumps
+// ## Water changes
 
 // The pumps have done a minute's work on that change, which is 0.5% of the tank: first the drain,
 // and then the fill. A drain that runs dry gives up, and the fill then replaces only what it took.
@@ -94,6 +95,8 @@ pub spec fn Reef.has_worked_on(self, change: WaterChange, before: Aquarium) -> B
     }
 }
 
+// ## Additives and doses
+
 // The books have counted the doses as water, and no other pump has run.
 spec fn Reef.has_only_dosed_since(self, before: Reef) -> Bool {
   (flows, was) = (@aquarium.flows, before.aquarium.flows)
@@ -103,6 +106,17 @@ spec fn Reef.has_only_dosed_since(self, before: Reef) -> Bool {
     and @books.ceiling == before.books.ceiling + flows.dosed - was.dosed
     and @alarm == before.alarm
     and @change == before.change
+}
+
+pub spec fn Reef.has_target_using(self, name: Name) -> Bool {
+  any plan in @planner.plans {
+    plan.target is some(target) and @doser.calls(target.additive, name)
+  }
+}
+
+// But for the shelf, all is as it was, including the history, the water and the estimates.
+pub spec fn Reef.has_only_removed(self, before: Reef, name: Name) -> Bool {
+  identical(self, Reef { ..before, doser: @doser }) and @doser.has_only_removed(before.doser, name)
 }
 
 // ## Overflow
@@ -126,20 +140,7 @@ pub spec fn Reef.has_not_flooded_since(self, before: Reef) -> Bool {
     or water + @change.owed <= was + before.change.owed
 }
 
-// ## Additives
-
-pub spec fn Reef.has_target_using(self, name: Name) -> Bool {
-  any plan in @planner.plans {
-    plan.target is some(target) and @doser.calls(target.additive, name)
-  }
-}
-
-// But for the shelf, all is as it was, including the history, the water and the estimates.
-pub spec fn Reef.has_only_removed(self, before: Reef, name: Name) -> Bool {
-  identical(self, Reef { ..before, doser: @doser }) and @doser.has_only_removed(before.doser, name)
-}
-
-// ## Guards
+// ## Tests and guards
 
 // No automatic dose since then was of a mineral whose guard, as it stood, barred it at that minute.
 pub spec fn Reef.has_heeded_guards_of(self, before: Reef) -> Bool {
@@ -151,7 +152,7 @@ pub spec fn Reef.has_heeded_guards_of(self, before: Reef) -> Bool {
   }
 }
 
-// The alarm, the books, the pumps and the water are as they were.
+// A test or a guard has left the alarm, the books, the pumps and the water as they were.
 spec fn Reef.has_only_planned_since(self, before: Reef) -> Bool {
   identical(self, Reef { ..before, planner: @planner })
 }
