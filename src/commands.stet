@@ -104,34 +104,18 @@ pub fn run(edit reef: Reef, command: Command) -> Text {
     :expect_evaporation(expected) => reef.expect_evaporation(expected)
     :reset_alarm(seen) => reef.reset_alarm(seen)
     :enter_salinity(level) => reef.enter_salinity(level)
-    :add_additive(additive) => {
-      reef.add_additive(additive)
-      prove has_done(reef, old reef, command)
-    }
-    :remove_additive(name) => {
-      reef.remove_additive(reef.doser.find(name))
-      prove has_done(reef, old reef, command)
-    }
-    :set_limit(name, limit) => {
-      reef.set_limit(reef.doser.find(name), limit)
-      prove has_done(reef, old reef, command)
-    }
+    :add_additive(additive) => reef.add_additive(additive)
+    :remove_additive(name) => reef.remove_additive(reef.doser.find(name))
+    :set_limit(name, limit) => reef.set_limit(reef.doser.find(name), limit)
     :stock_additive(name, stock) => reef.stock_additive(reef.doser.find(name), stock)
-    :dose(name, volume) => {
-      reef.dose(reef.doser.find(name), volume, :manual)
-      prove has_done(reef, old reef, command)
-    }
-    :mark_reacting(a, b) => {
-      reef.mark_reacting(reef.doser.find(a), reef.doser.find(b))
-      prove has_done(reef, old reef, command)
-    }
+    :dose(name, volume) => reef.dose(reef.doser.find(name), volume, :manual)
+    :mark_reacting(a, b) => reef.mark_reacting(reef.doser.find(a), reef.doser.find(b))
     :set_mixing_time(minutes) => reef.set_mixing_time(minutes)
     :enter_test(mineral, level) => return replies.tested(reef.enter_test(mineral, level))
     :set_consumption(mineral, daily) => reef.set_consumption(mineral, daily)
     :set_target(mineral, level, name, pace) => {
       target = Target { level, additive: reef.doser.find(name), pace: pace else mineral.usual_pace }
       reef.set_target(mineral, target)
-      prove has_done(reef, old reef, command)
     }
     :clear_target(mineral) => reef.set_target(mineral, none)
     :set_guard(mineral, age, jump) => reef.set_guard(mineral, age, jump)

@@ -264,6 +264,9 @@ pub fn Reef.reset_alarm(edit self, seen: Volume?) {
     @has_kept_watch_since(old self)
   }
 
+  // Resetting any other alarm doesn't forgive a failed salinity test.
+  claim (succeeds and (old self).is_volume_in_doubt()) or identical(@salt_books, old @salt_books)
+
   if seen is some(volume) {
     if (@aquarium.reading() - volume).abs() > @books.margin { fail Refusal.sensor }
   } else if @is_volume_in_doubt() {
