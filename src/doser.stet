@@ -145,6 +145,10 @@ pub spec fn Doser.has_limits_of(self, before: Doser) -> Bool {
   every id, was in before.additives { @additives.get(id)?.daily_limit == was.daily_limit }
 }
 
+pub spec fn Doser.has_reactions_of(self, before: Doser) -> Bool {
+  identical(@reactions, before.reactions)
+}
+
 pub spec fn Doser.has_doses_of(self, before: Doser) -> Bool {
   @given.size >= before.given.size and @given[..before.given.size] == before.given
 }

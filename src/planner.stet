@@ -78,6 +78,10 @@ pub spec fn full_step(estimate: Estimate, target: Target, waited: Int) -> F64 {
   ((estimate.daily_use else 0.0) + target.pace) * F64(min(waited, day)) / F64(day)
 }
 
+// Working out an hour's share of the pace in floats can round it down, so the claims only ask that
+// a turn wants this much of the rise that's needed. The dosing itself doesn't use it.
+pub const left_after_rounding = 0.999
+
 // A mineral's chance to be dosed. It may need no rise at all.
 pub data Turn { mineral: Mineral, additive: AdditiveId, rise: F64, waited: Int }
 
@@ -91,7 +95,7 @@ pub spec fn Turn.is_for(self, plan: Plan, now: Minute) -> Bool {
     } else {
       every rise: F64 {
         if needs(plan.estimate, target, rise) {
-          rise * 0.999 <= @rise <= 10_000.0
+          rise * left_after_rounding <= @rise <= 10_000.0
             and 0.0 <= @rise <= full_step(plan.estimate, target, @waited)
         }
       }
@@ -264,7 +268,8 @@ pub fn Planner.end_turn(edit self, mineral: Mineral, now: Minute) {
 fn wanted_rise(estimate: Estimate, target: Target, waited: Int) -> F64 {
   claim every rise: F64 {
     if waited >= 60 and needs(estimate, target, rise) {
-      rise * 0.999 <= result <= 10_000.0 and 0.0 <= result <= full_step(estimate, target, waited)
+      rise * left_after_rounding <= result <= 10_000.0
+        and 0.0 <= result <= full_step(estimate, target, waited)
     }
   }
 

@@ -4,6 +4,7 @@ part of reef
 
 const most_dosed_fullness_percent = 105  // No automatic dose takes the fullness over this.
 
+// Takes each turn that's due this minute, the longest wait first.
 fn Reef.dose_automatically(edit self) {
   claim @has_given_doses_owed_by(old self)
   claim @doser.has_additives_of(old @doser) and @doser.has_doses_of(old @doser)
@@ -15,78 +16,28 @@ fn Reef.dose_automatically(edit self) {
   turns = @planner.due_turns(@now)
   spec start = self
   for done, turn in turns {
-    invariant @planner.is_guarded_as(start.planner) and @has_heeded_guards_of(start)
-    invariant @doser.has_additives_of(start.doser) and @doser.has_limits_of(start.doser)
-    invariant @has_only_dosed_since(start) and @aquarium.size == start.aquarium.size
-    invariant every j in 0..done {
-      if start.may_take(turns, j) {
-        @has_served_since(
-          start,
-          turns[j].additive,
-          start.dose_for(turns[j].additive, turns[j].rise),
-        )
-      }
-    }
+    invariant @has_only_taken_turns_since(start)
+    invariant @has_served_turns(start, turns, done)
+    invariant @keeps_turns_clear(start, turns, done, waiting)
 
-    invariant every j in done..turns.size {
-      if start.may_take(turns, j) { @can_take(turns[j], waiting) }
-    }
-
-    prove every j in done + 1..turns.size { turns[j].additive != turn.additive }
-    prove @dose_for(turn.additive, turn.rise) == start.dose_for(turn.additive, turn.rise)
     spec before = self
+    spec waited = waiting
     @take_turn(turn, edit waiting)
-
-    // This turn leaves the later ones ready, and undoes nothing for the earlier ones.
-    prove @aquarium.flows.drained == before.aquarium.flows.drained
-      and @aquarium.flows.filled == before.aquarium.flows.filled
-      and @aquarium.size == before.aquarium.size
-    prove every j in done + 1..turns.size {
-      identical(@rise_of_a_drop(turns[j].additive), start.rise_of_a_drop(turns[j].additive))
-    }
-
-    prove every j in done + 1..turns.size {
-      if start.may_take(turns, j) { @doser.is_ready(turns[j].additive, @now) }
-    }
-
-    prove if start.may_take(turns, done) {
-      @has_served_since(start, turn.additive, start.dose_for(turn.additive, turn.rise))
-    }
-
-    prove every j in 0..done {
-      if before.has_dosed_since(start, turns[j].additive) {
-        @has_dosed_since(start, turns[j].additive)
-      }
-    }
+    proof one_more_turn_is_served(start, before, self, turns, done)
+    proof later_turns_stay_clear(start, before, self, turns, done, waited, waiting)
   }
 
-  prove every j, turn in turns {
-    plan = start.planner.plans[Int(turn.mineral)]
-    if plan.target is some(target) and start.owes_dose(plan, target) { start.may_take(turns, j) }
-  }
-
-  // No turn asks for more than a full step, so if its dose didn't fit, nor would that.
-  prove every turn in turns {
-    plan = start.planner.plans[Int(turn.mineral)]
-    if plan.target is some(target) and start.owes_dose(plan, target) {
-      start.dose_for(turn.additive, turn.rise)
-        <= @dose_for(turn.additive, planner.full_step(plan.estimate, target, turn.waited))
-    }
-  } by {
-    plan = start.planner.plans[Int(turn.mineral)]
-    if plan.target is some(target) and start.owes_dose(plan, target) {
-      step = planner.full_step(plan.estimate, target, turn.waited)
-      more_rise_takes_more(start, turn.additive, turn.rise, step)
-    }
-  }
+  proof served_turns_pay_what_is_owed(start, self, turns)
 }
 
+// Gives the turn's dose, or puts its additive in `waiting` to try again next minute. A turn with
+// nothing to give, or no room for it, just passes.
 fn Reef.take_turn(edit self, turn: Turn, edit waiting: List<AdditiveId>) {
   proved require @doser.additives.has(turn.additive)
   proved require @doser.additives[turn.additive].mineral == turn.mineral
   proved require turn.rise == 0.0 or not @planner.plans[Int(turn.mineral)].is_barred_at(@now)
   claim if turn.rise == 0.0 { waiting == old waiting and identical(@doser, old @doser) }
-  claim if (old self).can_take(turn, old waiting) {
+  claim if (old self).is_clear_of_waiting(turn, old waiting) {
     @has_served_since(old self, turn.additive, (old self).dose_for(turn.additive, turn.rise))
   }
 

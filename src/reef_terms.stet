@@ -159,6 +159,7 @@ spec fn Reef.has_only_planned_since(self, before: Reef) -> Bool {
 
 // ## Automatic doses
 
+// Each mineral that was owed a dose has had one, unless there's no room for its full step.
 spec fn Reef.has_given_doses_owed_by(self, before: Reef) -> Bool {
   every plan in before.planner.plans {
     if plan.target is some(target) and before.owes_dose(plan, target) {
@@ -205,6 +206,8 @@ spec fn Reef.dose_for(self, id: AdditiveId, rise: F64) -> Int {
   dose_of(rise, additive.strength, F64(@nominal_volume()), additive.daily_limit)
 }
 
+// The proofs only compare one of these with another, so `opaque` keeps the prover from searching
+// through the float arithmetic at each use.
 spec fn dose_of(rise: F64, strength: F64, water: F64, limit: Volume) -> Int {
   opaque
   (rise / (strength * 100_000.0) * water).to_int_clamped(0, limit)
