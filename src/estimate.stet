@@ -38,15 +38,34 @@ fn Sample.daily_use_to(self, now: Minute, level: Level) -> F64 {
   max(@unconsumed - level, 0.0) * F64(day) / @minutes_showing(now)
 }
 
+fn Sample.record_rise(edit self, rise: F64) { @unconsumed += rise }
+
+fn Sample.record_new_water(edit self, now: Minute, share: F64, new_level: F64) {
+  @unconsumed += (new_level - @unconsumed) * share
+  @minutes_erased += @minutes_showing(now) * share
+}
+
+// What it takes to correct the previous test, if that was a fair sample.
+data Undo {
+  test: Sample,         // a copy of its sample, which is carried forward in the same way
+  earlier_use: F64?,    // the daily use without it
+  run_started: Minute,  // when a test last didn't replace the one before
+}
+
+// A test within the hour corrects the previous one. But a probe that reports every minute would
+// then leave no samples, so once an hour one stays, if the next confirms it.
+fn Undo.applies_to(self, now: Minute, level: Level) -> Bool {
+  is_confirmed = (@test.unconsumed - level).abs() <= level * agreement
+  now - @test.at < hour and not (is_confirmed and now - @run_started >= hour)
+}
+
 pub type Estimate {
   pub readonly level: F64? = none,
   pub readonly daily_use: F64? = none,
   pub readonly tested_at: Minute? = none,  // the last test, whether or not it was a fair sample
   told_at: Minute = 0,                     // when the keeper last set the daily use
   samples: List<Sample> = [],
-  was_fair: Bool = false,                     // The previous test is the last sample,
-  earlier_use: F64? = none,                   // and this is the daily use without it.
-  run_started: Minute = 0,                    // when a test last didn't replace the one before
+  undo: Undo? = none,
   pub readonly is_interrupted: Bool = false,  // An alarm has gone off since the last sample.
 }
 
@@ -59,39 +78,28 @@ pub fn Estimate.enter_test(edit self, now: Minute, level: Level, is_fair: Bool, 
   claim @has_learned_fairly(old self, now, level, least_span)
   claim is_fair or @is_interrupted == old @is_interrupted
 
-  if @replaces_previous(now, level) {
+  var run_started = now
+  if @undo is some(undo) and undo.applies_to(now, level) {
     _ = @samples.pop()
-    @daily_use = @earlier_use
-  } else {
-    @run_started = now
+    @daily_use = undo.earlier_use
+    run_started = undo.run_started
   }
 
   @level = level
   @tested_at = now
-  @was_fair = is_fair
-  if is_fair { @add_sample(now, level, least_span) }
-}
+  @undo = none
+  if not is_fair { return }
 
-// A test within the hour corrects the previous one. But a probe that reports every minute would
-// then leave no samples, so once an hour one stays, if the next confirms it.
-fn Estimate.replaces_previous(self, now: Minute, level: Level) -> Bool {
-  previous = @samples.last() else return false
-  is_confirmed = (previous.unconsumed - level).abs() <= level * agreement
-  @was_fair and now - previous.at < hour and not (is_confirmed and now - @run_started >= hour)
-}
-
-fn Estimate.add_sample(edit self, now: Minute, level: Level, least_span: Int) {
-  claim @has_learned_fairly(old self, now, level, least_span)
-
+  test = Sample { at: now, entered: level, unconsumed: level }
+  @undo = Undo { test, earlier_use: @daily_use, run_started }
   if @is_interrupted { @samples.clear() }
   @is_interrupted = false
   @samples.retain(sample => sample.at >= @told_at)
-  @earlier_use = @daily_use
   if @baseline_for(now, level) is some(baseline) and baseline.spans(now, least_span) {
     @daily_use = baseline.daily_use_to(now, level)
   }
 
-  @samples.push(Sample { at: now, entered: level, unconsumed: level })
+  @samples.push(test)
   @forget_superseded(now)
 }
 
@@ -129,7 +137,7 @@ fn Estimate.forget_superseded(edit self, now: Minute) {
 pub fn Estimate.set_consumption(edit self, now: Minute, daily: Level) {
   @told_at = now
   @daily_use = daily
-  @earlier_use = daily
+  if edit @undo is some(undo) { undo.earlier_use = daily }
 }
 
 // Anything may happen to the water during an alarm, so no later test is measured from the samples
@@ -163,7 +171,8 @@ pub fn Estimate.record_rise(edit self, rise: F64) {
   claim @has_learned_nothing_since(old self)
 
   @level = @level.map(level => level + rise)
-  for edit sample in @samples { sample.unconsumed += rise }
+  for edit sample in @samples { sample.record_rise(rise) }
+  if edit @undo is some(undo) { undo.test.record_rise(rise) }
 }
 
 // Records that `share` of the tank is now new water, which has `new_level`.
@@ -171,10 +180,8 @@ pub fn Estimate.record_new_water(edit self, now: Minute, share: F64, new_level: 
   claim @has_learned_nothing_since(old self)
 
   @level = @level.map(level => level + (new_level - level) * share)
-  for edit sample in @samples {
-    sample.unconsumed += (new_level - sample.unconsumed) * share
-    sample.minutes_erased += sample.minutes_showing(now) * share
-  }
+  for edit sample in @samples { sample.record_new_water(now, share, new_level) }
+  if edit @undo is some(undo) { undo.test.record_new_water(now, share, new_level) }
 }
 
 // ## Terms for the claims on how consumption is learned
@@ -182,7 +189,7 @@ pub fn Estimate.record_new_water(edit self, now: Minute, share: F64, new_level: 
 // The consumption is the same, and no test has begun to count toward a later one.
 pub spec fn Estimate.has_learned_nothing_since(self, before: Estimate) -> Bool {
   identical(@daily_use, before.daily_use)
-    and identical(@earlier_use, before.earlier_use)
+    and identical(@use_after_undo(), before.use_after_undo())
     and @told_at == before.told_at
     and (@is_interrupted or not before.is_interrupted)
     and @samples.size == before.samples.size
@@ -192,7 +199,8 @@ pub spec fn Estimate.has_learned_nothing_since(self, before: Estimate) -> Bool {
 // That's the consumption as of that minute, with no other to go back to, and the level and the
 // tests are as they were.
 pub spec fn Estimate.has_been_told(self, before: Estimate, now: Minute, daily: Level) -> Bool {
-  identical(self, Estimate { ..before, daily_use: daily, earlier_use: daily, told_at: now })
+  undo = before.undo.map(undo => Undo { ..undo, earlier_use: daily })
+  identical(self, Estimate { ..before, daily_use: daily, undo, told_at: now })
 }
 
 // Only the new test has begun to count. The consumption is one that was known already, or else was
@@ -216,7 +224,7 @@ pub spec fn Estimate.has_learned_fairly(
   }
 
   (before.knows(@daily_use) or (is_measured and not before.is_interrupted))
-    and before.knows(@earlier_use)
+    and before.knows(@use_after_undo())
     and @told_at == before.told_at
     and every sample in @samples {
       @is_interrupted or (sample.at == now and sample.entered == level) or before.counts(sample)
@@ -224,7 +232,12 @@ pub spec fn Estimate.has_learned_fairly(
 }
 
 spec fn Estimate.knows(self, daily: F64?) -> Bool {
-  identical(daily, @daily_use) or identical(daily, @earlier_use)
+  identical(daily, @daily_use) or identical(daily, @use_after_undo())
+}
+
+// What the consumption would go back to, if the previous test were corrected.
+spec fn Estimate.use_after_undo(self) -> F64? {
+  if @undo is some(undo) { undo.earlier_use } else { @daily_use }
 }
 
 spec fn Estimate.counts(self, other: Sample) -> Bool {
