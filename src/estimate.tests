@@ -81,7 +81,7 @@ test "a probe that reports every minute still gets an estimate, from few samples
   expect estimate.daily_use?.to_fixed(6) == "1.000000"
 
   // One an hour. Each is higher than all that follow, so some result would be measured from it.
-  expect estimate.samples.size <= 10 * 24
+  expect estimate.log.samples.size <= 10 * 24
 }
 
 test "a level that's held steady needs little more than a week's samples" {
@@ -89,7 +89,7 @@ test "a level that's held steady needs little more than a week's samples" {
   wobble = each(0.0, 0.01)
   for hours in 0..60 * 24 {
     estimate.enter_test(hours * hour, 8.0 + wobble * F64(hours % 5), true, span)
-    expect estimate.samples.size <= 7 * 24 + if wobble == 0.0 { 2 } else { 5 }
+    expect estimate.log.samples.size <= 7 * 24 + if wobble == 0.0 { 2 } else { 5 }
   }
 }
 
@@ -149,6 +149,20 @@ test "a typo can be corrected across an alarm, and the correction isn't measured
   tank.look_and_reset()
   tank.run(["run t 2d", "test t alkalinity 3.6"])
   expect tank.mineral_field(:alkalinity, "daily_use") == if is_reset { "0.700" } else { "0.500" }
+}
+
+test "a probe's result confirms the previous one only after allowing for what has gone in since" {
+  (level, samples) = each((9.0, 2), (8.0, 1))
+  var estimate = Estimate()
+  for now in [0, 30] { estimate.enter_test(now, 8.0, true, span) }
+  if each(true, false) {
+    estimate.record_rise(1.0)
+  } else {
+    estimate.record_new_water(40, 0.5, 10.0)
+  }
+
+  estimate.enter_test(hour, level, true, span)
+  expect estimate.log.samples.size == samples
 }
 
 test "a skipped test still takes back a typo, and only that" {

@@ -142,7 +142,7 @@ pub spec fn Planner.has_learned_nothing_since(self, before: Planner) -> Bool {
 }
 
 pub spec fn Planner.counts_no_test(self) -> Bool {
-  every plan in @plans { plan.estimate.is_interrupted }
+  every plan in @plans { plan.estimate.log.samples.is_empty() }
 }
 
 // The targets and the turns are as they were, and no mineral needs any less.
