@@ -47,6 +47,7 @@
 
 **Doses**
 - A new limit, reaction or mixing time binds the doses after it, counting those already given.
+- A name that's added again is the same additive, even with another mineral or strength.
 - A removed additive's manual doses still count toward the day's 1,000.
 - A tank that's dropped leaves nothing behind, so a new one of that name has no doses or reactions.
 - An automatic dose shrinks to fit the limit and the bottle, and a manual one is refused whole.
@@ -61,20 +62,21 @@
 
 **Tests and estimates**
 - Of the tests that still count and aren't passed over, consumption is measured from the latest that's
-  a week old, or else from the first. A test has no age limit.
-- An accepted test within the hour replaces the previous one, and takes back the consumption that it
-  gave, but not one that I set. Of a long run of such tests, one an hour is kept, if the next is
-  within 2% of it.
+  a week old, or else from the first. A test has no age limit. If that one falls short of the least
+  span, no other is tried.
+- Any accepted test within the hour replaces the previous one. Of a long run of such tests, one an
+  hour is kept, if the next is within 2% of it.
 - A typo that's corrected across an alarm gives no consumption.
 - An estimate of consumption is never negative, and has no cap. Minerals lost in a spill, or in
   draining concentrated water, count as consumed if no alarm went off.
-- Setting a consumption ends its warning, but doesn't lower the estimate for the days that it was
-  unknown. Only a test does.
+- An estimate doesn't fall while the consumption is unknown. Setting one, even 0, ends its warning, but
+  only a test lowers the estimate for those days.
 - An estimated level assumes a full tank, less what's been drained. So one from a test of
   concentrated or diluted water stays off by that much until the next test.
 
 **Guards and warnings**
-- A guard's JUMP has to be 0.001 or more as it's sent, and is then rounded as it's printed.
+- A guard's JUMP is checked as it's sent, and then rounded as it's printed.
 - A held result stays high or low as it was when entered, wherever the estimate goes. A wider JUMP
   doesn't accept it, and it's compared with the next test by the JUMP of that time.
-- A day's need comes from the consumption before that's rounded for printing.
+- A day's need is for a full tank, to the nearest microliter. It comes from the consumption before
+  that's rounded for printing, and is 0 if that's unknown. Days left are rounded down.

@@ -1,9 +1,11 @@
 # Reef tank dosing controller
 
-A server of simulated reef tanks, where a reef keeper's scripts can make mistakes harmlessly. In
-each tank, water evaporates and corals consume minerals. A controller tops it off, changes its
+This is a server of simulated reef tanks, where a reef keeper's scripts can make mistakes harmlessly.
+In each tank, water evaporates and corals consume minerals. A controller tops it off, changes its
 water, learns its consumption from your test results and doses toward your targets. It also keeps
 its own books, and latches an alarm when the level sensor disagrees with them.
+
+Build the server and start it:
 
     stet build
     tmp/main --listen 127.0.0.1:7333
@@ -11,17 +13,13 @@ its own books, and latches an alarm when the level sensor disagrees with them.
 Tanks are kept in memory until the server stops. There's no sign-in, so listen only where you trust
 everyone who can connect.
 
-## A session
-Connect with any TCP client, and send the lines that are marked `>`. This sets up two additives that
-react, lets two tests reveal the consumption, and then raises alkalinity from 7 toward 9 dKH:
+## A first session
+Connect with any TCP client, such as `nc 127.0.0.1 7333`, and send the lines that are marked `>`.
+This lets two tests reveal the consumption, and then raises alkalinity from 7 toward 9 dKH:
 
     > new reef 200L
     ok
     > additive reef soda alkalinity 0.05 60ml 2L
-    ok
-    > additive reef lime calcium 0.4 60ml 2L
-    ok
-    > react reef soda lime
     ok
     > test reef alkalinity 8
     ok
@@ -46,8 +44,6 @@ react, lets two tests reveal the consumption, and then raises alkalinity from 7 
     number=48 minute=5760 additive=soda ml=1.666 source=auto
     > dose reef soda 25ml
     err limit that would exceed the additive's limit for 24 hours
-    > dose reef lime 5ml
-    err mixing an additive that it reacts with is still mixing
 
 Now the sensor sticks just below full, and asks for fresh water forever. It gets about a liter:
 
@@ -58,275 +54,258 @@ Now the sensor sticks just below full, and asks for fresh water forever. It gets
     > truth reef
     ok water_l=200.754 salinity=34.868 alkalinity=7.990 calcium=404.326 magnesium=1343.718 evaporated_l=12.127 spilled_l=0.000
 
-## The protocol
+## Commands
 A request is one line of words. The reply is `ok`, perhaps with `key=value` fields, or
 `err CODE message` (src/refusal.stet lists them). `ok lines=N` is followed by N lines. The server
 closes the connection after a line that isn't a command or is over 1,024 bytes, and after ten idle
 minutes.
 
 A volume is written `20L` or `2.5ml`, to the microliter, and a time `90m`, `12h` or `7d`. A mineral
-is `alkalinity` (in dKH), `calcium` or `magnesium` (in ppm). Salinity is in ppt.
+is `alkalinity` (in dKH), `calcium` or `magnesium` (in ppm). Salinity is in ppt. NOTES.md has the
+finer rules.
 
 | Tanks | |
 |-|-|
 | `help`, `tanks` | List the commands, or the tanks. |
-| `new TANK VOLUME`, `drop TANK` | Make or remove a tank. It starts full of new saltwater: 35 ppt, 8 dKH, 420 ppm calcium and 1,350 ppm magnesium. |
+| `new TANK VOLUME`, `drop TANK` | Make or delete a tank. It starts full of new saltwater, at 35 ppt, 8 dKH, 420 ppm calcium and 1,350 ppm magnesium. |
 | `run TANK TIME` | Move the tank's clock, which otherwise stands still, and return its status. |
-| `status TANK` | The alarm, the sensor's reading, the fresh water added so far, the reservoirs, and the drained water that's still owed. `top_off` is `idle`, `pumping`, `paused` by a water change or `locked` by the alarm. While there are any warnings, it ends with `warnings=N`. |
-| `warnings TANK` | What needs your attention now (see Warnings). |
+| `status TANK` | Show the alarm, the sensor's reading, the fresh water added, the reservoirs, the drained water that's still owed, and the number of any warnings. `top_off` is `idle`, `pumping`, `paused` by a water change or `locked` by the alarm. |
+| `warnings TANK` | List what needs your attention. |
 
 | Water | |
 |-|-|
 | `stock TANK fresh VOLUME`, `stock TANK saltwater VOLUME` | Set what a reservoir holds. Each starts with a tankful. |
-| `change TANK VOLUME` | Drain that much, up to half the tank, and then replace it with saltwater. The pumps move 0.5% of the tank a minute. |
-| `drain TANK VOLUME`, `fill TANK VOLUME` | The two halves of a change. No fresh water goes in until all that was drained has been filled. |
+| `change TANK VOLUME` | Drain up to half the tank, and replace it with saltwater. The pumps move 0.5% of the tank a minute. |
+| `drain TANK VOLUME`, `fill TANK VOLUME` | Do either half of a change. |
 | `expect TANK LEAST MOST` | Tell the controller what volume evaporates in a day. It starts at 1% to 2% of the tank. |
 | `test TANK salinity LEVEL` | Enter a salinity test, as a check on the sensor. |
-| `reset TANK [VOLUME]` | Clear the alarm. VOLUME is how much water you see in the tank, which a script takes from `truth`. If the sensor reads over 0.5% of the tank from it, the reply is `err sensor`, with any alarm or none. Without it, `reads_low`, `reads_high` and `salinity` get `err unchecked`. |
+| `reset TANK [VOLUME]` | Clear the alarm (see The alarm). |
 
-| Dosing | |
+| Additives | |
 |-|-|
 | `additive TANK NAME MINERAL STRENGTH LIMIT BOTTLE` | Add an additive. STRENGTH is how far 1 ml raises 100 liters, LIMIT is the volume allowed in any 24 hours, and BOTTLE is the volume in stock. |
-| `remove TANK ADDITIVE` | Take it off the shelf, which frees its name and its place. While a target uses it, the reply is `err in_use`. Its doses stay in the history, the water and the estimates, and what it reacts with still waits for the last one to mix. If you add that name again, it's listed last, its doses of the last 24 hours count toward the new limit, and it reacts with all that it did before. So give a different product a different name. |
+| `remove TANK ADDITIVE` | Take it off the shelf, unless a target uses it (`err in_use`). Its last dose still has to mix. A name that's added again is listed last and keeps its doses and reactions, so give a different product a different name. |
 | `limit TANK ADDITIVE VOLUME`, `bottle TANK ADDITIVE VOLUME` | Set its limit, or what its bottle holds. |
-| `react TANK ADDITIVE ADDITIVE` | Mark two additives as reacting, for good, even if one is removed and added again. |
-| `mixing TANK TIME` | Set the mixing time, from a minute to a day. It starts at 30 minutes. |
+| `react TANK ADDITIVE ADDITIVE` | Mark two additives as reacting, for good. |
+| `mixing TANK TIME` | Set the time between reacting doses, from a minute to a day. It starts at 30 minutes. |
 | `dose TANK ADDITIVE VOLUME` | Dose by hand, at once. |
-| `test TANK MINERAL LEVEL` | Enter a test result. Two give a daily consumption once they're 2 days apart for alkalinity, or 5 for calcium and magnesium, with no alarm between them (see below for the exceptions). During an alarm, or when the sensor reads over 0.5% from full (less any drained water), a test only sets the level, and the reply is `ok consumption=skipped`. To correct a typo, send it again within the hour, even if an alarm came between. A guard may hold the result instead (see Guards). |
-| `consumption TANK MINERAL LEVEL` | Set the daily consumption, even before any test. It stays until a later test gives another, and correcting a typo doesn't take it back. That mineral's tests from earlier minutes stop counting toward a measurement. Those in the same minute count, whether you send them before or after. |
-| `target TANK MINERAL LEVEL ADDITIVE [PACE]` | Once there's a test, dose hourly to replace consumption and climb to LEVEL by PACE a day. The usual pace is 0.5 dKH, 10 ppm calcium or 25 ppm magnesium. |
-| `target TANK MINERAL off` | Stop that dosing. |
-| `guard TANK MINERAL AGE JUMP` | Guard a mineral against old tests and wrong ones (see Guards). AGE is 1h to 366d, and JUMP at least 0.001. Sending it again changes only those two. |
-| `guard TANK MINERAL off` | Remove the guard, and drop any held result. |
-| `minerals TANK` | Each mineral's estimated level, consumption and target. A guarded one's line ends with its `jump`, and the `minutes_left` until its test is AGE old, or 0 if that's past or there's none. |
-| `additives TANK` | Each additive's stock, what its limit still allows, and how long it has to wait. |
-| `history TANK [NUMBER]` | Up to 1,000 doses, from the oldest or from after that one. |
+| `additives TANK` | Show each one's stock, what its limit still allows, and how long it has to wait. |
+| `history TANK [NUMBER]` | List up to 1,000 doses, from the oldest or from after that one. |
+
+| Minerals | |
+|-|-|
+| `test TANK MINERAL LEVEL` | Enter a test result (see Measuring consumption). |
+| `consumption TANK MINERAL LEVEL` | Set the daily consumption yourself. |
+| `target TANK MINERAL LEVEL ADDITIVE [PACE]`, `target TANK MINERAL off` | Start or stop dosing toward a level (see Automatic dosing). |
+| `guard TANK MINERAL AGE JUMP`, `guard TANK MINERAL off` | Set or remove a guard against old and wrong tests (see Guards). |
+| `minerals TANK` | Show each one's estimated level, consumption, target and guard. |
 
 | The simulation, which the controller can't see | |
 |-|-|
-| `truth TANK` | What's really in the tank. Take your test results from here. |
+| `truth TANK` | Show what's really in the tank. Take your test results from here. |
 | `evaporation TANK VOLUME` | Set a day's evaporation. It starts at 1.5% of the tank. |
 | `uptake TANK MINERAL LEVEL` | Set what the corals consume in a day. It starts at 0.5 dKH, 3.5 ppm calcium and 0.3 ppm magnesium. |
-| `sensor TANK stuck VOLUME`, `sensor TANK drift VOLUME`, `sensor TANK honest` | Make the sensor stick at a reading, drift by that much a day (`-1L` reads ever lower), or tell the truth. |
+| `sensor TANK stuck VOLUME`, `sensor TANK drift VOLUME`, `sensor TANK honest` | Make the sensor stick, drift by that much a day (`-1L` reads ever lower), or tell the truth. |
 
-When any alarm goes off, the tests so far stop counting toward later measurements. The estimated level
-carries on, and so does the consumption, until tests made after the reset give another.
+## Measuring consumption
+A test sets the mineral's estimated level. Two tests also give its daily consumption, which stays
+until another is measured or set. These rules decide which two may be used:
 
-A measurement passes over any earlier test whose result, as you entered it, is over four times the new
-one or under a quarter of it. If that leaves none, the consumption stays. The new test still sets the
-level, and later ones may be measured from it. That catches a slipped decimal
-point, however late you correct it. But **a smaller typo is still believed,** and a true fall to under
-a quarter gives no consumption.
+- **They have to be 2 days apart for alkalinity, and 5 for the others,** both by the clock and after
+  allowing for water changes. Changing half the tank about halves the span so far.
+- **An alarm stops the tests so far from counting.** The estimates carry on.
+- **So does `consumption`,** for that mineral's tests from earlier minutes. You may send it before
+  any test.
+- **An earlier result is passed over** if, as you entered it, it's over four times the new one or
+  under a quarter of it. That catches a slipped decimal point. The new test still counts later.
+- **A test is skipped** during an alarm, or when the sensor reads over 0.5% from full, less any
+  drained water. The reply is `ok consumption=skipped`. It sets the level and measures nothing, but
+  within the hour it also takes back the previous test's consumption.
 
-A kit's error still passes into the estimate of consumption, and the controller doses by that until
-a later test gives another. Magnesium results that are 20 ppm too far apart after 5 days add 4 ppm a
-day.
+To correct a typo, send the test again within the hour, even if an alarm came between. That takes
+back the consumption that the typo gave, but never one that you set.
 
-So that water changes can't multiply that error, the 2 or 5 days have to be met both by the clock and
-after allowing for them. Replacing a share of the water takes about that share off the span so far,
-so changing half the tank about halves it. If the test that would be measured from falls short, the
-consumption stays. **Frequent big changes can prevent a measurement altogether,** and then you have to
-set one with `consumption`. For calcium and magnesium, a change of 35% just before each weekly test is
-enough.
+## Automatic dosing
+Once a mineral has a target and a test, it gets a turn every hour. Its dose replaces the consumption
+and climbs toward the target by PACE a day. The usual pace is 0.5 dKH, 10 ppm calcium or 25 ppm
+magnesium.
 
-The *fullness* is the sensor's reading plus the drained water that's still owed. If an automatic dose
-would take it over 105% of the tank, that turn passes with no dose, as a paused mineral's does (see
-Guards), and the mineral may fall short. Manual doses aren't checked. **This trusts the sensor:** one
-that reads low lets doses overflow the tank, and one that reads high can stop them, even after it has
-raised the alarm.
+The *fullness* is the sensor's reading plus the drained water that's still owed. Manual doses may
+take it to any level, but an automatic dose may not take it over 105% of the tank.
 
-There can be 100 tanks, of 1 to 100,000 liters. Each has up to 16 additives at a time, takes 1,000
-manual doses a day and remembers its last 10,000 doses. It also remembers each removed additive's name
-and reactions, until it's dropped. One `run` lasts up to 366 days, which holds up other clients for up
-to about a quarter of a second. A volume is at most a million liters, and a level or a strength at
-most 10,000.
-
-A tank remembers a week of tests, and any older one that a far result could still be measured from.
-That's few, unless the results only ever fall or rise. Each year of such hourly tests, of all three
-minerals, takes about 3 MB and adds up to half a second to the longest `run`. An alarm or
-`consumption` starts that afresh.
+If there's no room, or a guard has paused the mineral, its turn passes with no dose and holds up no
+other additive. Afterward it catches up only at its pace.
 
 ## Guards
-Minerals start unguarded, and then the controller believes any test, forever.
+Minerals start unguarded, and then the controller believes any test, forever. A guard's AGE is 1h to
+366d, and its JUMP is at least 0.001. Sending it again changes only those two. `minerals` shows the
+`jump`, and the `minutes_left` until the last test is AGE old, or 0 if that's past or there's none.
 
-With a guard, a test that's more than JUMP from the estimated level is held, and the reply is
-`ok result=held`, even during an alarm. It changes no level, consumption or age, and corrects no typo.
-If it was right, test again: a result within JUMP of the one that's held is accepted. Any other that's
-far from the estimate is held in that one's place. A mineral's first test is always accepted. An
-accepted test drops the held result, and time and resets don't. Levels are compared as they're
-printed, to three decimals.
+With a guard, any test but the first is held if it's more than JUMP from the estimate, as the levels
+are printed. The reply is `ok result=held`, even during an alarm. It changes no level, consumption or
+age, and corrects no typo. If it was right, test again, since a result within JUMP of the held one is
+accepted. Any other far result is held in its place. Only an accepted test or removing the guard drops
+a held result.
 
-A guarded mineral's automatic dosing pauses:
-- while its last accepted test is AGE old or more. Tests from before the guard count, and so do those
-  that skipped consumption.
-- from when a result that's above the estimate is held, since the tank may be overdosed, until a test
-  is accepted or the guard is removed. A low result that's held in its place doesn't end the pause.
-
-A paused mineral's hourly turns pass with no dose, and hold up no other additive. Afterward it catches
-up only at the target's pace. You can still dose it by hand.
+A guard pauses automatic dosing, though you can still dose by hand:
+- while the last accepted test is AGE old or more. Skipped tests count, and so do those from before
+  the guard.
+- from when a result above the estimate is held, until a test is accepted or the guard is removed.
 
 ## Warnings
-`warnings TANK` lists what's true now, by mineral and then in this order, with `overfull` and `fresh`
-last. A warning raises no alarm, stops nothing and needs no reset.
+`warnings` lists what's true now, by mineral and then in this order, with `overfull` and `fresh` last.
+A warning raises no alarm, stops nothing and needs no reset. Those from `stale` to `bottle` apply only
+to a mineral with a target.
 
 | Line | When |
 |-|-|
 | `warning=held mineral=M result=5.300` | A result is held. |
 | `warning=stale mineral=M` | It has no accepted test, or its guard's AGE is reached. |
-| `warning=consumption mineral=M` | Its consumption is unknown, so the estimate doesn't fall and nothing is dosed to replace it. A consumption of 0 is known. |
-| `warning=off_target mineral=M` | The estimate is over 1 dKH, 20 ppm calcium or 50 ppm magnesium from the target, either way, as they're printed. |
-| `warning=limit mineral=M need_ml=20.000` | The additive's limit is under a day's need. |
+| `warning=consumption mineral=M` | Its consumption is unknown, so nothing is dosed to replace it. |
+| `warning=off_target mineral=M` | The estimate is over 1 dKH, 20 ppm calcium or 50 ppm magnesium from the target, as they're printed. |
+| `warning=limit mineral=M need_ml=20.000` | The additive's limit is under a day's need, which is what replaces a day's consumption. |
 | `warning=bottle mineral=M days_left=6` | The bottle is empty, or holds under 7 days' need. |
 | `warning=overfull` | The fullness is over 102% of the tank. |
 | `warning=fresh days_left=2` | The fresh reservoir holds under 3 days of the most evaporation that you expect. |
 
-Those from `stale` to `bottle` apply only to a mineral with a target, guarded or not. A day's need is
-the volume of the target's additive that replaces a day's consumption in a full tank, to the nearest
-microliter, or 0 if the consumption is unknown. Days are rounded down, and an empty bottle has 0.
-
 ## The alarm
-| `alarm=` | |
+No fresh water goes in until you reset the alarm.
+
+| `alarm=` | When |
 |-|-|
-| `reads_low` | More water has gone in than the readings and the expected evaporation explain, by over 0.5% of the tank. The sensor reads low, or the tank is losing more water than you said. |
-| `reads_high` | Less has gone in, by the same margin. The sensor reads high, or less evaporates than you said. |
-| `salinity` | A salinity test is over 2% from what the sensor and the salt put in would give. This catches a drift that's slow enough to pass for evaporation, unless water changes correct the salinity as fast as the drift moves it. |
+| `reads_low` | More water has gone in than the readings and the expected evaporation explain, by over 0.5% of the tank. The sensor reads low, or the tank loses more than you said. |
+| `reads_high` | Less has gone in, by the same margin. |
+| `salinity` | A salinity test is over 2% from what the sensor and the salt put in would give. |
 | `no_fresh_water` | The tank needs fresh water, and the reservoir is empty. |
 | `unfinished_change` | A water change has been open for over a day, or several have with no minute between them. |
 
-Resetting one of the first three starts the books afresh from the sensor's current reading. **The
-controller takes your word for the volume,** so look at the water line. If you only repeat what a
-lying sensor says, it's believed, and the top-off can flood the tank.
+The first three are the *sensor alarms*. To reset one, send the volume that you see in the tank, which
+a script takes from `truth`, or the reply is `err unchecked`. The books then start afresh from the
+sensor's reading. Any reset whose volume is over 0.5% of the tank from that reading gets `err sensor`.
+
+## Sizes
+There can be 100 tanks, of 1 to 100,000 liters. Each has up to 16 additives at a time, takes 1,000
+manual doses a day, and remembers its last 10,000 doses and every additive's name and reactions. A
+volume is at most a million liters, and a level or a strength at most 10,000. One `run` lasts up to
+366 days, which holds up other clients for up to about a quarter of a second.
+
+A tank keeps few tests that are over a week old, unless the results only ever fall or rise. Each year
+of such hourly tests takes about 3 MB and adds up to half a second to the longest `run`.
+
+## Known limits
+- A typo within four times the true result is believed, and so is a kit's error. Magnesium
+  results that are 20 ppm too far apart after 5 days add 4 ppm a day to the dosing.
+- A true fall to under a quarter gives no consumption, and frequent big water changes can prevent one
+  too. For calcium and magnesium, 35% just before each weekly test is enough. Set it yourself then.
+- A wrong result inside a guard's JUMP is believed, and can stop the dosing unseen.
+- A guard can hold every true test of a falling tank, unless you test twice in a row.
+- Nothing shows the pause while a low result is held in a high one's place.
+- `warnings` counts only a steady day's need, so it can miss a limit or a bottle that falls short.
+- Frequent manual doses can starve automatic ones.
+- The 105% rule trusts the sensor, even during an alarm. One that reads low lets doses overflow the
+  tank, and one that reads high can stop them.
+- Doses that add 1% of the tank a day can hide a stuck sensor for months.
+- A slow drift passes for evaporation. Only a salinity test catches it, and not if water changes
+  correct the salinity as fast as it moves.
+- A reset takes your word for the volume, so repeating a lying sensor's reading can flood the tank.
+  After a sensor alarm's reset, the next salinity test is believed too, whatever it says.
 
 ## What's proved
-The proofs are about one tank. They start from a command that has been parsed, and end before a
-reply is put into words. They assume that the standard library works as it says.
+In short, it's proved that no dose breaks a daily limit or a mixing time, and that fresh water never
+makes up for a water change. It's also proved that between resets, a lying sensor gets little more
+fresh water than the tank seemed to lack and you expected to evaporate, and that a paused mineral gets
+no automatic dose. **Whether the estimates and the sizes of automatic doses are right is only
+tested.**
+
+The proofs are about one tank, from a parsed command until its reply is put into words. They assume
+that the standard library works as it says. `stet prove --thorough` checks them.
 
 **Doses**
-- No dose, manual or automatic, takes an additive's total for any 24 hours over its current limit.
-- Each dose comes at least the mixing time after every dose that it's marked as reacting with.
+- No dose takes an additive's total for any 24 hours over its current limit, or comes within the
+  mixing time of one that it reacts with. That holds even if you remove a name and add it again.
 - `limit`, `mixing` and `react` set what you sent. Nothing else changes the mixing time, or the limit
   of an additive that's on the shelf.
 - A dose that the limit and the mixing time allow is given, unless it's of nothing, the bottle is
-  short or the quota of manual doses is used up.
-- Each dose is recorded with the tank's minute, and comes from the bottle of the additive that it
-  names. Unless the tank spills, the water gains that additive's mineral at its strength, and no
-  other. No additive gets in any other way.
-- `history` gets those same doses, numbered in order, with none left out of the latest 10,000.
-- The controller never asks for a dose that would be refused.
+  short or the manual doses are used up. The controller never asks for one that would be refused.
+- Each dose comes from its own bottle and, unless the tank spills, adds just its mineral at its
+  strength. No additive gets in any other way. The history has the latest 10,000, in order and with
+  their minutes and names.
 - No automatic dose takes the fullness over 105%. With an honest sensor, nothing but a manual dose
-  takes the water over 105%, even once all that was drained is put back.
-- A mineral that's estimated to be below its target does get a dose at its hourly turn, if the limit,
-  the mixing time, its guard and the bottle allow it, there's room, and no additive that reacts with it
-  is ahead in line. The proof leaves out the time while a fill is pending, and a shortfall or an
-  hour's pace that's under 4 microliters of additive or a millionth of a dKH or ppm. It asks for room,
-  after that minute's other doses, for the consumption and the full pace since the last turn, or for
-  the daily limit if that's less. That a smaller dose goes in when only it would fit is only tested.
+  takes the water there.
+- A mineral that's estimated to be below its target gets a dose at its turn, if the limit, the mixing
+  time, its guard and the bottle allow it and no reacting additive is ahead in line. The proof asks
+  for estimates that are numbers in range, and for room for the consumption and the full pace since
+  the last turn (or the daily limit, if that's less) after that minute's other doses. It leaves out
+  the time while a fill is pending, and a shortfall or an hour's pace that's under 4 microliters or a
+  millionth of a dKH or ppm.
+- `remove` is accepted just when the name is on the shelf and no target uses it, and changes nothing
+  else. No dose has that name until you add it again.
 
-How much the controller doses is only tested, so the only proved caps on it are the daily limit and
-the 105%.
+**Consumption and guards**
+- Consumption is never measured across an alarm, from a test in a minute before you last set it,
+  between results that are over four times apart, or over less than the 2 or 5 days, by the clock or
+  by the controller's allowance for water changes.
+- Only a mineral test or `consumption` changes it. `consumption` sets what you sent, and correcting a
+  typo never brings back the value from before.
+- A guarded mineral gets no automatic dose in either of its pauses, whatever else you send.
+- A test is held just when "Guards" says, and then leaves the estimate as it was. Any other sets the
+  level, starts the age again and drops the held result.
+- Only a mineral test or `guard` changes a guard, its held result or the age, and neither touches the
+  alarm, the books or the water. `guard` never changes an estimate.
 
-**Removing an additive**
-- `remove` is accepted just when that name is on the shelf and no target uses it. It takes that one
-  off and changes nothing else: not the history, the water, an estimate, a target, a reaction or
-  another additive. That the others keep their order is only tested.
-- After that, no dose has that name, manual or automatic, until you add it again (src/stops.stet).
-- If you add that name again, its earlier doses still count toward its limit, and its reactions still
-  hold. A past dose never changes its name.
+**The sensor and the alarm**
 
-**Guards**
-- A guarded mineral gets no automatic dose while its last accepted test is AGE old or more.
-- Once a high result is held, it gets none until a test is accepted or its guard is removed, whatever
-  else you send (src/stops.stet).
-- A guarded mineral's test is held just when it's over JUMP from the estimate and from any result
-  that's already held. With no estimate yet, it's accepted. Comparing the levels as they're printed
-  is only tested.
-- A held test leaves the level, the consumption, the age and the record of tests as they were. Any
-  other sets the level, starts the age again and drops the held result.
-- Only a mineral test or `guard` changes a guard, its held result or the time of its last test.
-  `guard` never changes an estimate, and keeps the held result unless it's `off`.
-- Neither a mineral test nor `guard` touches the alarm, the books or the water. What's proved below of
-  the alarm and the top-off holds whatever is guarded, paused or warned of.
-
-**Consumption**
-- It's never worked out from two tests with an alarm between them, or closer together than 2 days for
-  alkalinity and 5 for the others. That's both by the clock and by the controller's allowance for
-  water changes. That the allowance is right, and so keeps a kit's error in bounds, is only tested.
-- It's never worked out from a test in a minute before you last set it, or from two results, as you
-  entered them, where one is over four times the other.
-- Only a mineral test or `consumption` changes it. That a test does give one, and the right one, is
-  only tested.
-- `consumption` sets what you sent, and correcting a typo never brings back the value from before.
-
-**The sensor and the alarm** (src/watch.stet)
-
-Start from any minute's sensor reading. Whatever commands you send and whatever the sensor says,
-these hold until you next reset a `reads_low`, `reads_high` or `salinity` alarm:
+From any reading until you next reset a sensor alarm, whatever you send and whatever the sensor says:
 - The fresh water added is at most what that reading showed to be missing (not counting drained
   water), plus 0.5% of the tank, plus the most that you expected to evaporate since.
-- The alarm is on in the very minute that the water lost since, going by the sensor and the pumps, is
-  more than 0.5% of the tank outside what you expected to evaporate.
-- So if that first reading was true, and the tank really lost what you expected, a sensor that has
-  raised no alarm is off by at most 0.5% of the tank plus the gap between the least and the most
-  that you expected over that time.
+- The alarm is on in the very minute that the water lost since, by the sensor and the pumps, is over
+  0.5% of the tank outside what you expected. Each minute's share is rounded outward to a microliter.
+- So if that reading was true and the tank lost what you expected, a sensor with no alarm is off by at
+  most 0.5% of the tank plus the gap between the least and the most that you expected. That gap grows
+  by 1% of the tank a day at the starting settings.
 
-That gap grows by 1% of the tank a day at the starting settings, so a slow drift can stay inside it.
-The three rules also hold from a new tank's reading, and start afresh from the reading at each such
-reset, which may be 0.5% of the tank from the volume that you sent. Each minute's expected
-evaporation is rounded outward to a microliter.
-
-Also:
-- After `reads_low`, `reads_high` or `salinity`, the alarm stays on and no fresh water goes in until
-  you reset it with a volume that's within 0.5% of the tank of the sensor's reading.
-- A reset is accepted just when the table of commands says, and then clears the alarm.
-- A stuck sensor raises the alarm within a day, wherever it sticks, if you expect 1% to 2% to
-  evaporate and only let time pass. The proof leaves out any day with a water change or a dose, **even
-  an automatic one.** Doses that add 1% of the tank a day can hide a stuck sensor for months.
-- An honest sensor never gets `reads_low` or `reads_high`, so long as it has always been honest,
-  evaporation has stayed in the expected range, and the tank has neither spilled nor run dry.
-- As time passes, `no_fresh_water` and `unfinished_change` go off just when the table above says,
-  unless another alarm is on. A reset may start a change's day again.
-- Only a reset clears or changes the alarm, and no fresh water goes in while it's on.
+These hold too:
+- Only a reset clears or changes the alarm, and no fresh water goes in while it's on. A reset is
+  accepted just when "The alarm" says.
+- A stuck sensor raises the alarm within a day, if you expect 1% to 2% to evaporate and only let time
+  pass. The proof leaves out any day with a water change or a dose, even an automatic one.
+- A sensor that has always been honest never gets `reads_low` or `reads_high`, if evaporation has
+  stayed in the expected range and the tank has neither spilled nor run dry.
+- `no_fresh_water` and `unfinished_change` go off just when the table says, unless another alarm is
+  on. A reset may start a change's day again.
 - After a salinity test that's over 2% from the controller's account of the salt, no fresh water goes
-  in until you've reset a `salinity`, `reads_low` or `reads_high` alarm. If you reset another that
-  was hiding it, the alarm is back in the next minute. Resetting one of those three wipes the account,
-  so the next salinity test is believed, whatever it says.
+  in until you've reset a sensor alarm. If you reset another, the alarm is back in the next minute.
 
 **Water and salt**
-- No fresh water goes in while any drained water hasn't been replaced by saltwater, whatever the
-  sensor says.
-- A fill pours new saltwater, with its salt and minerals. Top-off and doses leave the salt as it was,
-  and top-off the minerals too. These leave out a minute in which the tank spills, at 110%.
-  Evaporation removes no salt, and a drain keeps the salinity, to within rounding.
-- The tank's volume is exactly what it started with, plus what went in, less what came out.
-- The top-off runs in every minute when the sensor reads 0.1% low or more, there's fresh water, and
-  there's no alarm or water change. So a new tank that's left to run raises no alarm and never falls
-  0.1% below full, until its fresh water runs out or it spills (src/duties.stet).
-- If no change is open, one of up to half the tank that there's saltwater for is accepted. Left to
-  run, it's drained and refilled within 202 minutes. It drains less only if the tank nears 10%.
+- No fresh water goes in until all the drained water has been replaced by saltwater.
+- The volume is exactly what the tank started with, plus what went in, less what came out.
+- Unless the tank spills, a fill adds new saltwater's salt and minerals, top-off adds neither, and
+  doses add no salt. Evaporation removes no salt, and a drain keeps the salinity, to within rounding.
+- The top-off runs whenever the sensor reads 0.1% low or more, there's fresh water, and there's no
+  alarm or water change. So a new tank that's left to run raises no alarm and never falls 0.1% below
+  full, until its fresh water runs out or it spills.
+- If no change is open, one of up to half the tank that there's saltwater for is accepted, and takes
+  at most 202 minutes. It drains less only if the tank nears 10%.
 
 **Commands**
 - A command that a tank refuses leaves it as it was.
-- No line can make the parser panic, and no command or query can make a tank panic, but for the two
-  cases under "What's checked at run time".
+- No line can make the parser or a tank panic, but for two things that are checked at run time. One
+  is that the clock and the running totals stay under 2^63, which takes over a thousand simulated
+  years to fail. The other is the library's own checks as it stores a dose, a name or a reaction. A
+  failure would end that connection and leave the tank as it was.
 
 ## What's only tested
-- That the controller's account of the salt is right, which is all that catches a slow drift, and
-  that a true salinity test raises no alarm.
-- That resetting with the true volume, however often, doesn't help a lying sensor flood the tank.
-- The estimates, the correction of typos, the size and pace of automatic doses, and that reacting
-  additives all get a turn. The proof that a mineral does get its dose assumes that its estimates are
-  numbers in range.
-- That a guarded mineral's doses are the same as an unguarded one's but for its pauses, and that it
-  catches up only at its pace.
-- Which warnings are listed, and their numbers.
-- That only the pairs that you marked count as reacting, and that the quota is 1,000 manual doses.
-  The proofs that a dose does get given take the code's word for both.
-- The corals' uptake, and the salt and minerals in a spill.
-- That a line is parsed into the command that it spells, the wording of replies and of `history`'s
-  lines, and that the simulation's settings and the stocks are set as you asked.
-- The table of tanks, connections, and clients that act at the same time.
-
-## What's checked at run time
-That a tank's clock and running totals stay under 2^63, which takes over a thousand simulated years
-at the largest settings, and the library's own checks as it stores a dose, a name or a reaction. A
-failure would end that connection and leave the tank as it was.
+`stet test --thorough --scripts` runs the tests. They alone check:
+- that the estimates are right, including which test is measured from, the correction of typos and the
+  allowance for water changes
+- that automatic doses have the right size and pace, that a small one goes in when only it would fit,
+  and that reacting additives all get a turn
+- that a guard changes no dose outside its pauses, and compares levels as they're printed
+- that the controller's account of the salt is right, and a true salinity test raises no alarm
+- that resetting with the true volume, however often, doesn't help a lying sensor flood the tank
+- that only the pairs that you marked react, that the quota is 1,000 manual doses, and that the shelf
+  keeps its order
+- that the warnings, the corals' uptake and the contents of a spill are right
+- that lines are parsed and replies worded correctly, and that the simulation's settings and the stocks
+  are set as you asked
+- that the table of tanks and the connections work, even when clients act at the same time.
