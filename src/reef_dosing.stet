@@ -17,6 +17,8 @@ fn Reef.dose_automatically(edit self) {
   spec start = self
   for done, turn in turns {
     invariant @has_only_taken_turns_since(start)
+
+    // The turns so far have been served, and the rest still can be.
     invariant @has_served_turns(start, turns, done)
     invariant @keeps_turns_clear(start, turns, done, waiting)
 

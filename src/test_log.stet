@@ -102,7 +102,8 @@ pub fn TestLog.forget_before(edit self, minute: Minute) {
   @samples.retain(sample => sample.at >= minute)
 }
 
-// The others remove the oldest first, so if the latest test has gone already, the log is empty.
+// The latest test is only ever forgotten along with all the rest, so if it has gone already, this
+// removes no other in its place.
 pub fn TestLog.forget_latest(edit self) { _ = @samples.pop() }
 
 // Saves memory, and changes no measurement. An old test is still the baseline for a result that
